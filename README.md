@@ -1,0 +1,2 @@
+# Where Am I Underground
+A stateless UDP server that locates a shopper in underground passages from beacon strengths.
