@@ -1,0 +1,14 @@
+fn levels(heard: [(BeaconId, Dbm)]) -> List<(BeaconId, Level)>? {
+  pattern = try Pattern.of(heard.map(((beacon, dbm)) => Reading { beacon, dbm }))
+  pattern.signals.map(signal => (signal.beacon, signal.level))
+}
+
+test "a pattern is in order of beacons, and measured from its faintest" {
+  expect levels([(9, -60), (2, -85), (5, -70)]) == [(2, 0), (5, 15), (9, 25)]
+  expect levels([(4_294_967_295, -1), (0, -127)]) == [(0, 0), (4_294_967_295, 126)]
+  expect levels([]) == []
+}
+
+test "a beacon can't be listed twice, even with the same strength" {
+  expect levels([(9, -60), (2, -85), (9, each(-60, -61))]) is none
+}
