@@ -137,6 +137,7 @@ fn find_ways_out(
     _ = exit_at.get_or_insert(junctions.find(exit.at), exit.id)
   }
 
+  // allow(slow-guard): It checks the exits once, as the server starts.
   paths = network.shortest_paths(exit_at.keys(), lengths)
   starts = paths.starts()
   var ways_out = List<(ExitId, WalkFromJunction)>()
@@ -160,4 +161,9 @@ pub fn Walkways.nearest_exit(self, place: Place) -> WayOut {
 fn Walkways.way_out_through(self, junction: Size, walk_there: Along) -> WayOut {
   (exit, walk_on) = @ways_out[junction]
   WayOut { exit, walk: u32(walk_there + walk_on) }
+}
+
+// Whether the place is on one of these corridors, between its ends.
+pub spec fn Walkways.contains(self, place: Place) -> Bool {
+  @corridors.values().has(place.corridor) and 0 <= place.along <= place.corridor.length
 }

@@ -1,0 +1,37 @@
+import ./walkways { CorridorEntry, ExitEntry, JunctionEntry }
+
+// One corridor of 30 m.
+fn survey_of(points: [PointEntry]) -> Survey {
+  walkways = Plan {
+    junctions: [JunctionEntry { name: "a", floor: -1 }, JunctionEntry { name: "b", floor: -1 }],
+    corridors: [CorridorEntry { id: 1, from: "a", to: "b", length_cm: 3000 }],
+    exits: [ExitEntry { id: 1, at: "a" }],
+  }
+
+  Survey.of(SurveyFile { walkways, points: copy points })
+}
+
+fn point(along_cm: Along, beacons: [BeaconId] = [], corridor: CorridorId = 1) -> PointEntry {
+  PointEntry { corridor, along_cm, heard: beacons.map(beacon => (beacon, -70)) }
+}
+
+test "a point reaches halfway to its neighbours, or to the corridor's end" {
+  survey = survey_of([point(1000), point(300), point(600), point(600), point(2001)])
+  expect survey.points.map(each => each.reach) == [501, 300, 200, 200, 999]
+}
+
+test "points are found by the beacons that they share with a pattern" {
+  survey = survey_of([point(0, [1, 2, 3]), point(500, [2, 3, 4]), point(3000, [4, 5])])
+  heard = survey.points[1].pattern
+  expect survey.points_sharing(heard, 1).sorted() == [0, 1, 2]
+  expect survey.points_sharing(heard, 2).sorted() == [0, 1]
+  expect survey.points_sharing(heard, 3) == [1]
+  expect survey.knows(5) and not survey.knows(6)
+}
+
+test "points that make no sense are refused" {
+  expect survey_of([]) fails PointError.no_points
+  expect survey_of([point(0), point(0, corridor: 2)]) fails PointError.unknown_corridor(1)
+  expect survey_of([point(3000), point(3001)]) fails PointError.past_the_end(1)
+  expect survey_of([point(0, [1, 2, 1])]) fails PointError.repeated_beacon(0)
+}
