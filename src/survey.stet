@@ -42,7 +42,8 @@ pub fn Survey.of(file: SurveyFile) -> Survey {
   var points = List<Point>()
   for index, entry in file.points {
     corridor = walkways.corridors.get(entry.corridor) else fail PointError.unknown_corridor(index)
-    place = Place.of(corridor, entry.along_cm) else fail PointError.past_the_end(index)
+    if entry.along_cm > corridor.length { fail PointError.past_the_end(index) }
+    place = Place(corridor, entry.along_cm)
     pattern = Pattern.of(entry.heard.map(((beacon, dbm)) => Reading { beacon, dbm }))
       else fail PointError.repeated_beacon(index)
     alongs = stops.get(entry.corridor) else panic("every point's corridor has its stops")

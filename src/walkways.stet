@@ -57,9 +57,10 @@ pub data Corridor { id: CorridorId, floor: Floor, from: Size, to: Size, length: 
 pub type Place { pub readonly corridor: Corridor, pub readonly along: Along }
   claim @along <= @corridor.length
 
-// Returns none if that's past the corridor's end.
-pub fn Place.of(corridor: Corridor, along: Along) -> Place? {
-  if along <= corridor.length { Place { corridor, along } } else { none }
+pub fn Place.new(corridor: Corridor, along: Along) -> Place {
+  proved require along <= corridor.length
+
+  Place { corridor, along }
 }
 
 // The corridor's two junctions, each with the walk to it.
@@ -71,6 +72,8 @@ pub data WayOut { exit: ExitId, walk: u32 }
 
 pub type Walkways {
   pub readonly corridors: Map<CorridorId, Corridor>,
+  network: graph.Network,
+  lengths: List<u32>,                          // of the network's edges
   ways_out: List<(ExitId, WalkFromJunction)>,  // the nearest exit to each junction
 }
 
@@ -91,7 +94,8 @@ pub fn Walkways.of(plan: Plan) -> Walkways fails PlanError {
 
   network = graph.Network.undirected(plan.junctions.size, edges)
     else panic("every edge joins two of the plan's junctions")
-  Walkways { corridors, ways_out: find_ways_out(plan, junctions, network, lengths) }
+  ways_out = find_ways_out(plan, junctions, network, lengths)
+  Walkways { corridors, network, lengths, ways_out }
 }
 
 type JunctionNumbers { by_name: Map<Text, Size> }
@@ -161,6 +165,25 @@ pub fn Walkways.nearest_exit(self, place: Place) -> WayOut {
 fn Walkways.way_out_through(self, junction: Size, walk_there: Along) -> WayOut {
   (exit, walk_on) = @ways_out[junction]
   WayOut { exit, walk: u32(walk_there + walk_on) }
+}
+
+// The shortest walk from `start` to each of `places`, or none where there's no way.
+pub fn Walkways.walks(self, start: Place, places: [Place]) -> List<Int?> {
+  var walks = places.map(place => {
+    if place.corridor == start.corridor { some((place.along - start.along).abs()) } else { none }
+  })
+
+  for (first_junction, walk_out) in start.ends() {
+    paths = @network.shortest_paths([first_junction], @lengths)
+    for index, place in places {
+      for (last_junction, walk_in) in place.ends() {
+        walk = walk_out + (paths.cost(last_junction) else continue) + walk_in
+        walks[index] = min(walks[index] else walk, walk)
+      }
+    }
+  }
+
+  walks
 }
 
 // Whether the place is on one of these corridors, between its ends.

@@ -21,7 +21,9 @@ fn changed(from: Str, to: Str) -> Walkways {
 }
 
 fn Walkways.place(self, id: CorridorId, along: Along) -> Place {
-  Place.of(@corridors.get(id) else panic("no such corridor"), along) else panic("past the end")
+  corridor = @corridors.get(id) else panic("no such corridor")
+  if along > corridor.length { panic("past the end") }
+  Place(corridor, along)
 }
 
 test "the nearest exit may be behind, ahead or up the stairs" {
@@ -121,4 +123,39 @@ test "no exit is a shorter walk than the one given" (
       expect exits.all(other => walks[other] >= given.walk)
     }
   }
+}
+
+test "a walk between two places is the shortest there is" (
+  lengths: [Short; 4],
+  more: List<Passage>,
+  start_along: Short,
+  end_along: Short,
+) {
+  passages = chain(lengths) + more
+  walkways = Walkways.of(plan_of(passages, Set.of([Junction(0)])))
+  for start_id, start_corridor in walkways.corridors {
+    start = walkways.place(start_id, start_along % (start_corridor.length + 1))
+    to_junctions = plain_walks(passages, passages[start_id], start.along)
+    ends = walkways.corridors.map((id, it) => walkways.place(id, end_along % (it.length + 1)))
+    for index, walk in walkways.walks(start, ends) {
+      end = ends[index]
+      passage = passages[end.corridor.id]
+      direct = if end.corridor.id == start_id {
+        (end.along - start.along).abs()
+      } else {
+        unreachable
+      }
+
+      by_from = to_junctions[passage.from] + end.along
+      by_to = to_junctions[passage.to] + passage.length - end.along
+      expect walk == min(direct, min(by_from, by_to))
+    }
+  }
+}
+
+test "there's no walk between passages that aren't joined" {
+  passages = [Passage { from: 0, to: 2, length: 9 }, Passage { from: 1, to: 3, length: 9 }]
+  walkways = Walkways.of(plan_of(passages, Set.of([Junction(0), 1, 4])))
+  expect walkways.walks(walkways.place(0, 1), [walkways.place(1, 1), walkways.place(0, 9)])
+    == [none, 8]
 }
