@@ -174,6 +174,7 @@ pub fn Walkways.walks(self, start: Place, places: [Place]) -> List<Int?> {
   })
 
   for (first_junction, walk_out) in start.ends() {
+    // allow(slow-guard): The loop checks a list of one junction.
     paths = @network.shortest_paths([first_junction], @lengths)
     for index, place in places {
       for (last_junction, walk_in) in place.ends() {
