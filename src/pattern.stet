@@ -35,6 +35,17 @@ fn above(faintest: Dbm, reading: Reading) -> Signal {
 // Different signals never tie, so they have only one sorted order.
 fn sort_key(signal: Signal) -> Int { Int(signal.beacon) * 128 + signal.level }
 
+// The pattern of just the `count` loudest beacons that pass `is_wanted`. A tie goes to the lower
+// id.
+pub fn Pattern.loudest(self, count: Size, is_wanted: fn(BeaconId) -> Bool) -> Pattern {
+  var kept = @signals.filter(signal => is_wanted(signal.beacon))
+  kept.sort_by_int(signal => -signal.level)
+  kept.truncate(count)
+  faintest = kept.last()?.level else return Pattern { signals: [] }
+  kept.sort_by_int(sort_key)
+  Pattern { signals: kept.map(signal => Signal { ..signal, level: signal.level - faintest }) }
+}
+
 pub proof fn order_is_ignored(a: [Reading], b: [Reading]) {
   require is_permutation(a, b)
 

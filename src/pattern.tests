@@ -12,3 +12,12 @@ test "a pattern is in order of beacons, and measured from its faintest" {
 test "a beacon can't be listed twice, even with the same strength" {
   expect levels([(9, -60), (2, -85), (9, each(-60, -61))]) is none
 }
+
+test "the loudest wanted beacons make a pattern of their own" {
+  heard: List<(BeaconId, Dbm)> = [(9, -60), (7, -70), (2, -85), (5, -70), (4, -40)]
+  all = Pattern.of(heard.map(((beacon, dbm)) => Reading { beacon, dbm })) else panic("no repeats")
+  expect all.loudest(2, beacon => beacon != 4).signals
+    == [Signal { beacon: 5, level: 0 }, Signal { beacon: 9, level: 10 }]
+  expect all.loudest(5, _ => true) == all
+  expect all.loudest(5, _ => false).signals.is_empty()
+}

@@ -1,0 +1,90 @@
+import ./pattern { BeaconId, Dbm, Reading }
+import ./survey { PointEntry, SurveyFile }
+import ./walkways { Along, CorridorEntry, CorridorId, ExitEntry, JunctionEntry, Plan, StairsEntry }
+
+const west: List<(BeaconId, Dbm)> = [(1, -45), (2, -60), (3, -70), (4, -80), (5, -90)]
+const east: List<(BeaconId, Dbm)> = [(1, -90), (2, -80), (3, -70), (4, -60), (5, -45)]
+const elsewhere: List<(BeaconId, Dbm)> = [(6, -50), (7, -60), (8, -70), (9, -80)]
+
+// Corridor 1 is on floor -1 with an exit at its start, and stairs of 10 m lead from its end to the
+// start of corridor 2 on floor -2. Each is 40 m long and has a point every 10 m. Those that aren't
+// listed heard other beacons.
+fn survey_with(listed: [(CorridorId, Along, List<(BeaconId, Dbm)>)]) -> Survey {
+  floors = [("a", -1), ("b", -1), ("c", -2), ("d", -2)]
+  walkways = Plan {
+    junctions: floors.map(((name, floor)) => JunctionEntry { name, floor: i8(floor) }),
+    corridors: [
+      CorridorEntry { id: 1, from: "a", to: "b", length_cm: 4000 },
+      CorridorEntry { id: 2, from: "c", to: "d", length_cm: 4000 },
+    ],
+    stairs: [StairsEntry { from: "b", to: "c", length_cm: 1000 }],
+    exits: [ExitEntry { id: 7, at: "a" }],
+  }
+
+  var points = List<PointEntry>()
+  for corridor in [u16(1), 2] {
+    for along_cm in 0..=4000 by 1000 {
+      found = listed.first_where(each => each.0 == corridor and each.1 == along_cm)
+      points.push(PointEntry { corridor, along_cm, heard: found?.2 else elsewhere })
+    }
+  }
+
+  Survey.of(SurveyFile { walkways, points })
+}
+
+fn two_floors() -> Survey { survey_with([(1, 1000, west), (2, 3000, east)]) }
+
+// The answer in words, with distances in centimetres.
+fn ask(survey: Survey, heard: [(BeaconId, Dbm)]) -> Text {
+  readings = heard.map(((beacon, dbm)) => Reading { beacon, dbm })
+  match locate(survey, Pattern.of(readings) else panic("a repeated beacon")) {
+    :cant_tell(doubt) => doubt.name
+    :located(Position { place, uncertainty, way_out }) => {
+      where = "floor {place.corridor.floor}, {place.along}±{uncertainty}"
+      "{where}, exit {way_out.exit} in {way_out.walk}"
+    }
+  }
+}
+
+test "a phone is placed where the survey heard the same" {
+  expect ask(two_floors(), west) == "floor -1, 1000±500, exit 7 in 1000"
+  expect ask(two_floors(), east) == "floor -2, 3000±500, exit 7 in 8000"
+}
+
+test "a phone is placed between two neighbours that fit equally" {
+  expect ask(survey_with([(1, 1000, west), (1, 2000, west)]), west)
+    == "floor -1, 1500±1000, exit 7 in 1500"
+}
+
+test "beacons that aren't in the survey are ignored" {
+  strangers = List.filled_by(30, i => (u32(100 + i), Dbm(-20 - 3 * i)))
+  expect ask(two_floors(), west + strangers) == ask(two_floors(), west)
+  expect ask(two_floors(), west[..3] + strangers) == "too_few_beacons"
+}
+
+test "a beacon that has been carried here from another floor is discounted" {
+  expect ask(two_floors(), west + [(6, -30)]) == ask(two_floors(), west)
+}
+
+test "a beacon that has been moved closer is discounted" {
+  expect ask(two_floors(), west[..4] + [(5, -40)]) == ask(two_floors(), west)
+}
+
+test "four beacons are enough, but only if they all agree" {
+  expect ask(two_floors(), west[..each(0..4)]) == "too_few_beacons"
+  expect ask(two_floors(), west[..4]) == ask(two_floors(), west)
+  expect ask(two_floors(), west[..3] + [(4, -30)]) == "no_match"
+}
+
+test "a pattern that fits nowhere isn't given the least bad place" {
+  expect ask(two_floors(), west + [(6, -30), (7, -30)]) == "no_match"
+  expect ask(two_floors(), west[..2] + elsewhere[..2]) == "no_match"
+}
+
+test "two floors that sound alike leave the floor unclear" {
+  expect ask(survey_with([(1, 4000, west), (2, 0, west)]), west) == "floor_unclear"
+}
+
+test "two distant places that sound alike leave the place unclear" {
+  expect ask(survey_with([(1, 0, west), (1, 4000, west)]), west) == "place_unclear"
+}
