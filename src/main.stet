@@ -1,24 +1,26 @@
-// underground --listen HOST:PORT
+// underground --listen HOST:PORT --survey FILE
 //
 // Tells a phone where it is from the beacons that it hears. Each request is one datagram and gets
 // one back, and nothing is kept between requests.
 import cli
 import io
+import json
 import net
 import serving
 import tasks
+import ./service
+import ./survey { Survey, SurveyFile }
 import ./wire
 
 data Options is cli.Cli {
   listen: net.Address,  // where phones send their requests
+  survey: cli.File,     // the walkways and what was heard along them, as JSON
 }
 
 data Datagram { sender: net.Peer, bytes: List<u8> }
 
-// Returns none for a datagram that should get no reply.
-fn respond(datagram: [u8]) -> List<u8>? uses nothing {
-  id = try wire.request_id(datagram)
-  wire.reply(id, if wire.readings(datagram) is none { :bad_request } else { :too_few_beacons })
+fn load_survey(file: cli.File) -> Survey {
+  Survey.of(json.decode_strict<SurveyFile>(io.read(file.path())))
 }
 
 fn next_datagram(socket: net.Socket) -> tasks.Next<Datagram> {
@@ -32,12 +34,12 @@ fn next_datagram(socket: net.Socket) -> tasks.Next<Datagram> {
 
 // Gives each datagram a task of its own, so that a panic ends only that request. Returns true if it
 // was canceled, and false if the socket failed.
-fn serve(socket: net.Socket) -> Bool {
+fn serve(socket: net.Socket, survey: Survey) -> Bool {
   tasks.workers<Datagram>(
     limits: tasks.request_limits,
     () => next_datagram(socket),
     datagram => {
-      reply = respond(datagram.bytes) else return
+      reply = service.respond(survey, datagram.bytes) else return
       _ = Udp.reply(socket, datagram.sender, reply)  // A phone that hears nothing asks again.
     },
   )
@@ -47,12 +49,17 @@ fn serve(socket: net.Socket) -> Bool {
 // The exit code is 2 if the server couldn't start, and 1 if its socket failed later.
 fn main() -> u8 {
   options = cli.read<Options>("underground") catch e { return cli.report(e) }
+  survey = load_survey(options.survey) catch e {
+    return io.report(2, "underground: can't use the survey: {e}")
+  }
+
   _serving = serving.begin()
   socket = net.listen_udp(options.listen.host, options.listen.port) catch e {
     return io.report(2, "underground: {e}")
   }
 
   Console.line("listening on {options.listen}")
-  was_told_to_stop = tasks.cancel_when(() => serve(socket), () => { _ = Signal.wait_for_term() })
+  was_told_to_stop =
+    tasks.cancel_when(() => serve(socket, survey), () => { _ = Signal.wait_for_term() })
   if was_told_to_stop { 0 } else { io.report(1, "underground: the socket failed") }
 }

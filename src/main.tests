@@ -1,18 +1,79 @@
 // These tests run the real main on a simulated network and clock.
 import server/scenarios { checkpoint, send_sigterm, udp_connect_to, write_bytes }
+import ./pattern { BeaconId, Dbm, Reading }
 import ./phone
 
 with scenarios
 
+const example: [u8] = embed "../example/survey.json"
+
 fn with_server(scenario: fn()) {
-  scenarios.run(main, settings: ["--listen", "127.0.0.1:8090"], () => {
-    udp_connect_to("phone", 8090)
-    scenario()
-  })
+  scenarios.run(
+    main,
+    settings: ["--listen", "127.0.0.1:8090", "--survey", "survey.json"],
+    files: [("survey.json", example)],
+    () => {
+      udp_connect_to("phone", 8090)
+      scenario()
+    },
+  )
 }
 
 // Sends a datagram, and returns the reply, which is empty if none comes.
 fn send(bytes: [u8], from: Str = "phone") -> List<u8> { write_bytes(from, bytes, 1s).bytes() }
+
+fn request(id: u32, heard: [(BeaconId, Dbm)]) -> List<u8> {
+  phone.request(id, heard.map(((beacon, dbm)) => Reading { beacon, dbm }))
+}
+
+// What the survey has 15 m along corridor 1, and 20 m along corridor 4.
+const upstairs: List<(BeaconId, Dbm)> = [
+  (101, -78),
+  (102, -61),
+  (103, -74),
+  (104, -83),
+  (105, -87),
+  (106, -89),
+  (107, -84),
+  (108, -85),
+  (109, -88),
+  (203, -85),
+  (204, -85),
+]
+
+const downstairs: List<(BeaconId, Dbm)> = [
+  (102, -88),
+  (103, -86),
+  (201, -81),
+  (202, -73),
+  (203, -58),
+  (204, -73),
+]
+
+test "a phone is told its floor, place, uncertainty and nearest exit" {
+  with_server(() => {
+    expect phone.describe(send(request(7, upstairs)))
+      == "7: floor -1, corridor 1, 1484±266, exit 1 in 1484"
+    expect phone.describe(send(request(8, downstairs)))
+      == "8: floor -2, corridor 4, 2000±250, exit 2 in 6200"
+  })
+}
+
+test "phones that ask at once each get their own answer" {
+  with_server(() => {
+    requests = [request(0, upstairs), request(1, downstairs), request(2, upstairs[..2])]
+    alone = requests.map(each => send(each))
+    for i in 0..3 { udp_connect_to("phone-{i}", 8090) }
+    together = simulate(only: [], () => tasks.map_index(3, i => send(requests[i], "phone-{i}")))
+    expect together == alone
+  })
+}
+
+test "a request that lists a beacon twice is refused" {
+  with_server(() => {
+    expect send(request(7, upstairs + [upstairs[0]])) == phone.refusal(7, status: 1)
+  })
+}
 
 test "a phone that hears nothing is told that there are too few beacons" {
   with_server(() => {

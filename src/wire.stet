@@ -1,4 +1,5 @@
 // The bytes of requests and replies. README.md has their layouts.
+import ./locate { Doubt, Position }
 import ./pattern { Dbm, Reading }
 
 // The marks differ so that a server never answers a reply, and two can't keep each other busy.
@@ -18,6 +19,8 @@ pub fn request_id(datagram: [u8]) -> u32? {
 
 // Returns none if the count doesn't match the size, or a strength is out of range.
 pub fn readings(request: [u8]) -> List<Reading>? {
+  claim if result is some(heard) { request.size == header_size + heard.size * reading_size }
+
   count = Int(try request.get(header_size - 1))
   if request.size != header_size + count * reading_size { return none }
 
@@ -31,14 +34,41 @@ pub fn readings(request: [u8]) -> List<Reading>? {
   heard
 }
 
-pub table Refusal | status: u8 {
-  bad_request     | 1
-  too_few_beacons | 2
+const located_status: u8 = 0
+const bad_request_status: u8 = 1
+
+table doubt_status(doubt: Doubt) -> u8 {
+  :too_few_beacons => 2
+  :no_match        => 3
+  :floor_unclear   => 4
+  :place_unclear   => 5
 }
 
-pub fn reply(id: u32, refusal: Refusal) -> List<u8> {
+fn header(id: u32, status: u8) -> List<u8> {
   var bytes = copy reply_mark.bytes
   bytes.put_be32(id)
-  bytes.push(refusal.status)
+  bytes.push(status)
+  bytes
+}
+
+pub fn bad_request(id: u32) -> List<u8> { header(id, bad_request_status) }
+
+pub fn cant_tell(id: u32, doubt: Doubt) -> List<u8> { header(id, doubt_status(doubt)) }
+
+pub fn located(id: u32, position: Position) -> List<u8> {
+  claim result.size == 24 and result.be32(4) == id and result[8] == 0
+  claim i8.wrap(result[9]) == position.place.corridor.floor
+  claim result.be16(10) == position.place.corridor.id
+  claim result.be32(12) == u32(position.place.along)
+  claim result.be16(16) == u16(position.uncertainty)
+  claim result.be16(18) == position.way_out.exit and result.be32(20) == position.way_out.walk
+
+  var bytes = header(id, located_status)
+  bytes.push(u8.wrap(position.place.corridor.floor))  // in two's complement
+  bytes.put_be16(position.place.corridor.id)
+  bytes.put_be32(u32(position.place.along))
+  bytes.put_be16(u16(position.uncertainty))
+  bytes.put_be16(position.way_out.exit)
+  bytes.put_be32(position.way_out.walk)
   bytes
 }

@@ -22,3 +22,10 @@ test "a request that's cut short or has bytes left over is malformed" {
 test "a strength that a phone couldn't have measured is malformed" {
   expect readings(concat(["LOC?", [0, 0, 0, 1, 1, 0, 0, 0, 5, each(u8(0), 1, 127, 128)]])) is none
 }
+
+test "each doubt has its documented status" {
+  expect cant_tell(7, :too_few_beacons) == phone.refusal(7, status: 2)
+  expect cant_tell(7, :no_match) == phone.refusal(7, status: 3)
+  expect cant_tell(7, :floor_unclear) == phone.refusal(7, status: 4)
+  expect cant_tell(7, :place_unclear) == phone.refusal(7, status: 5)
+}
