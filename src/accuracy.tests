@@ -1,0 +1,80 @@
+// Shoppers in a made-up station ask where they are, and their answers are compared with the truth.
+import random { Rng }
+import ./locate { locate }
+import ./pattern { Pattern, Reading }
+import ./station { Receiver, Spot, Station, spot_of }
+
+const shoppers = 1000
+
+// Each is a number of shoppers, and all but the first are among those that were located.
+data Tally {
+  located: Int = 0,
+  within_5_m: Int = 0,
+  outside_uncertainty: Int = 0,
+  misled: Int = 0,  // on the wrong floor, or over 25 m out
+}
+
+fn tally(scan: fn(Station, Spot, edit Rng) -> List<Reading>) -> Tally {
+  var rng = random.new(1), total = Tally {}
+  station = Station(edit rng)
+  for _ in 0..shoppers {
+    truth = station.random_place(edit rng)
+    heard = Pattern.of(scan(station, spot_of(truth), edit rng)) else panic("a repeated beacon")
+    :located(position) = locate(station.survey, heard) else continue
+    error = station.survey.walkways.walks(truth, [position.place])[0] else panic("it's all joined")
+    total.located += 1
+    if error <= 500 { total.within_5_m += 1 }
+    if error > position.uncertainty { total.outside_uncertainty += 1 }
+    if error > 2500 or position.place.corridor.floor != truth.corridor.floor { total.misled += 1 }
+  }
+
+  total
+}
+
+// The uncertainty is meant to cover 95%.
+fn expect_trustworthy(total: Tally) {
+  expect 100 * total.outside_uncertainty <= 5 * total.located
+  expect 100 * total.within_5_m >= 85 * total.located
+}
+
+test "phones that hear well or faintly are located, and none is misled" {
+  (loss, least_located) = each((-8.0, 980), (0.0, 980), (6.0, 950), (10.0, 850), (15.0, 300))
+  total = tally((station, at, rng) => Receiver { loss }.scan(station.beacons, at, edit rng))
+  expect total.located >= least_located and total.misled == 0
+  expect_trustworthy(total)
+}
+
+test "a noisier phone than the matching expects is still not misled" {
+  total = tally((station, at, rng) => Receiver { noise: 6.0 }.scan(station.beacons, at, edit rng))
+  expect total.located >= 950 and total.misled == 0
+  expect 100 * total.outside_uncertainty <= 8 * total.located
+}
+
+// The beacon on the same floor whose distance from `at` is closest to `metres`.
+fn beacon_near(beacons: [Spot], at: Spot, metres: F64) -> Int {
+  beacons.find_min_by(beacon => {
+    (beacon.floor != at.floor, ((beacon.x - at.x).abs() + (beacon.y - at.y).abs() - metres).abs())
+  }) else panic("there are beacons")
+}
+
+type Move = any_brought_here | audible_brought_here | nearest_taken_away
+
+// Each shopper meets a move that matters to them. With noise on top, a move now and then mimics
+// another place, and README.md gives the rate.
+test "a beacon that has been moved since the survey is discounted" {
+  move = each(Move.all)
+  total = tally((station, at, rng) => {
+    var beacons = copy station.beacons
+    (moved, to) = match move {
+      :any_brought_here => (rng.below(beacons.size), at)
+      :audible_brought_here => (beacon_near(beacons, at, 25.0), at)
+      :nearest_taken_away => (beacon_near(beacons, at, 0.0), Spot { ..at, x: at.x + 25.0 })
+    }
+
+    beacons[moved] = to
+    Receiver {}.scan(beacons, at, edit rng)
+  })
+
+  expect total.located >= 950 and total.misled <= 2
+  expect_trustworthy(total)
+}
