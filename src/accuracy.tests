@@ -78,3 +78,13 @@ test "a beacon that has been moved since the survey is discounted" {
   expect total.located >= 950 and total.misled <= 2
   expect_trustworthy(total)
 }
+
+// The beacons are ones that can be heard together, so only their strengths give it away.
+test "strengths that are random are seldom given a position" {
+  total = tally((station, at, rng) => {
+    heard = Receiver {}.scan(station.beacons, at, edit rng)
+    heard.map(reading => Reading { ..reading, dbm: rng.between(-95, -45) })
+  })
+
+  expect total.located <= 20
+}

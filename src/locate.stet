@@ -28,7 +28,7 @@ pub fn locate(survey: Survey, heard: Pattern) -> Answer {
 
   matches = match_points(survey, evidence)
   winner = matches.min_by(each => each.fit.cost) else return :cant_tell(:no_match)
-  if not is_convincing(winner.fit) { return :cant_tell(:no_match) }
+  if not is_convincing(winner.fit, evidence) { return :cant_tell(:no_match) }
 
   candidates = matches.filter_map(each => weigh(survey, each, winner.fit.cost))
   best = candidates.max_by(each => each.weight) else panic("the winner has full weight")
@@ -49,8 +49,10 @@ fn match_points(survey: Survey, evidence: Pattern) -> List<Match> {
 }
 
 // Some point always fits best, even if it fits badly.
-fn is_convincing(fit: Fit) -> Bool {
-  fit.agreeing >= min_beacons and fit.agreeing >= 3 * fit.disagreeing
+fn is_convincing(fit: Fit, evidence: Pattern) -> Bool {
+  fit.agreeing >= min_beacons
+    and fit.agreeing >= 3 * fit.disagreeing
+    and fit.cost <= matching.max_plausible_cost(evidence)
 }
 
 // Returns none for a match that's too unlikely to matter.

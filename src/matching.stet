@@ -48,6 +48,12 @@ pub fn fit(heard: Pattern, surveyed: Pattern) -> Fit? {
   total
 }
 
+// The most that a true place should cost: one beacon that disagrees, and twice the usual cost for
+// each of the others.
+pub fn max_plausible_cost(heard: Pattern) -> F64 {
+  cost(tolerance, tolerance) + 2.0 * cost(noise, tolerance) * F64(heard.signals.size - 1)
+}
+
 fn cost(error: F64, limit: F64) -> F64 { (min(error, limit) / noise).powi(2) / 2.0 }
 
 // Merges the two patterns, which are both in order of their beacons.
