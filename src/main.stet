@@ -4,9 +4,9 @@
 // one back, and nothing is kept between requests.
 import cli
 import io
-import json
 import net
 import serving
+import settings
 import tasks
 import ./service
 import ./survey { Survey, SurveyFile }
@@ -19,9 +19,7 @@ data Options is cli.Cli {
 
 data Datagram { sender: net.Peer, bytes: List<u8> }
 
-fn load_survey(file: cli.File) -> Survey {
-  Survey.of(json.decode_strict<SurveyFile>(io.read(file.path())))
-}
+fn load_survey(file: cli.File) -> Survey { Survey.of(settings.json_file<SurveyFile>(file.path())) }
 
 fn next_datagram(socket: net.Socket) -> tasks.Next<Datagram> {
   var bytes = List<u8>()

@@ -1,0 +1,69 @@
+// Whatever a stranger sends, and however odd the survey, nothing may panic.
+import ./pattern { Dbm, Reading }
+import ./phone
+import ./survey { PointEntry, SurveyFile }
+import ./walkways { CorridorEntry, ExitEntry, JunctionEntry, Length, Plan }
+
+// There are few beacons, so that requests and points have some in common. None means unheard.
+type Strengths = [Dbm?; 6]
+data Stop { is_upstairs: Bool, along: u32, strengths: Strengths }
+
+fn readings_of(strengths: Strengths) -> List<Reading> {
+  var readings = List<Reading>()
+  for beacon, strength in strengths {
+    readings.push(Reading { beacon: u32(beacon), dbm: strength else continue })
+  }
+
+  readings
+}
+
+// Each of two floors has one corridor, which is a loop from its exit back to it.
+fn survey_of(length_cm: Length, stops: [Stop]) -> Survey {
+  walkways = Plan {
+    junctions: [JunctionEntry { name: "0", floor: -128 }, JunctionEntry { name: "1", floor: 127 }],
+    corridors: List.filled_by(2, i => CorridorEntry {
+      id: u16(i),
+      from: "{i}",
+      to: "{i}",
+      length_cm,
+    }),
+    exits: [ExitEntry { id: 0, at: "0" }, ExitEntry { id: 1, at: "1" }],
+  }
+
+  points = stops.map(stop => PointEntry {
+    corridor: if stop.is_upstairs { 1 } else { 0 },
+    along_cm: Int(stop.along) % (length_cm + 1),
+    heard: readings_of(stop.strengths).map(reading => (reading.beacon, reading.dbm)),
+  })
+
+  Survey.of(SurveyFile { walkways, points })
+}
+
+test "every request is answered under its id" (
+  length: Length,
+  first: Stop,
+  more: List<Stop>,
+  id: u32,
+  strengths: Strengths,
+  junk: List<u8>,
+) {
+  survey = survey_of(length, more + [first])
+  requests = [
+    phone.request(id, readings_of(strengths)),
+    phone.request(id, readings_of(first.strengths)),
+    phone.request(id, [])[..8] + [u8(junk.size / 5 % 256)] + junk,
+  ]
+  for request in requests {
+    expect respond(survey, request) is some(reply) and reply.be32(4) == id
+  }
+}
+
+test "the reply to what a point heard is on that point's floor, or is no position at all" (
+  length: Length,
+  first: Stop,
+  more: List<Stop>,
+) {
+  reply = respond(survey_of(length, more + [first]), phone.request(1, readings_of(first.strengths)))
+    else panic("no reply")
+  expect reply[8] != 0 or i8.wrap(reply[9]) == if first.is_upstairs { 127 } else { -128 }
+}

@@ -1,0 +1,142 @@
+#!/usr/bin/env python3
+"""Runs the built server on real sockets, with a survey far larger than any station's."""
+import json
+import math
+import os
+import random
+import socket
+import struct
+import subprocess
+import time
+
+PROGRAM, PORT = os.environ["PROGRAM"], int(os.environ["PORT"])
+COMMAND = [PROGRAM, "--listen", f"127.0.0.1:{PORT}", "--survey", "survey.json"]
+
+# Two floors of 20 by 20 junctions, 40 m apart: 61 km of corridors, with a point every 5 m.
+SIDE, BLOCK, BEACON_GRID = 20, 40, 10
+
+
+def beacon_id(floor, column, row):
+    return (-floor << 20) + ((column + 10) << 10) + row + 10
+
+
+def heard_at(floor, x, y):
+    """The 25 beacons around a spot, each with its strength."""
+    return [
+        (beacon_id(floor, column, row),
+         round(-45 - 25 * math.log10(math.hypot(column * BEACON_GRID - x, row * BEACON_GRID - y, 2))))
+        for column in range(x // BEACON_GRID - 2, x // BEACON_GRID + 3)
+        for row in range(y // BEACON_GRID - 2, y // BEACON_GRID + 3)
+    ]
+
+
+def large_survey():
+    junctions, corridors, points = [], [], []
+    for floor in (-1, -2):
+        for i in range(SIDE):
+            for j in range(SIDE):
+                junctions.append({"name": f"{floor},{i},{j}", "floor": floor})
+                for di, dj in ((1, 0), (0, 1)):
+                    if max(i + di, j + dj) == SIDE:
+                        continue
+                    corridor = len(corridors)
+                    corridors.append({"id": corridor, "from": f"{floor},{i},{j}",
+                                      "to": f"{floor},{i + di},{j + dj}", "length_cm": 100 * BLOCK})
+                    for along in range(0, BLOCK + 1, 5):
+                        heard = heard_at(floor, i * BLOCK + di * along, j * BLOCK + dj * along)
+                        points.append({"corridor": corridor, "along_cm": 100 * along, "heard": heard})
+    walkways = {"junctions": junctions, "corridors": corridors, "exits": [{"id": 9, "at": "-1,0,0"}],
+                "stairs": [{"from": "-1,0,0", "to": "-2,0,0", "length_cm": 1000}]}
+    return {"walkways": walkways, "points": points}
+
+
+def request(request_id, heard):
+    readings = b"".join(struct.pack(">Ib", *reading) for reading in heard)
+    return struct.pack(">4sIB", b"LOC?", request_id, len(heard)) + readings
+
+
+def new_phone():
+    phone = socket.socket(socket.AF_INET, socket.SOCK_DGRAM)
+    phone.connect(("127.0.0.1", PORT))
+    phone.settimeout(10)
+    return phone
+
+
+def ask(datagram):
+    """Asks again if there's no reply, as a phone does."""
+    with new_phone() as phone:
+        phone.settimeout(1)
+        for _ in range(30):
+            phone.send(datagram)
+            try:
+                return phone.recv(2000)
+            except socket.timeout:
+                pass
+    raise AssertionError("no reply")
+
+
+def save(survey):
+    with open("survey.json", "w") as file:
+        json.dump(survey, file)
+
+
+def expect_refusal(words):
+    ended = subprocess.run(COMMAND, capture_output=True, text=True, timeout=60)
+    assert ended.returncode == 2 and words in ended.stderr, ended
+
+
+def check_bad_surveys():
+    expect_refusal("survey.json")
+    walkways = {"junctions": [{"name": "a", "floor": -1}], "corridors": [], "exits": []}
+    save({"walkways": walkways, "points": [], "beacons": []})
+    expect_refusal("the name at column 103 isn't allowed here")
+    save({"walkways": walkways, "points": []})
+    expect_refusal("no exit can be reached from junction")
+
+
+def check_many_phones(rng):
+    phones = [new_phone() for _ in range(50)]
+    started = time.monotonic()
+    for _ in range(40):
+        spots = [(rng.choice((-1, -2)), rng.randrange((SIDE - 1) * BLOCK), BLOCK * rng.randrange(SIDE))
+                 for _ in phones]
+        for index, phone in enumerate(phones):
+            phone.send(request(index, [(beacon, dbm - 12) for beacon, dbm in heard_at(*spots[index])]))
+        for index, phone in enumerate(phones):
+            floor, x, y = spots[index]
+            reply = struct.unpack(">4sIBbHIHHI", phone.recv(2000))
+            mark, request_id, status, got_floor, _, _, uncertainty, exit_id, walk = reply
+            assert (mark, request_id, status, got_floor, exit_id) == (b"LOC!", index, 0, floor, 9), reply
+            true_walk = 100 * (x + y) + (1000 if floor == -2 else 0)
+            assert abs(walk - true_walk) <= uncertainty, (reply, spots[index])
+    print(f"{2000 / (time.monotonic() - started):.0f} positions a second")
+
+
+def check_largest_request_and_flood():
+    heard = heard_at(-1, 100, 0)
+    faint = [(beacon_id(-2, column, row), -127) for column in range(23) for row in range(10)]
+    largest = request(1, heard + faint)
+    assert len(largest) == 1284
+    expected = ask(request(1, heard))
+    assert expected[8] == 0 and ask(largest) == expected
+
+    with new_phone() as flooder:
+        for _ in range(100_000):
+            flooder.send(largest)
+    started = time.monotonic()
+    assert ask(largest) == expected
+    print(f"answered {time.monotonic() - started:.2f} s after a flood")
+
+
+check_bad_surveys()
+save(large_survey())
+server = subprocess.Popen(COMMAND, stdout=subprocess.PIPE, text=True)
+try:
+    assert server.stdout.readline() == f"listening on 127.0.0.1:{PORT}\n"
+    expect_refusal("in use")
+    check_many_phones(random.Random(1))
+    check_largest_request_and_flood()
+    server.terminate()
+    assert server.wait(10) == 0
+finally:
+    server.kill()
