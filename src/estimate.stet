@@ -9,7 +9,7 @@ const confidence = 95
 const blend_radius = 1000
 
 // A vaguer position than this wouldn't help a shopper.
-pub const max_uncertainty = 2500
+const max_uncertainty = 2500
 pub type Uncertainty = Int where 0 <= it <= max_uncertainty
 
 // How likely a candidate is, where the best has `full_weight`.

@@ -6,7 +6,7 @@ import ./survey { Survey }
 import ./walkways { Place, WayOut }
 
 // One beacon is spent on the phone's gain and one on the place, which leaves two to confirm them.
-pub const min_beacons = 4
+const min_beacons = 4
 
 // Fainter beacons add little, and leaving them out bounds the work that one request can cause.
 const max_beacons = 20
@@ -20,6 +20,7 @@ data Match { point: Size, fit: Fit }
 
 pub fn locate(survey: Survey, heard: Pattern) -> Answer {
   claim if result is :located(position) { survey.walkways.contains(position.place) }
+  claim if result is :located(position) { is_near_a_point(position.place, survey) }
   claim (result == :cant_tell(:too_few_beacons))
     == (heard.signals.count(signal => survey.knows(signal.beacon)) < min_beacons)
 
@@ -31,13 +32,20 @@ pub fn locate(survey: Survey, heard: Pattern) -> Answer {
   if not is_convincing(winner.fit, evidence) { return :cant_tell(:no_match) }
 
   candidates = matches.filter_map(each => weigh(survey, each, winner.fit.cost))
-  best = candidates.max_by(each => each.weight) else panic("the winner has full weight")
+  best = weigh(survey, winner, winner.fit.cost) else panic("the winner has full weight")
   if not estimate.is_floor_clear(best, candidates) { return :cant_tell(:floor_unclear) }
 
   place = estimate.blend(best, candidates)
   uncertainty =
     estimate.uncertainty(survey.walkways, place, candidates) else return :cant_tell(:place_unclear)
   :located(Position { place, uncertainty, way_out: survey.walkways.nearest_exit(place) })
+}
+
+// Whether the surveyor stood within 10 m of the place, on the same corridor and so the same floor.
+spec fn is_near_a_point(place: Place, survey: Survey) -> Bool {
+  any point in survey.points {
+    point.place.corridor == place.corridor and (point.place.along - place.along).abs() <= 1000
+  }
 }
 
 // A point that heard one beacon too few can't be the answer, but it can still be a rival to it.
