@@ -4,12 +4,29 @@
 - SPEC.md gives no wire format and no survey format. README.md has the ones that were chosen.
 - SPEC.md doesn't say how little evidence is too little, and there's no survey of a real station to
   tune on. The thresholds have to be tried on one before shoppers rely on them.
+- Should there be a limit on how faint a phone may be? There's none, so that rule 4 is exact. But a
+  shopper on a floor that wasn't surveyed then sounds like a faint phone on the next floor, and may
+  be placed there. So every floor where the beacons can be heard has to be surveyed.
+- Are one-way escalators or step-free routes wanted? For now, everything can be walked both ways.
 
 ## Rules that must always hold
 1. I'm always shown on a walkway, never inside a shop or a wall.
 2. My position is never a blend of places on different floors.
 3. The order in which my phone lists the beacons never changes my answer.
-4. A phone that hears every beacon more faintly gets the same answer as mine.
-5. One beacon that has been moved doesn't send me somewhere else.
+4. A phone that hears the same beacons, each more faintly by the same amount, gets my answer.
+5. A beacon that disagrees with the rest can't outweigh them, however loud or faint it is.
 6. With too little evidence I'm told so, and never given a guess.
 7. No exit is a shorter walk from my reported position than the one that I'm given.
+
+## Other rules
+- Beacons that aren't in the survey are ignored. Of the others, the 20 loudest are used, and a tie
+  goes to the lower id.
+- A position needs four beacons that agree, at least three that agree for each that doesn't, and a
+  fit that's no worse overall than about 7 dB of noise and one moved beacon would explain.
+- The floor has to have 95% of the likelihood.
+- The uncertainty includes half the gap to the next survey point, or all of the way to a corridor's
+  end. So beside a long stretch that wasn't surveyed, the server can't tell.
+- Nobody is placed on stairs, or on a corridor that has no survey points.
+- If two exits are equally near, the choice is arbitrary, but always the same for one survey.
+- A survey with a repeated name or id, an unknown field, or no points is refused at the start.
+- Requests aren't logged, signed or encrypted, and anyone who can reach the port may ask.
