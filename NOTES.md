@@ -23,7 +23,8 @@
   goes to the lower id.
 - A position needs four beacons that agree, at least three that agree for each that doesn't, and a
   fit that's no worse overall than about 7 dB of noise and one moved beacon would explain.
-- The floor has to have 95% of the likelihood.
+- The floor has to have 95% of the likelihood. A point that's a quarter as likely as the best always
+  counts against the floor or in the uncertainty, however densely the best place was surveyed.
 - The uncertainty includes half the gap to the next survey point, or all of the way to a corridor's
   end. So beside a long stretch that wasn't surveyed, the server can't tell.
 - Nobody is placed on stairs, or on a corridor that has no survey points.

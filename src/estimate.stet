@@ -19,9 +19,15 @@ pub type Weight = Int where 1 <= it <= full_weight
 pub data Candidate { place: Place, reach: Along, weight: Weight }
 
 pub fn is_floor_clear(best: Candidate, candidates: [Candidate]) -> Bool {
-  on_floor = candidates.filter(each => each.place.corridor.floor == best.place.corridor.floor)
-  is_confident(on_floor.sum(each => each.weight), candidates.sum(each => each.weight))
+  elsewhere = candidates.filter(each => each.place.corridor.floor != best.place.corridor.floor)
+  total = candidates.sum(each => each.weight)
+  is_confident(total - elsewhere.sum(each => each.weight), total)
+    and not elsewhere.any(each => is_contender(each.weight, best.weight))
 }
+
+// A candidate that's this close to the best is never left out, whatever its share of the weight.
+// Otherwise a place with many survey points would outvote one that fits as well and has few.
+fn is_contender(weight: Weight, best: Weight) -> Bool { 4 * weight >= best }
 
 fn is_confident(weight: Int, total: Int) -> Bool { 100 * weight >= confidence * total }
 
@@ -74,19 +80,21 @@ proof fn near_is_on_floor(best: Candidate, candidates: [Candidate]) {
   if candidates.size > 0 { near_is_on_floor(best, candidates[..candidates.size - 1]) }
 }
 
-// The shortest walk from `place` that covers nearly all of the candidates' weight, along with the
-// stretches that those candidates stand for. Returns none if that's too far to be of use.
+// The shortest walk from `place` that covers every contender and nearly all of the weight, along
+// with the stretches that those candidates stand for. Returns none if that's too far to be of use.
 pub fn uncertainty(walkways: Walkways, place: Place, candidates: [Candidate]) -> Uncertainty? {
+  best = try candidates.map(each => each.weight).max()
   var reachable = List<(Int, Weight)>()
   for index, walk in walkways.walks(place, candidates.map(each => each.place)) {
     reachable.push(((walk else continue) + candidates[index].reach, candidates[index].weight))
   }
 
   total = candidates.sum(each => each.weight)
-  var covered = 0
+  var covered = 0, contenders_left = candidates.count(each => is_contender(each.weight, best))
   for (radius, weight) in reachable.sorted() {
     covered += weight
-    if is_confident(covered, total) { return Uncertainty.of(radius) }
+    if is_contender(weight, best) { contenders_left -= 1 }
+    if contenders_left == 0 and is_confident(covered, total) { return Uncertainty.of(radius) }
   }
 
   none

@@ -60,3 +60,13 @@ test "a rival that's too far to walk to leaves the place unclear" {
   expect uncertainty_with(at(3, 901, weight: 6)) is none
   expect uncertainty_with(at(4, 400, weight: 6)) is none
 }
+
+test "a place that was surveyed many times doesn't outvote one that fits nearly as well" {
+  best = at(1, 400, weight: 100)
+  crowd = List.filled(30, best)
+  expect not is_floor_clear(best, crowd + [at(3, 0, weight: 25)])
+  expect is_floor_clear(best, crowd + [at(3, 0, weight: 24)])
+  expect uncertainty(corner(), best.place, crowd + [at(1, 9000, weight: 25)]) is none
+  expect uncertainty(corner(), best.place, crowd + [at(4, 0, weight: 25)]) is none
+  expect uncertainty(corner(), best.place, crowd + [at(1, 9000, weight: 24)]) == 200
+}

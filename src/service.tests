@@ -67,3 +67,10 @@ test "the reply to what a point heard is on that point's floor, or is no positio
     else panic("no reply")
   expect reply[8] != 0 or i8.wrap(reply[9]) == if first.is_upstairs { 127 } else { -128 }
 }
+
+test "one point upstairs that sounds like nineteen downstairs leaves the floor unclear" {
+  upstairs = Stop { is_upstairs: true, along: 0, strengths: [none, none, -1, -1, -1, -1] }
+  survey = survey_of(1, List.filled(19, Stop { ..upstairs, is_upstairs: false }) + [upstairs])
+  expect respond(survey, phone.request(1, readings_of(upstairs.strengths)))
+    == phone.refusal(1, status: 4)
+}

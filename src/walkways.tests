@@ -3,8 +3,9 @@
 const small_plan = """
   \{
     "junctions": [
-      \{"name": "west", "floor": -1}, \{"name": "middle", "floor": -1}, \{"name": "east", "floor": -1},
-      \{"name": "below", "floor": -2}, \{"name": "end", "floor": -2}
+      \{"name": "west", "floor": -1}, \{"name": "middle", "floor": -1},
+      \{"name": "east", "floor": -1}, \{"name": "below", "floor": -2},
+      \{"name": "end", "floor": -2}
     ],
     "corridors": [
       \{"id": 1, "from": "west", "to": "middle", "length_cm": 10000},
