@@ -70,6 +70,12 @@ test "a beacon that has been moved closer is discounted" {
   expect ask(two_floors(), west[..4] + [(5, -40)]) == ask(two_floors(), west)
 }
 
+test "a stray faint reading in the survey doesn't count against its point" {
+  heard = west + [(6, -88), (7, -89)]
+  expect ask(two_floors(), heard) == "floor -1, 1000±500, exit 7 in 1000"
+  expect ask(survey_with([(1, 1000, west + [(9, -110)])]), heard) == ask(two_floors(), heard)
+}
+
 test "four beacons are enough, but only if they all agree" {
   expect ask(two_floors(), west[..each(0..4)]) == "too_few_beacons"
   expect ask(two_floors(), west[..4]) == ask(two_floors(), west)

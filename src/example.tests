@@ -1,0 +1,48 @@
+// Requests with one odd beacon, on the example survey.
+import json
+import ./locate { Answer, locate }
+import ./pattern { BeaconId, Dbm, Pattern, Reading }
+import ./survey { Survey, SurveyFile }
+import ./walkways { Along }
+
+const example: [u8] = embed "../example/survey.json"
+
+fn example_file() -> SurveyFile { json.decode<SurveyFile>(example) }
+
+fn answer(survey: Survey, heard: [(BeaconId, Dbm)]) -> Answer {
+  readings = heard.map(((beacon, dbm)) => Reading { beacon, dbm })
+  locate(survey, Pattern.of(readings) else panic("a repeated beacon"))
+}
+
+fn ask(heard: [(BeaconId, Dbm)]) -> Answer { answer(Survey.of(example_file()), heard) }
+
+// Within 3 m of a place on corridor 1, and with an uncertainty that covers it.
+fn expect_near(along: Along, found: Answer) {
+  expect found is :located(position)
+    and position.place.corridor.floor == -1
+    and position.place.corridor.id == 1
+    and (position.place.along - along).abs() <= min(300, position.uncertainty)
+}
+
+const at_15_m: List<(BeaconId, Dbm)> = [(101, -78), (102, -61), (103, -74), (104, -83), (107, -84)]
+const at_35_m: List<(BeaconId, Dbm)> = [(103, -72), (104, -65), (105, -79), (107, -75), (108, -81)]
+
+test "a beacon that's far fainter than the survey heard it doesn't move the shopper" {
+  expect_near(3500, ask(at_35_m + [(109, -105)]))
+  expect_near(1500, ask(at_15_m + [(105, -105)]))
+}
+
+test "a fainter phone gets the same answer, with a beacon that's far too faint" {
+  expect ask([(103, -84), (104, -77), (105, -91), (107, -87), (108, -93), (109, -117)])
+    == ask(at_35_m + [(109, -105)])
+}
+
+test "a beacon that the survey didn't hear there doesn't move the shopper, faint or loud" {
+  found = ask(at_15_m + [(201, each(-100, -127, -45))])
+  expect_near(1500, found)
+  expect found is :located(position) and position.way_out.exit == 1
+}
+
+test "a beacon that's far too faint doesn't make up the four that have to agree" {
+  expect ask(at_15_m[..3] + [(201, -100)]) == :cant_tell(:no_match)
+}
