@@ -1,8 +1,8 @@
 // Shoppers in a made-up station ask where they are, and their answers are compared with the truth.
 import random { Rng }
 import ./locate { locate }
-import ./pattern { Pattern, Reading }
-import ./station { Receiver, Spot, Station, spot_of }
+import ./pattern { Dbm, Pattern, Reading }
+import ./station { Receiver, Spot, Station, spot_of, unheard }
 
 const shoppers = 1000
 
@@ -14,9 +14,9 @@ data Tally {
   misled: Int = 0,  // on the wrong floor, or over 25 m out
 }
 
-fn tally(scan: fn(Station, Spot, edit Rng) -> List<Reading>) -> Tally {
+fn tally(scan: fn(Station, Spot, edit Rng) -> List<Reading>, stray: Dbm? = none) -> Tally {
   var rng = random.new(1), total = Tally {}
-  station = Station(edit rng)
+  station = Station(edit rng, stray)
   for _ in 0..shoppers {
     truth = station.random_place(edit rng)
     heard = Pattern.of(scan(station, spot_of(truth), edit rng)) else panic("a repeated beacon")
@@ -76,6 +76,31 @@ test "a beacon that has been moved since the survey is discounted" {
   })
 
   expect total.located >= 950 and total.misled <= 2
+  expect_trustworthy(total)
+}
+
+test "a beacon is discounted however loud or faint it is, and whether or not it belongs there" {
+  dbm: Dbm = each(-127, -110, -100, -30)
+  belongs = each(true, false)
+  total = tally((station, at, rng) => {
+    var heard = Receiver {}.scan(station.beacons, at, edit rng)
+    if belongs {
+      heard[rng.below(heard.size)].dbm = dbm
+    } else {
+      heard.push(Reading { beacon: unheard(station.beacons, heard, edit rng), dbm })
+    }
+
+    heard
+  })
+
+  expect total.located >= 950 and total.misled <= 2
+  expect_trustworthy(total)
+}
+
+test "stray readings in the survey are discounted, however loud or faint they are" {
+  stray: Dbm = each(-127, -110, -100, -30)
+  total = tally((station, at, rng) => Receiver {}.scan(station.beacons, at, edit rng), stray)
+  expect total.located >= 980 and total.misled == 0
   expect_trustworthy(total)
 }
 

@@ -1,4 +1,4 @@
-// Requests with one odd beacon, on the example survey.
+// Requests with odd beacons, on the example survey.
 import json
 import ./locate { Answer, locate }
 import ./pattern { BeaconId, Dbm, Pattern, Reading }
@@ -45,4 +45,33 @@ test "a beacon that the survey didn't hear there doesn't move the shopper, faint
 
 test "a beacon that's far too faint doesn't make up the four that have to agree" {
   expect ask(at_15_m[..3] + [(201, -100)]) == :cant_tell(:no_match)
+}
+
+test "two beacons in seven are too many to discount, faint or loud" {
+  dbm: Dbm = each(-127, -105, -30)
+  expect ask(at_35_m + [(106, dbm), (109, dbm)]) == :cant_tell(:no_match)
+}
+
+// A phone that missed a point's fainter beacons is the easiest to mislead.
+test "no beacon at any strength outweighs a point's five loudest" {
+  file = example_file()
+  survey = Survey.of(file)
+  point = each(0..file.points.size)
+  truth = survey.points[point].place
+  loudest = file.points[point].heard.sorted_by(((beacon, dbm)) => (-dbm, beacon))[..5]
+  beacons = Set.of(file.points.flat_map(entry => entry.heard.map(reading => reading.0)))
+  for beacon in beacons {
+    if loudest.any(reading => reading.0 == beacon) { continue }
+    for dbm in -127..=-1 {
+      found = answer(survey, loudest + [(beacon, dbm)])
+      if found is :located(position) {
+        expect position.place.corridor.floor == truth.corridor.floor
+        expect survey.walkways.walks(truth, [position.place])[0] is some(error)
+          and error <= position.uncertainty
+      } else {
+        // It's only near the others' strengths that a beacon can make a case for another place.
+        expect -100 < dbm < -30
+      }
+    }
+  }
 }

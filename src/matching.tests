@@ -36,3 +36,35 @@ test "noise is shared out among the beacons" {
 test "patterns with nothing in common don't fit at all" {
   expect fit_of([(6, -50)]) is none and fit_of([]) is none
 }
+
+type Usual = Int where -85 <= it <= -50
+type Noise = Int where -4 <= it <= 4
+type FarTooFaint = Int where -127 <= it <= -107
+data Heard { dbm: Usual, noise: Noise }
+type HeardAtPoint = List<Heard> where 4 <= it.size <= 19
+
+// The phone hears some of a point's beacons and misses others. Beacon 0 is the odd one, which the
+// survey may or may not have heard there.
+test "a beacon that's far too faint costs what one that's far too loud does" (
+  both: HeardAtPoint,
+  missed: List<Usual>,
+  odd_in_survey: Usual?,
+  faint: FarTooFaint,
+) {
+  var at_point = List<(BeaconId, Dbm)>(), heard = List<(BeaconId, Dbm)>()
+  if odd_in_survey is some(dbm) { at_point.push((0, dbm)) }
+  for index, dbm in missed { at_point.push((u32(100 + index), dbm)) }
+  for index, each in both {
+    at_point.push((u32(1 + index), each.dbm))
+    heard.push((u32(1 + index), each.dbm + each.noise))
+  }
+
+  point = pattern_of(at_point)
+  with_faint = fit(pattern_of(heard + [(0, faint)]), point) else panic("they share beacons")
+  with_loud = fit(pattern_of(heard + [(0, -1)]), point) else panic("they share beacons")
+
+  // If the fit is already too poor to use, one more beacon that disagrees needn't be discounted.
+  if with_loud.agreeing >= 3 * with_loud.disagreeing {
+    expect (with_faint.cost - with_loud.cost).abs() < 1e-9
+  }
+}

@@ -1,7 +1,7 @@
 // A made-up station with a model of its radio, which knows where each shopper really is. It has two
 // floors with the same grid of corridors, one right above the other.
 import random { Rng }
-import ./pattern { Dbm, Reading }
+import ./pattern { BeaconId, Dbm, Reading }
 import ./survey { PointEntry, Survey, SurveyFile }
 import ./walkways { CorridorEntry, ExitEntry, JunctionEntry, Place, Plan, StairsEntry }
 
@@ -61,7 +61,16 @@ pub fn Receiver.scan(self, beacons: [Spot], at: Spot, edit rng: Rng) -> List<Rea
   heard
 }
 
-pub fn Station.new(edit rng: Rng) -> Station {
+// One of the beacons that a scan lacks.
+pub fn unheard(beacons: [Spot], heard: [Reading], edit rng: Rng) -> BeaconId {
+  loop {
+    beacon = u32(rng.below(beacons.size))
+    if heard.all(reading => reading.beacon != beacon) { return beacon }
+  }
+}
+
+// With a `stray`, three survey points in ten have a false reading of that strength.
+pub fn Station.new(edit rng: Rng, stray: Dbm? = none) -> Station {
   per_floor = side * side
   var ends = List<(Int, Int)>()
   for junction in 0..2 * per_floor {
@@ -87,7 +96,11 @@ pub fn Station.new(edit rng: Rng) -> Station {
     })
 
     for along_cm in 0..=corridor_length by survey_spacing {
-      heard = surveyor.scan(beacons, between(from, to, along_cm), edit rng)
+      var heard = surveyor.scan(beacons, between(from, to, along_cm), edit rng)
+      if stray is some(dbm) and rng.chance(0.3) {
+        heard.push(Reading { beacon: unheard(beacons, heard, edit rng), dbm })
+      }
+
       points.push(PointEntry {
         corridor: u16(id),
         along_cm,
