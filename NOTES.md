@@ -14,7 +14,7 @@
 2. My position is never a blend of places on different floors.
 3. The order in which my phone lists the beacons never changes my answer.
 4. A phone that hears the same beacons, each more faintly by the same amount, gets my answer.
-5. A beacon that disagrees with the rest can't outweigh them, however loud or faint it is.
+5. One beacon that disagrees with the rest can't outweigh them, however loud or faint it is.
 6. With too little evidence I'm told so, and never given a guess.
 7. No exit is a shorter walk from my reported position than the one that I'm given.
 
@@ -23,6 +23,11 @@
   goes to the lower id.
 - A position needs four beacons that agree, at least three that agree for each that doesn't, and a
   fit that's no worse overall than about 7 dB of noise and one moved beacon would explain.
+- A beacon that's far too faint disagrees, as one that's far too loud does. If the survey didn't
+  hear it at a point, it's too faint there when it's over 13 dB below both the point's faintest
+  reading and the bulk of the phone's own, so a phone may hear more keenly than the surveyor did.
+- A stray faint reading, from a phone or in the survey, isn't taken as a sign that every louder
+  beacon should have been heard.
 - The floor has to have 95% of the likelihood. A point that's a quarter as likely as the best always
   counts against the floor or in the uncertainty, however densely the best place was surveyed.
 - The uncertainty includes half the gap to the next survey point, or all of the way to a corridor's

@@ -16,7 +16,7 @@ Then play a phone, from another terminal. The second one hears everything 12 dB 
     $ example/ask.py 127.0.0.1 9000 101=-78 102=-61
     can't tell: too few known beacons
 
-The server exits with 0 on SIGTERM, 2 if it can't start, and 1 if its socket fails. With 61 km of corridors and 13,680 survey points, it gave over 10,000 positions a second on one core, in 20 MB.
+The server exits with 0 on SIGTERM, 2 if it can't start, and 1 if its socket fails. With 61 km of corridors and 13,680 survey points, it gave over 10,000 positions a second on one core, in 21 MB.
 
 ## The protocol
 A request is one datagram, and so is its reply. Numbers are big-endian, and distances are in centimetres. A phone that gets no reply asks again.
@@ -60,7 +60,7 @@ It's a JSON file like [example/survey.json](example/survey.json), which is made 
 - `points` each have a `corridor`, an `along_cm`, and the `[beacon, dBm]` pairs that were `heard` there. Survey every corridor from end to end, about every 5 m.
 
 ## How it works
-Strengths are only compared with each other, so a phone's faintness cancels out. Each survey point is scored on how well it fits, and a beacon that's over 13 dB out of line with the rest costs the same however far out it is. The best point is averaged with its neighbours on the same corridor. All the other likely points, on any floor, go into the uncertainty or the decision that it can't tell.
+Strengths are only compared with each other, so a phone's faintness cancels out. Each survey point is scored on how well it fits, and a beacon that's over 13 dB out of line with the rest costs the same however far out it is, loud or faint. A point also pays for a beacon that only one side heard, if the other should have heard it too. That's judged from the faintest readings on each side, leaving out any strays. The best point is averaged with its neighbours on the same corridor. All the other likely points, on any floor, go into the uncertainty or the decision that it can't tell.
 
 ## What's proved
 These hold for every survey that loads and every datagram. They're about the replies that are made, and don't say that a request can't panic.
@@ -74,8 +74,9 @@ These hold for every survey that loads and every datagram. They're about the rep
 ## What's only tested
 - Reading a request's readings, and reading the survey.
 - The nearest exit and other walking distances, against a plain version on generated plans.
+- That a beacon that's far too loud or far too faint is discounted. This is tried on generated patterns, in the simulated station, and by adding each beacon at each strength to the five loudest of each point in the example survey. A beacon whose wrong strength happens to fit another place can still mislead.
 - The other reasons for not telling, and that odd surveys and requests cause no panic. A panic would end only that request.
-- Accuracy, in a simulated station of two floors with 4 dB of noise, and not in a real one. Each row is 1,000 shoppers, and "misled" means on the wrong floor or over 25 m out. In the first four rows, the truth is within the uncertainty for at least 95% of those who are located.
+- Accuracy, in a simulated station of two floors with 4 dB of noise, and not in a real one. Each row is 1,000 shoppers, and "misled" means on the wrong floor or over 25 m out. In all but the last row, the truth is within the uncertainty for at least 95% of those who are located.
 
 | Case | Located | Misled |
 |-|-|-|
@@ -83,4 +84,6 @@ These hold for every survey that loads and every datagram. They're about the rep
 | A phone that's 10 dB fainter | 850 or more | 0 |
 | A phone that's 15 dB fainter, and seldom hears four beacons | 300 or more | 0 |
 | A beacon has been moved to or from the shopper's spot | 950 or more | at most 2 |
+| A beacon is far too faint, at -100, -110 or -127 dBm, whether or not it belongs there | 950 or more | at most 2 |
+| Three survey points in ten have a stray reading that's as faint | 980 or more | 0 |
 | The right beacons, with random strengths | at most 20 | |

@@ -20,32 +20,68 @@ pub data Fit {
 
 type Comparison = both(heard: Level, surveyed: Level) | only_heard(Level) | only_surveyed(Level)
 
+// A beacon that the phone heard, and by how many dB it's out of line with the survey point.
+data Deviation { level: Level, error: F64, is_surveyed: Bool }
+
 // Returns none if the patterns have no beacon in common.
 pub fn fit(heard: Pattern, surveyed: Pattern) -> Fit? {
   comparisons = compare(heard, surveyed)
   gain = try estimate_gain(comparisons)
 
-  var total = Fit { cost: 0.0, agreeing: 0, disagreeing: 0 }
+  // A beacon that the survey lacks should be about at the surveyor's limit. But a phone may hear
+  // more keenly, so the beacon is too faint only if it trails the phone's other beacons as well.
+  loudest_unsurveyed = F64(surveyor_limit(surveyed)) + gain
+  faintest_unsurveyed = min(gain, F64(heard.limits.last() else panic("0 is always a limit")))
+
+  var deviations = List<Deviation>(), missed = List<F64>()
+  deviations.reserve(heard.signals.size)
+  missed.reserve(surveyed.signals.size)
   for comparison in comparisons {
-    // A beacon that's missing from a pattern was at most as loud as its faintest, which is level 0.
     match comparison {
       :both(level, expected) => {
         error = (F64(level - expected) - gain).abs()
-        total.cost += cost(error, tolerance)
-        if error <= tolerance { total.agreeing += 1 } else { total.disagreeing += 1 }
+        deviations.push(Deviation { level, error, is_surveyed: true })
       }
       :only_heard(level) => {
         // Ordinary noise is the least that it costs, or a point would gain by not knowing a beacon.
-        error = max(F64(level) - gain, noise)
-        total.cost += cost(error, tolerance)
-        if error > tolerance { total.disagreeing += 1 }
+        error = max(F64(level) - loudest_unsurveyed, faintest_unsurveyed - F64(level))
+        deviations.push(Deviation { level, error: max(error, noise), is_surveyed: false })
       }
-      :only_surveyed(expected) =>
-        total.cost += cost(max(F64(expected) + gain, 0.0), silence_tolerance)
+      :only_surveyed(expected) => missed.push(F64(expected) + gain)
     }
   }
 
+  // A very faint beacon shows either that the phone should have heard more, or that the beacon is
+  // wrong. The cheaper of the two counts, so it never costs more than any other that disagrees.
+  heard.limits.map(limit => fit_with_limit(limit, deviations, missed)).min_by(each => each.cost)
+}
+
+// The fit if the phone's hearing runs out at `limit`, so that any fainter beacon disagrees.
+// `missed` has the levels at which it should have heard the beacons that only the survey has.
+fn fit_with_limit(limit: Level, deviations: [Deviation], missed: [F64]) -> Fit {
+  var total = Fit { cost: 0.0, agreeing: 0, disagreeing: 0 }
+  for deviation in deviations {
+    error = if deviation.level < limit { F64.infinity() } else { deviation.error }
+    total.cost += cost(error, tolerance)
+    if error > tolerance {
+      total.disagreeing += 1
+    } else if deviation.is_surveyed {
+      total.agreeing += 1
+    }
+  }
+
+  total.cost += missed.sum(level => cost(max(level - F64(limit), 0.0), silence_tolerance))
   total
+}
+
+// Where the surveyor's hearing ran out. Readings that trail the rest by more than noise are passed
+// over at no cost, since a stray in the survey says nothing about where the phone is.
+fn surveyor_limit(surveyed: Pattern) -> Level {
+  for i in reverse 1..surveyed.limits.size {
+    if F64(surveyed.limits[i] - surveyed.limits[i - 1]) > noise { return surveyed.limits[i] }
+  }
+
+  0
 }
 
 // The most that a true place should cost: one beacon that disagrees, and twice the usual cost for
@@ -59,6 +95,7 @@ fn cost(error: F64, limit: F64) -> F64 { (min(error, limit) / noise).powi(2) / 2
 // Merges the two patterns, which are both in order of their beacons.
 fn compare(heard: Pattern, surveyed: Pattern) -> List<Comparison> {
   var comparisons = List<Comparison>(), rest = surveyed.signals[..]
+  comparisons.reserve(heard.signals.size + surveyed.signals.size)
   for signal in heard.signals {
     while rest.first() is some(skipped) and skipped.beacon < signal.beacon {
       comparisons.push(:only_surveyed(skipped.level))

@@ -18,10 +18,21 @@ test "a beacon that disagrees costs the same however far out it is" {
     == Fit { cost: cost(tolerance, tolerance), agreeing: 4, disagreeing: 1 }
 }
 
-test "a beacon that wasn't heard in the survey disagrees only if it's loud" {
+test "a beacon that wasn't heard in the survey disagrees only if it's loud or far too faint" {
   expect fit_of(surveyed + [(0, -92)]) == Fit { cost: 0.5, agreeing: 5, disagreeing: 0 }
-  expect fit_of(surveyed + [(6, -55)])
+  expect fit_of(surveyed + [(6, each(-55, -104))])
     == Fit { cost: cost(tolerance, tolerance), agreeing: 5, disagreeing: 1 }
+}
+
+test "a phone that hears more keenly than the surveyor doesn't disagree" {
+  beyond: List<(BeaconId, Dbm)> = [(6, -96), (7, -102), (8, -104), (9, -105), (10, -106)]
+  expect fit_of(surveyed + beyond) == Fit { cost: 2.5, agreeing: 5, disagreeing: 0 }
+}
+
+test "faint beacons that the survey bears out agree, however far they trail the rest" {
+  point: List<(BeaconId, Dbm)> = [(1, -50), (2, -55), (3, -60), (4, -65), (5, -90)]
+  expect fit(pattern_of(point + [(6, -91), (7, -92)]), pattern_of(point))
+    == Fit { cost: 1.0, agreeing: 5, disagreeing: 0 }
 }
 
 test "a loud beacon's silence costs something, but isn't a disagreement" {

@@ -13,19 +13,41 @@ pub type Level = Int where 0 <= it <= 126
 
 pub data Signal { beacon: BeaconId, level: Level }
 
-// The signals are in order of their beacons' ids, and no beacon appears twice.
-pub type Pattern { pub readonly signals: List<Signal> }
+pub type Pattern {
+  pub readonly signals: List<Signal>,  // in order of their beacons' ids, with no beacon twice
+  pub readonly limits: List<Level>,    // where hearing may have run out, in rising order
+}
+
+fn Pattern.new(take signals: List<Signal>) -> Pattern {
+  Pattern { limits: possible_limits(signals), signals }
+}
+
+// A gap of more dB than this sets the signals below it apart from the rest.
+const wide_gap = 10
+
+// Hearing usually runs out at level 0, but the faintest signals may be strays. Those can be the
+// faintest quarter, or any minority that's below a wide gap.
+fn possible_limits(signals: [Signal]) -> List<Level> {
+  levels = signals.map(signal => signal.level).sorted()
+  var limits: List<Level> = [0]
+  for strays in 1..levels.size.ceil_div(2) {
+    gap = levels[strays] - levels[strays - 1]
+    if gap > wide_gap or (gap > 0 and strays <= levels.size / 4) { limits.push(levels[strays]) }
+  }
+
+  limits
+}
 
 // Returns none if a beacon is listed twice.
 pub fn Pattern.of(readings: [Reading]) -> Pattern? {
-  faintest = readings.map(reading => reading.dbm).min() else return Pattern { signals: [] }
+  faintest = readings.map(reading => reading.dbm).min() else return Pattern([])
   var signals = readings.map(reading => above(faintest, reading))
   signals.sort_by_int(sort_key)
   for i in 1..signals.size {
     if signals[i - 1].beacon == signals[i].beacon { return none }
   }
 
-  Pattern { signals }
+  Pattern(signals)
 }
 
 fn above(faintest: Dbm, reading: Reading) -> Signal {
@@ -41,15 +63,17 @@ pub fn Pattern.loudest(self, count: Size, is_wanted: fn(BeaconId) -> Bool) -> Pa
   var kept = @signals.filter(signal => is_wanted(signal.beacon))
   kept.sort_by_int(signal => -signal.level)
   kept.truncate(count)
-  faintest = kept.last()?.level else return Pattern { signals: [] }
+  faintest = kept.last()?.level else return Pattern([])
   kept.sort_by_int(sort_key)
-  Pattern { signals: kept.map(signal => Signal { ..signal, level: signal.level - faintest }) }
+  Pattern(kept.map(signal => Signal { ..signal, level: signal.level - faintest }))
 }
 
 pub proof fn order_is_ignored(a: [Reading], b: [Reading]) {
   require is_permutation(a, b)
 
   claim Pattern.of(a) == Pattern.of(b)
+
+  prove a.map(reading => reading.dbm).min() == b.map(reading => reading.dbm).min()
 }
 
 // Whether `faint` has the beacons of `loud`, each weaker by the same number of dB.

@@ -21,3 +21,17 @@ test "the loudest wanted beacons make a pattern of their own" {
   expect all.loudest(5, _ => true) == all
   expect all.loudest(5, _ => false).signals.is_empty()
 }
+
+fn limits_of(strengths: [Dbm]) -> List<Level>? {
+  readings = List.filled_by(strengths.size, i => Reading { beacon: u32(i), dbm: strengths[i] })
+  Pattern.of(readings)?.limits
+}
+
+test "hearing may run out above the faintest quarter, or above a minority that's set apart" {
+  expect limits_of([]) == [0]
+  expect limits_of([-90, -90, -80, -70]) == [0]
+  expect limits_of([-90, -88, -85, -84, -80, -70, -60, -50]) == [0, 2, 5]
+  expect limits_of([-90, -88, -78, -70, -60]) == [0, 2]
+  expect limits_of([-90, -88, -77, -70, -60]) == [0, 2, 13]
+  expect limits_of([-90, -88, -70, -60]) == [0, 2]
+}
