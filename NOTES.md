@@ -1,13 +1,7 @@
 # Notes
 
 ## Open questions
-- SPEC.md gives no wire format and no survey format. README.md has the ones that were chosen.
-- SPEC.md doesn't say how little evidence is too little, and there's no survey of a real station to
-  tune on. The thresholds have to be tried on one before shoppers rely on them.
-- Should there be a limit on how faint a phone may be? There's none, so that rule 4 is exact. But a
-  shopper on a floor that wasn't surveyed then sounds like a faint phone on the next floor, and may
-  be placed there. So every floor where the beacons can be heard has to be surveyed.
-- Are one-way escalators or step-free routes wanted? For now, everything can be walked both ways.
+None.
 
 ## Rules that must always hold
 1. I'm always shown on a walkway, never inside a shop or a wall.
@@ -19,6 +13,7 @@
 7. No exit is a shorter walk from my reported position than the one that I'm given.
 
 ## Other rules
+- The thresholds below are provisional until there's a survey of a real station to try them on.
 - Beacons that aren't in the survey are ignored. Of the others, the 20 loudest are used, and a tie
   goes to the lower id.
 - A position needs four beacons that agree, at least three that agree for each that doesn't, and a

@@ -55,9 +55,11 @@ A datagram that doesn't begin with `LOC?`, or isn't 9 to 1,284 bytes long, gets 
 It's a JSON file like [example/survey.json](example/survey.json), which is made up. It's read once, at the start.
 - `walkways.junctions` each have a `name` and a `floor`.
 - `walkways.corridors` each have an `id`, and run `from` one junction `to` another on the same floor, for a `length_cm` of up to 10 km.
-- `walkways.stairs` are the same, but have no id and may change floors. List lifts and escalators there too.
+- `walkways.stairs` are the same, but have no id and may change floors. List lifts and escalators there too. Everything can be walked both ways.
 - `walkways.exits` each have an `id`, and are `at` a junction. Every junction needs a way to one.
 - `points` each have a `corridor`, an `along_cm`, and the `[beacon, dBm]` pairs that were `heard` there. Survey every corridor from end to end, about every 5 m.
+
+Every floor and corridor in earshot of the beacons must be surveyed. There's no limit on how faint a phone may be, so a shopper somewhere that wasn't surveyed can sound like a faint phone somewhere that was. They may be told that the server can't tell, or they may be placed on the wrong corridor or floor, with an uncertainty that doesn't cover where they are and an exit that isn't their nearest.
 
 ## How it works
 Strengths are only compared with each other, so a phone's faintness cancels out. Each survey point is scored on how well it fits, and a beacon that's over 13 dB out of line with the rest costs the same however far out it is, loud or faint. A point also pays for a beacon that only one side heard, if the other should have heard it too. That's judged from the faintest readings on each side, leaving out any strays. The best point is averaged with its neighbours on the same corridor. All the other likely points, on any floor, go into the uncertainty or the decision that it can't tell.
