@@ -94,3 +94,42 @@ test "two floors that sound alike leave the floor unclear" {
 test "two distant places that sound alike leave the place unclear" {
   expect ask(survey_with([(1, 0, west), (1, 4000, west)]), west) == "place_unclear"
 }
+
+// Beacons 1 to `count`, each 1 dB fainter than the one before.
+fn fading(count: Size) -> List<(BeaconId, Dbm)> {
+  List.filled_by(count, i => (u32(1 + i), Dbm(-60 - i)))
+}
+
+// The same beacons, with the first few far too loud.
+fn with_moved(moved: Size, heard: [(BeaconId, Dbm)]) -> List<(BeaconId, Dbm)> {
+  heard[..moved].map(((beacon, _)) => (beacon, Dbm(-20))) + heard[moved..]
+}
+
+const at_10_m = "floor -1, 1000±500, exit 7 in 1000"
+
+test "three beacons have to agree for each that doesn't" {
+  (agreeing, moved) = each((4, 1), (6, 2), (9, 3), (12, 4), (15, 5))
+  surveyed = fading(agreeing + moved)
+  survey = survey_with([(1, 1000, surveyed)])
+  expect ask(survey, with_moved(moved, surveyed)) == at_10_m
+  expect ask(survey, with_moved(moved, surveyed[..surveyed.size - 1])) == "no_match"
+}
+
+// Of the 19 loudest, 14 agree and 5 don't. So there's a position only if one more is used, and it's
+// the one that agrees.
+test "the 20th loudest known beacon is used and the 21st isn't, and a tie goes to the lower id" {
+  (good, bad) = each((u32(30), u32(31)), (u32(31), u32(30)))
+  survey = survey_with([(1, 1000, fading(19) + [(good, -85), (bad, -60)])])
+  strangers: List<(BeaconId, Dbm)> = [(0, -10), (99, -10)]
+  loudest = with_moved(5, fading(19)) + strangers[..each(0, 2)]
+  expect ask(survey, loudest + [(good, -85), (bad, each(-86, -127))]) == at_10_m
+  expect ask(survey, loudest + [(good, -85), (bad, -84)]) == "no_match"
+  expect ask(survey, loudest + [(good, -85), (bad, -85)])
+    == if good < bad { at_10_m } else { "no_match" }
+}
+
+test "beacons that each agree can still fit too poorly overall" {
+  survey = survey_with([(1, 1000, [(1, -60), (2, -60), (3, -60), (4, -60)])])
+  expect ask(survey, [(1, -47), (2, -60), (3, -60), (4, -72)]) == at_10_m
+  expect ask(survey, [(1, -47), (2, -60), (3, -60), (4, -73)]) == "no_match"
+}
