@@ -3,6 +3,7 @@ import random { Rng }
 import ./locate { locate }
 import ./pattern { Dbm, Pattern, Reading }
 import ./station { Receiver, Spot, Station, spot_of, unheard }
+import ./walkways { Place }
 
 const shoppers = 1000
 
@@ -112,4 +113,22 @@ test "strengths that are random are seldom given a position" {
   })
 
   expect total.located <= 20
+}
+
+// Their phones hear enough beacons to match a point on another corridor, but none on their own.
+test "shoppers where the surveyor heard few beacons aren't placed somewhere else" {
+  var rng = random.new(1), located = 0, outside_uncertainty = 0
+  station = Station(edit rng, sparse: each(1, 2, 3))
+  corridor = station.survey.walkways.corridors.get(0) else panic("there are corridors")
+  for _ in 0..shoppers {
+    truth = Place(corridor, rng.between(0, corridor.length))
+    readings = Receiver {}.scan(station.beacons, spot_of(truth), edit rng)
+    heard = Pattern.of(readings) else panic("a repeated beacon")
+    :located(position) = locate(station.survey, heard) else continue
+    error = station.survey.walkways.walks(truth, [position.place])[0] else panic("it's all joined")
+    located += 1
+    if error > position.uncertainty { outside_uncertainty += 1 }
+  }
+
+  expect 100 * outside_uncertainty <= 5 * located
 }

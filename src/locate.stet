@@ -48,9 +48,9 @@ spec fn is_near_a_point(place: Place, survey: Survey) -> Bool {
   }
 }
 
-// A point that heard one beacon too few can't be the answer, but it can still be a rival to it.
+// A point that heard too few of the beacons can't be the answer, but it can still be a rival to it.
 fn match_points(survey: Survey, evidence: Pattern) -> List<Match> {
-  survey.points_sharing(evidence, min_beacons - 1).map(point => {
+  survey.points_sharing(evidence).map(point => {
     fit = matching.fit(evidence, survey.points[point].pattern) else panic("they share beacons")
     Match { point, fit }
   })

@@ -133,3 +133,17 @@ test "beacons that each agree can still fit too poorly overall" {
   expect ask(survey, [(1, -47), (2, -60), (3, -60), (4, -72)]) == at_10_m
   expect ask(survey, [(1, -47), (2, -60), (3, -60), (4, -73)]) == "no_match"
 }
+
+test "a point where the surveyor heard only a beacon or two is still a rival" {
+  heard: List<(BeaconId, Dbm)> = [(1, -50), (2, -60), (3, -66), (4, -68)]
+  roughly: List<(BeaconId, Dbm)> = [(1, -56), (2, -55), (3, -61), (4, -74)]
+  expect ask(survey_with([(1, 1000, roughly)]), heard) == at_10_m
+
+  // The point downstairs fits better, though it has too few beacons to be the answer.
+  sparse = copy heard[..each(1, 2, 3)]
+  expect ask(survey_with([(1, 1000, roughly), (2, 3000, sparse)]), heard) == "no_match"
+
+  // It fits less well than an exact match, but is over a twentieth as likely.
+  expect ask(survey_with([(1, 1000, heard), (2, 3000, sparse)]), heard) == "floor_unclear"
+  expect ask(survey_with([(1, 0, heard), (1, 4000, sparse)]), heard) == "place_unclear"
+}

@@ -69,8 +69,9 @@ pub fn unheard(beacons: [Spot], heard: [Reading], edit rng: Rng) -> BeaconId {
   }
 }
 
-// With a `stray`, three survey points in ten have a false reading of that strength.
-pub fn Station.new(edit rng: Rng, stray: Dbm? = none) -> Station {
+// With a `stray`, three survey points in ten have a false reading of that strength. With `sparse`,
+// the surveyor heard only that many beacons at each point of corridor 0.
+pub fn Station.new(edit rng: Rng, stray: Dbm? = none, sparse: Size? = none) -> Station {
   per_floor = side * side
   var ends = List<(Int, Int)>()
   for junction in 0..2 * per_floor {
@@ -97,6 +98,7 @@ pub fn Station.new(edit rng: Rng, stray: Dbm? = none) -> Station {
 
     for along_cm in 0..=corridor_length by survey_spacing {
       var heard = surveyor.scan(beacons, between(from, to, along_cm), edit rng)
+      if id == 0 and sparse is some(count) { heard = copy heard.sorted_by(it => -it.dbm)[..count] }
       if stray is some(dbm) and rng.chance(0.3) {
         heard.push(Reading { beacon: unheard(beacons, heard, edit rng), dbm })
       }

@@ -74,12 +74,12 @@ fn index_by_beacon(points: [Point]) -> Map<BeaconId, List<Size>> {
 
 pub fn Survey.knows(self, beacon: BeaconId) -> Bool { @heard_at.has(beacon) }
 
-// Returns the positions in `points` of those that heard at least `count` of a pattern's beacons.
-pub fn Survey.points_sharing(self, pattern: Pattern, count: Int) -> List<Size> {
-  var shared = Map<Size, Int>()
+// Returns the positions in `points` of those that heard any of a pattern's beacons.
+pub fn Survey.points_sharing(self, pattern: Pattern) -> List<Size> {
+  var sharing = Set<Size>()
   for signal in pattern.signals {
-    for index in @heard_at.get(signal.beacon) else continue { shared.increment(index) }
+    for index in @heard_at.get(signal.beacon) else continue { _ = sharing.add(index) }
   }
 
-  shared.filter_map((index, beacons) => if beacons >= count { index } else { none })
+  sharing.keys()
 }

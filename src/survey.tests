@@ -22,10 +22,9 @@ test "a point reaches halfway to its neighbours, or to the corridor's end" {
 
 test "points are found by the beacons that they share with a pattern" {
   survey = survey_of([point(0, [1, 2, 3]), point(500, [2, 3, 4]), point(3000, [4, 5])])
-  heard = survey.points[1].pattern
-  expect survey.points_sharing(heard, 1).sorted() == [0, 1, 2]
-  expect survey.points_sharing(heard, 2).sorted() == [0, 1]
-  expect survey.points_sharing(heard, 3) == [1]
+  expect survey.points_sharing(survey.points[0].pattern).sorted() == [0, 1]
+  expect survey.points_sharing(survey.points[1].pattern).sorted() == [0, 1, 2]
+  expect survey.points_sharing(survey.points[2].pattern).sorted() == [1, 2]
   expect survey.knows(5) and not survey.knows(6)
 }
 
