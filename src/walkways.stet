@@ -174,6 +174,9 @@ pub fn Walkways.walks(self, start: Place, places: [Place]) -> List<Int?> {
   })
 
   for (first_junction, walk_out) in start.ends() {
+    // The search is costly, and can't help if every place is nearer than the junction is.
+    if walks.all(walk => walk is some(known) and known <= walk_out) { continue }
+
     // allow(slow-guard): The loop checks a list of one junction.
     paths = @network.shortest_paths([first_junction], @lengths)
     for index, place in places {

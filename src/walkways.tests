@@ -150,6 +150,7 @@ test "a walk between two places is the shortest there is" (
       by_from = to_junctions[passage.from] + end.along
       by_to = to_junctions[passage.to] + passage.length - end.along
       expect walk == min(direct, min(by_from, by_to))
+      expect walkways.walks(start, [end]) == [walk]  // Alone, it may need no search.
     }
   }
 }
