@@ -38,7 +38,8 @@ fn possible_limits(signals: [Signal]) -> List<Level> {
   limits
 }
 
-// Returns none if a beacon is listed twice.
+// Returns none if a beacon is listed twice. Its claims are in the lemmas below, since one here
+// would hide its code from them.
 pub fn Pattern.of(readings: [Reading]) -> Pattern? {
   faintest = readings.map(reading => reading.dbm).min() else return Pattern([])
   var signals = readings.map(reading => above(faintest, reading))
@@ -66,6 +67,16 @@ pub fn Pattern.loudest(self, count: Size, is_wanted: fn(BeaconId) -> Bool) -> Pa
   faintest = kept.last()?.level else return Pattern([])
   kept.sort_by_int(sort_key)
   Pattern(kept.map(signal => Signal { ..signal, level: signal.level - faintest }))
+}
+
+pub spec fn has_no_repeats(readings: [Reading]) -> Bool {
+  every i in 0..readings.size {
+    every j in 0..i { readings[j].beacon != readings[i].beacon }
+  }
+}
+
+pub proof fn only_repeats_are_refused(readings: [Reading]) {
+  claim (Pattern.of(readings) is not none) == has_no_repeats(readings)
 }
 
 pub proof fn order_is_ignored(a: [Reading], b: [Reading]) {

@@ -1,22 +1,31 @@
 // The whole service, as a function from one datagram to another.
 import ./locate { locate }
-import ./pattern { Pattern, is_fainter_by }
+import ./pattern { Pattern, has_no_repeats, is_fainter_by }
 import ./survey { Survey }
-import ./wire
+import ./wire { is_readable, is_reply_to, is_request, listed }
 
 // Returns none for a datagram that should get no reply.
 pub fn respond(survey: Survey, datagram: [u8]) -> List<u8>? uses nothing {
+  claim (result is not none) == is_request(datagram)
+  claim if result is some(reply) { is_reply_to(datagram, reply) }
+  claim if result is some(reply) { (reply[8] == 1) == not is_well_formed(datagram) }
+
   // A sender's address can be forged, so a larger reply could be used to flood someone else.
   claim if result is some(reply) { reply.size <= datagram.size }
   claim if result is some(reply) and reply[8] == 0 { names_a_walkway(reply, survey) }
 
   id = try wire.request_id(datagram)
   readings = wire.readings(datagram) else return wire.bad_request(id)
+  proof pattern.only_repeats_are_refused(readings)
   heard = Pattern.of(readings) else return wire.bad_request(id)
   match locate(survey, heard) {
     :located(position) => wire.located(id, position)
     :cant_tell(doubt) => wire.cant_tell(id, doubt)
   }
+}
+
+spec fn is_well_formed(request: [u8]) -> Bool {
+  is_readable(request) and has_no_repeats(listed(request))
 }
 
 // Whether a reply's corridor exists, is on the reply's floor, and is long enough for its place.
@@ -30,10 +39,8 @@ spec fn names_a_walkway(reply: [u8], survey: Survey) -> Bool {
 }
 
 pub proof fn reordering_never_changes_the_reply(survey: Survey, a: [u8], b: [u8]) {
-  require wire.request_id(a) == wire.request_id(b)
-  require wire.readings(a) is some(first)
-    and wire.readings(b) is some(second)
-    and is_permutation(first, second)
+  require is_readable(a), is_readable(b), a[..8] == b[..8]
+  require is_permutation(listed(a), listed(b))
 
   claim respond(survey, a) == respond(survey, b)
 
@@ -43,10 +50,8 @@ pub proof fn reordering_never_changes_the_reply(survey: Survey, a: [u8], b: [u8]
 }
 
 pub proof fn a_fainter_phone_gets_the_same_reply(survey: Survey, a: [u8], b: [u8], loss: Int) {
-  require wire.request_id(a) == wire.request_id(b)
-  require wire.readings(a) is some(faint)
-    and wire.readings(b) is some(loud)
-    and is_fainter_by(loss, faint, loud)
+  require is_readable(a), is_readable(b), a[..8] == b[..8]
+  require is_fainter_by(loss, listed(a), listed(b))
 
   claim respond(survey, a) == respond(survey, b)
 

@@ -11,8 +11,36 @@ const header_size = 9
 const reading_size = 5
 pub const max_request_size = header_size + 255 * reading_size
 
+// The spec functions here restate README.md's tables with its numbers, so that the claims share no
+// slip with the code.
+pub spec fn is_request(datagram: [u8]) -> Bool { datagram.size >= 9 and datagram[..4] == "LOC?" }
+
+// Whether the size matches the count, and each strength is from -127 to -1.
+pub spec fn is_readable(request: [u8]) -> Bool {
+  request.size >= 9
+    and request.size == 9 + 5 * Int(request[8])
+    and every i in 0..Int(request[8]) { request[13 + 5 * i] >= 129 }
+}
+
+// The readings that a request's bytes spell out, in its order.
+pub spec fn listed(request: [u8]) -> [Reading] {
+  if not is_readable(request) { return [] }
+  range_list(0, Int(request[8])).map(i => Reading {
+    beacon: request.be32(9 + 5 * i) else 0,
+    dbm: Dbm.of(Int(request[13 + 5 * i]) - 256) else -1,
+  })
+}
+
+// Whether a reply has its mark, and then the id of the request.
+pub spec fn is_reply_to(request: [u8], reply: [u8]) -> Bool {
+  reply.size >= 9 and reply[..4] == "LOC!" and reply.be32(4) == request.be32(4)
+}
+
 // Returns none if the datagram isn't a request at all.
 pub fn request_id(datagram: [u8]) -> u32? {
+  claim (result is not none) == is_request(datagram)
+  claim if result is some(id) { datagram.be32(4) == id }
+
   if datagram.size < header_size or not datagram.starts_with(request_mark) { return none }
   datagram.be32(4)
 }
@@ -20,6 +48,8 @@ pub fn request_id(datagram: [u8]) -> u32? {
 // Returns none if the count doesn't match the size, or a strength is out of range.
 pub fn readings(request: [u8]) -> List<Reading>? {
   claim if result is some(heard) { request.size == header_size + heard.size * reading_size }
+  claim (result is not none) == is_readable(request)
+  claim if result is some(heard) { heard == listed(request) }
 
   count = Int(try request.get(header_size - 1))
   if request.size != header_size + count * reading_size { return none }
