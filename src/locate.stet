@@ -22,7 +22,7 @@ pub fn locate(survey: Survey, heard: Pattern) -> Answer {
   claim if result is :located(position) { survey.walkways.contains(position.place) }
   claim if result is :located(position) { is_near_a_point(position.place, survey) }
   claim (result == :cant_tell(:too_few_beacons))
-    == (heard.signals.count(signal => survey.knows(signal.beacon)) < min_beacons)
+    == (heard.signals.count(signal => survey.has(signal.beacon)) < 4)
 
   evidence = heard.loudest(max_beacons, beacon => survey.knows(beacon))
   if evidence.signals.size < min_beacons { return :cant_tell(:too_few_beacons) }

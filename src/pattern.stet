@@ -18,6 +18,10 @@ pub type Pattern {
   pub readonly limits: List<Level>,    // where hearing may have run out, in rising order
 }
 
+pub spec fn Pattern.has(self, beacon: BeaconId) -> Bool {
+  any signal in @signals { signal.beacon == beacon }
+}
+
 fn Pattern.new(take signals: List<Signal>) -> Pattern {
   Pattern { limits: possible_limits(signals), signals }
 }
@@ -77,6 +81,21 @@ pub spec fn has_no_repeats(readings: [Reading]) -> Bool {
 
 pub proof fn only_repeats_are_refused(readings: [Reading]) {
   claim (Pattern.of(readings) is not none) == has_no_repeats(readings)
+}
+
+pub proof fn beacons_are_kept(readings: [Reading]) {
+  claim if Pattern.of(readings) is some(pattern) {
+    is_permutation(pattern.signals.map(it => it.beacon), readings.map(it => it.beacon))
+  }
+
+  if readings.map(reading => reading.dbm).min() is some(faintest) {
+    signals = readings.map(reading => above(faintest, reading))
+    prove signals.map(it => it.beacon) == readings.map(it => it.beacon)
+    if Pattern.of(readings) is some(pattern) {
+      prove is_permutation(pattern.signals, signals)
+      permutation_map(pattern.signals, signals, it => it.beacon)
+    }
+  }
 }
 
 pub proof fn order_is_ignored(a: [Reading], b: [Reading]) {

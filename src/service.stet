@@ -9,6 +9,9 @@ pub fn respond(survey: Survey, datagram: [u8]) -> List<u8>? uses nothing {
   claim (result is not none) == is_request(datagram)
   claim if result is some(reply) { is_reply_to(datagram, reply) }
   claim if result is some(reply) { (reply[8] == 1) == not is_well_formed(datagram) }
+  claim if result is some(reply) and is_well_formed(datagram) {
+    (reply[8] == 2) == (listed(datagram).count(reading => survey.has(reading.beacon)) < 4)
+  }
 
   // A sender's address can be forged, so a larger reply could be used to flood someone else.
   claim if result is some(reply) { reply.size <= datagram.size }
@@ -18,6 +21,9 @@ pub fn respond(survey: Survey, datagram: [u8]) -> List<u8>? uses nothing {
   readings = wire.readings(datagram) else return wire.bad_request(id)
   proof pattern.only_repeats_are_refused(readings)
   heard = Pattern.of(readings) else return wire.bad_request(id)
+  proof pattern.beacons_are_kept(readings)
+  prove heard.signals.map(it => it.beacon).count(it => survey.has(it))
+    == readings.map(it => it.beacon).count(it => survey.has(it))
   match locate(survey, heard) {
     :located(position) => wire.located(id, position)
     :cant_tell(doubt) => wire.cant_tell(id, doubt)

@@ -30,8 +30,39 @@ pub type Survey {
   heard_at: Map<BeaconId, List<Size>>,  // positions in `points`
 }
   claim every point in @points { @walkways.contains(point.place) }
+  claim is_index_of(@points, @heard_at)
+
+// Whether each beacon lists exactly the points that heard it, and is left out if none did.
+spec fn is_index_of(points: [Point], heard_at: Map<BeaconId, List<Size>>) -> Bool {
+  heard_at.values().all(indexes => indexes.size > 0) and every beacon: BeaconId {
+    every index: Size {
+      lists(heard_at, beacon, index) == (index < points.size and points[index].pattern.has(beacon))
+    }
+  }
+}
+
+spec fn lists(heard_at: Map<BeaconId, List<Size>>, beacon: BeaconId, index: Size) -> Bool {
+  heard_at.get(beacon) is some(indexes) and indexes.has(index)
+}
+
+// Whether the surveyor heard the beacon anywhere.
+pub spec fn Survey.has(self, beacon: BeaconId) -> Bool {
+  any point in @points { point.pattern.has(beacon) }
+}
+
+// Whether a point is where its entry says, with the entry's beacons and no others.
+spec fn is_loaded_from(entry: PointEntry, point: Point) -> Bool {
+  point.place.corridor.id == entry.corridor
+    and point.place.along == entry.along_cm
+    and is_permutation(point.pattern.signals.map(it => it.beacon), entry.heard.map(it => it.0))
+}
 
 pub fn Survey.of(file: SurveyFile) -> Survey {
+  claim if succeeds { result.points.size == file.points.size }
+  claim if succeeds {
+    every i, entry in file.points { is_loaded_from(entry, result.points[i]) }
+  }
+
   walkways = Walkways.of(file.walkways)
   if file.points.is_empty() { fail PointError.no_points }
 
@@ -41,13 +72,17 @@ pub fn Survey.of(file: SurveyFile) -> Survey {
 
   var points = List<Point>()
   for index, entry in file.points {
+    invariant points.size == index
+    invariant every i in 0..index { is_loaded_from(file.points[i], points[i]) }
+
     corridor = walkways.corridors.get(entry.corridor) else fail PointError.unknown_corridor(index)
     if entry.along_cm > corridor.length { fail PointError.past_the_end(index) }
     place = Place(corridor, entry.along_cm)
-    pattern = Pattern.of(entry.heard.map(((beacon, dbm)) => Reading { beacon, dbm }))
-      else fail PointError.repeated_beacon(index)
+    readings = entry.heard.map(((beacon, dbm)) => Reading { beacon, dbm })
+    heard = Pattern.of(readings) else fail PointError.repeated_beacon(index)
+    proof pattern.beacons_are_kept(readings)
     alongs = stops.get(entry.corridor) else panic("every point's corridor has its stops")
-    points.push(Point { place, pattern, reach: reach(place, alongs) })
+    points.push(Point { place, pattern: heard, reach: reach(place, alongs) })
   }
 
   Survey { walkways, heard_at: index_by_beacon(points), points }
@@ -64,21 +99,55 @@ fn reach(place: Place, stops: [Along]) -> Along {
 }
 
 fn index_by_beacon(points: [Point]) -> Map<BeaconId, List<Size>> {
+  claim is_index_of(points, result)
+
   var heard_at = Map<BeaconId, List<Size>>()
   for index, point in points {
-    for signal in point.pattern.signals { heard_at.get_or_insert(signal.beacon, []).push(index) }
+    invariant is_index_of(points[..index], heard_at)
+
+    spec before = heard_at
+    for done, signal in point.pattern.signals {
+      invariant heard_at.values().all(indexes => indexes.size > 0)
+      invariant every beacon: BeaconId {
+        every other: Size {
+          lists(heard_at, beacon, other)
+            == (lists(before, beacon, other)
+              or (other == index and point.pattern.signals[..done].any(it => it.beacon == beacon)))
+        }
+      }
+
+      heard_at.get_or_insert(signal.beacon, []).push(index)
+    }
   }
 
   heard_at
 }
 
-pub fn Survey.knows(self, beacon: BeaconId) -> Bool { @heard_at.has(beacon) }
+pub fn Survey.knows(self, beacon: BeaconId) -> Bool {
+  claim result == @has(beacon)
+
+  prove if @heard_at.get(beacon) is some(indexes) { lists(@heard_at, beacon, indexes[0]) }
+  prove every index, point in @points {
+    if point.pattern.has(beacon) { lists(@heard_at, beacon, index) }
+  }
+
+  @heard_at.has(beacon)
+}
 
 // Returns the positions in `points` of those that heard any of a pattern's beacons.
 pub fn Survey.points_sharing(self, pattern: Pattern) -> List<Size> {
+  claim every index in result { index < @points.size }
+  claim every index, point in @points {
+    result.has(index) == any signal in pattern.signals { point.pattern.has(signal.beacon) }
+  }
+
   var sharing = Set<Size>()
-  for signal in pattern.signals {
-    for index in @heard_at.get(signal.beacon) else continue { _ = sharing.add(index) }
+  for done, signal in pattern.signals {
+    invariant every index: Size {
+      sharing.has(index) == pattern.signals[..done].any(it => lists(@heard_at, it.beacon, index))
+    }
+
+    sharing.extend(@heard_at.get(signal.beacon) else continue)
   }
 
   sharing.keys()

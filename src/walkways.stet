@@ -76,6 +76,7 @@ pub type Walkways {
   lengths: List<u32>,                          // of the network's edges
   ways_out: List<(ExitId, WalkFromJunction)>,  // the nearest exit to each junction
 }
+  claim every id, corridor in @corridors { corridor.id == id }
 
 pub fn Walkways.of(plan: Plan) -> Walkways fails PlanError {
   junctions = number_junctions(plan)
