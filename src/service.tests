@@ -1,8 +1,9 @@
 // Whatever a stranger sends, and however odd the survey, nothing may panic.
+import ./passages { Length }
 import ./pattern { Dbm, Reading }
 import ./phone
 import ./survey { PointEntry, SurveyFile }
-import ./walkways { CorridorEntry, ExitEntry, JunctionEntry, Length, Plan }
+import ./walkways { CorridorEntry, ExitEntry, JunctionEntry, Plan }
 
 // There are few beacons, so that requests and points have some in common. None means unheard.
 type Strengths = [Dbm?; 6]

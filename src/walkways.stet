@@ -1,14 +1,12 @@
 // Where a shopper can walk: corridors that run between junctions, stairs between floors, and exits.
 // Distances are in centimetres, and are always measured along the walkways.
-import graph
 import json { Json }
+import ./passages { Length, Passage, Passages, can_walk, max_length }
 
 pub type CorridorId = u16
 pub type ExitId = u16
 pub type Floor = i8
 
-const max_length = 1_000_000  // 10 km
-pub type Length = Int where 1 <= it <= max_length
 pub type Along = Int where 0 <= it <= max_length
 
 // A reply has 32 bits for the walk to an exit, which may begin with a whole corridor.
@@ -70,33 +68,48 @@ fn Place.ends(self) -> [(Size, Along); 2] {
 
 pub data WayOut { exit: ExitId, walk: u32 }
 
+pub data Exit { id: ExitId, junction: Size }
+
 pub type Walkways {
   pub readonly corridors: Map<CorridorId, Corridor>,
-  network: graph.Network,
-  lengths: List<u32>,                          // of the network's edges
+  pub readonly passages: Passages,  // the corridors, and then the stairs
+  pub readonly exits: List<Exit>,
   ways_out: List<(ExitId, WalkFromJunction)>,  // the nearest exit to each junction
 }
   claim every id, corridor in @corridors { corridor.id == id }
+  claim every junction, (exit, walk) in @ways_out {
+    is_nearest_to_junction(@passages.all, @exits, junction, exit, walk)
+  }
+
+spec fn is_nearest_to_junction(
+  passages: [Passage],
+  exits: [Exit],
+  junction: Int,
+  id: ExitId,
+  walk: Int,
+) -> Bool {
+  any exit in exits {
+    exit.id == id and can_walk(passages, exit.junction, junction, walk)
+  }
+    and every exit in exits {
+      every distance: u32 {
+        if can_walk(passages, exit.junction, junction, distance) { walk <= distance }
+      }
+    }
+}
 
 pub fn Walkways.of(plan: Plan) -> Walkways fails PlanError {
   junctions = number_junctions(plan)
   corridors = check_corridors(plan, junctions)
-
-  var edges = List<(Int, Int)>(), lengths = List<u32>()
-  for _, corridor in corridors {
-    edges.push((corridor.from, corridor.to))
-    lengths.push(u32(corridor.length))
-  }
-
+  var all = corridors.values().map(it => Passage { from: it.from, to: it.to, length: it.length })
   for stairs in plan.stairs {
-    edges.push((junctions.find(stairs.from), junctions.find(stairs.to)))
-    lengths.push(u32(stairs.length_cm))
+    (from, to) = (junctions.find(stairs.from), junctions.find(stairs.to))
+    all.push(Passage { from, to, length: stairs.length_cm })
   }
 
-  network = graph.Network.undirected(plan.junctions.size, edges)
-    else panic("every edge joins two of the plan's junctions")
-  ways_out = find_ways_out(plan, junctions, network, lengths)
-  Walkways { corridors, network, lengths, ways_out }
+  passages = Passages(plan.junctions.size, all)
+  exits = check_exits(plan, junctions)
+  Walkways { corridors, ways_out: find_ways_out(plan, passages, exits), passages, exits }
 }
 
 type JunctionNumbers { by_name: Map<Text, Size> }
@@ -130,33 +143,86 @@ fn check_corridors(plan: Plan, junctions: JunctionNumbers) -> Map<CorridorId, Co
   corridors
 }
 
-fn find_ways_out(
-  plan: Plan,
-  junctions: JunctionNumbers,
-  network: graph.Network,
-  lengths: [u32],
-) -> List<(ExitId, WalkFromJunction)> fails PlanError {
-  var ids = Set<ExitId>(), exit_at = Map<Int, ExitId>()
-  for exit in plan.exits {
-    if not ids.add(exit.id) { fail :repeated_exit(exit.id) }
-    _ = exit_at.get_or_insert(junctions.find(exit.at), exit.id)
+fn check_exits(plan: Plan, junctions: JunctionNumbers) -> List<Exit> fails PlanError {
+  var ids = Set<ExitId>(), exits = List<Exit>()
+  for entry in plan.exits {
+    if not ids.add(entry.id) { fail :repeated_exit(entry.id) }
+    exits.push(Exit { id: entry.id, junction: junctions.find(entry.at) })
   }
 
-  // allow(slow-guard): It checks the exits once, as the server starts.
-  paths = network.shortest_paths(exit_at.keys(), lengths)
-  starts = paths.starts()
+  exits
+}
+
+fn find_ways_out(plan: Plan, passages: Passages, exits: [Exit]) -> List<(ExitId, WalkFromJunction)>
+    fails PlanError {
+  claim if succeeds {
+    every junction, (exit, walk) in result {
+      is_nearest_to_junction(passages.all, exits, junction, exit, walk)
+    }
+  }
+
+  var exit_at = Map<Int, ExitId>()
+  for done, exit in exits {
+    invariant every earlier in exits[..done] { exit_at.has(earlier.junction) }
+    invariant every junction, id in exit_at {
+      any it in exits { it.id == id and it.junction == junction }
+    }
+
+    _ = exit_at.get_or_insert(exit.junction, exit.id)
+  }
+
+  starts = exit_at.keys()
+  paths = passages.search(starts)
+  nearest = passages.nearest_starts(starts, paths)
   var ways_out = List<(ExitId, WalkFromJunction)>()
   for number, junction in plan.junctions {
+    invariant ways_out.size == number
+    invariant every earlier, (exit, walk) in ways_out {
+      is_nearest_to_junction(passages.all, exits, earlier, exit, walk)
+    }
+
     cost = paths.cost(number) else fail :no_way_out(junction.name)
     walk = WalkFromJunction.of(cost) else fail :too_far_from_exit(junction.name)
-    start = starts[number] else panic("a path has a start")
-    ways_out.push((exit_at.get(start) else panic("every path starts at an exit"), walk))
+    start = nearest[number] else panic("a path has a start")
+    id = exit_at.get(start) else panic("every path starts at an exit")
+    prove every exit in exits {
+      every distance: u32 {
+        if can_walk(passages.all, exit.junction, number, distance) { walk <= distance }
+      }
+    } by {
+      passages.no_walk_is_shorter(starts, paths, exit.junction, number, distance)
+    }
+
+    prove is_nearest_to_junction(passages.all, exits, number, id, walk)
+    ways_out.push((id, walk))
   }
 
   ways_out
 }
 
+// Whether some route between a junction and a place is exactly that long. It has to come in by one
+// end of the place's corridor.
+pub spec fn Walkways.can_reach(self, junction: Int, place: Place, distance: Int) -> Bool {
+  can_walk(@passages.all, junction, place.corridor.from, distance - place.along)
+    or can_walk(
+      @passages.all,
+      junction,
+      place.corridor.to,
+      distance - (place.corridor.length - place.along),
+    )
+}
+
+// Whether the exit really is that walk from the place, and no exit is any less, by any route.
+pub spec fn Walkways.is_nearest_exit(self, place: Place, id: ExitId, walk: Int) -> Bool {
+  any exit in @exits { exit.id == id and @can_reach(exit.junction, place, walk) }
+    and every exit in @exits {
+      every distance in 0..walk { not @can_reach(exit.junction, place, distance) }
+    }
+}
+
 pub fn Walkways.nearest_exit(self, place: Place) -> WayOut {
+  claim @is_nearest_exit(place, result.exit, result.walk)
+
   [back, ahead] = place.ends()
   going_back = @way_out_through(back.0, back.1)
   going_ahead = @way_out_through(ahead.0, ahead.1)
@@ -178,8 +244,7 @@ pub fn Walkways.walks(self, start: Place, places: [Place]) -> List<Int?> {
     // The search is costly, and can't help if every place is nearer than the junction is.
     if walks.all(walk => walk is some(known) and known <= walk_out) { continue }
 
-    // allow(slow-guard): The loop checks a list of one junction.
-    paths = @network.shortest_paths([first_junction], @lengths)
+    paths = @passages.search([first_junction])
     for index, place in places {
       for (last_junction, walk_in) in place.ends() {
         walk = walk_out + (paths.cost(last_junction) else continue) + walk_in

@@ -62,11 +62,11 @@ test "a walk that wouldn't fit in a reply is refused" {
 const junction_count = 5
 type Junction = Int where 0 <= it < junction_count
 type Short = Int where 1 <= it <= 20
-data Passage { from: Junction, to: Junction, length: Short }
+data Link { from: Junction, to: Junction, length: Short }
 
 // Even junctions are on one floor and odd ones on another, so a passage between them is stairs. An
 // exit's id is its junction's number.
-fn plan_of(passages: [Passage], exits: Set<Junction>) -> Plan {
+fn plan_of(passages: [Link], exits: Set<Junction>) -> Plan {
   var plan = Plan {
     junctions: List.filled_by(junction_count, i => JunctionEntry { name: "{i}", floor: i8(i % 2) }),
     corridors: [],
@@ -88,7 +88,7 @@ fn plan_of(passages: [Passage], exits: Set<Junction>) -> Plan {
 const unreachable = 1_000_000
 
 // The plain version: shortens the walk to each junction by every passage, again and again.
-fn plain_walks(passages: [Passage], start: Passage, along: Int) -> List<Int> {
+fn plain_walks(passages: [Link], start: Link, along: Int) -> List<Int> {
   var walks = List.filled(junction_count, unreachable)
   walks[start.from] = along
   walks[start.to] = min(walks[start.to], start.length - along)
@@ -103,13 +103,13 @@ fn plain_walks(passages: [Passage], start: Passage, along: Int) -> List<Int> {
 }
 
 // A chain through all the junctions, so that any exit can be reached.
-fn chain(lengths: [Short; 4]) -> List<Passage> {
-  List.filled_by(4, i => Passage { from: i, to: i + 1, length: lengths[i] })
+fn chain(lengths: [Short; 4]) -> List<Link> {
+  List.filled_by(4, i => Link { from: i, to: i + 1, length: lengths[i] })
 }
 
 test "no exit is a shorter walk than the one given" (
   lengths: [Short; 4],
-  more: List<Passage>,
+  more: List<Link>,
   exit: Junction,
   more_exits: List<Junction>,
 ) {
@@ -128,7 +128,7 @@ test "no exit is a shorter walk than the one given" (
 
 test "a walk between two places is the shortest there is" (
   lengths: [Short; 4],
-  more: List<Passage>,
+  more: List<Link>,
   start_along: Short,
   end_along: Short,
 ) {
@@ -156,7 +156,7 @@ test "a walk between two places is the shortest there is" (
 }
 
 test "there's no walk between passages that aren't joined" {
-  passages = [Passage { from: 0, to: 2, length: 9 }, Passage { from: 1, to: 3, length: 9 }]
+  passages = [Link { from: 0, to: 2, length: 9 }, Link { from: 1, to: 3, length: 9 }]
   walkways = Walkways.of(plan_of(passages, Set.of([Junction(0), 1, 4])))
   expect walkways.walks(walkways.place(0, 1), [walkways.place(1, 1), walkways.place(0, 9)])
     == [none, 8]

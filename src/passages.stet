@@ -1,0 +1,161 @@
+// The shortest walks between numbered junctions, and the proof that they are the shortest.
+import graph { ShortestPaths }
+
+pub const max_length = 1_000_000  // 10 km
+pub type Length = Int where 1 <= it <= max_length
+
+// A corridor or a flight of stairs, which can be walked both ways.
+pub data Passage { from: Size, to: Size, length: Length }
+
+// Whether some route between the junctions, which needn't be a good one, is exactly that long.
+pub spec fn can_walk(passages: [Passage], from: Int, to: Int, distance: Int) -> Bool {
+  decreases max(distance, 0)
+  claim if result { distance >= 0 }
+
+  (from == to and distance == 0) or any last in passages {
+    last.length <= distance
+      and ((last.to == to and can_walk(passages, from, last.from, distance - last.length))
+        or (last.from == to and can_walk(passages, from, last.to, distance - last.length)))
+  }
+}
+
+pub type Passages {
+  pub readonly junction_count: Size,
+  pub readonly all: List<Passage>,
+  network: graph.Network,
+  lengths: List<u32>,  // of the network's edges
+}
+  claim @network.graph.node_count == @junction_count
+  claim @lengths == @all.map(it => u32(it.length))
+  claim @network.has_only_edges(@all.map(it => (Int(it.from), Int(it.to))), true)
+  claim every edge, it in @all {
+    @network.has_numbered_edge(it.from, it.to, edge)
+      and @network.has_numbered_edge(it.to, it.from, edge)
+  }
+
+pub fn Passages.new(junction_count: Size, take all: List<Passage>) -> Passages {
+  claim result.junction_count == junction_count and result.all == all
+
+  network = graph.Network.undirected(junction_count, all.map(it => (Int(it.from), Int(it.to))))
+    else panic("every passage joins two of the junctions")
+  Passages { junction_count, network, lengths: all.map(it => u32(it.length)), all }
+}
+
+// The shortest walk to each junction from the nearest of `starts`.
+pub fn Passages.search(self, starts: [Int]) -> ShortestPaths {
+  claim @is_search_from(starts, result)
+
+  // allow(slow-guard): It checks one junction for a request, or the exits as the server starts.
+  paths = @network.shortest_paths(starts, @lengths)
+  prove every it in @all {
+    is_no_shortcut(paths, it.from, it.to, it.length)
+      and is_no_shortcut(paths, it.to, it.from, it.length)
+  }
+
+  paths
+}
+
+// For each junction, the start that its path leads back to, or none if it has no path. The library
+// has `ShortestPaths.starts`, but claims nothing of it.
+pub fn Passages.nearest_starts(self, starts: [Int], paths: ShortestPaths) -> List<Int?> {
+  proved require @is_search_from(starts, paths)
+  claim @are_starts_of(starts, paths, result)
+
+  var nearest = List<Int?>.filled(@junction_count, none)
+  for done, start in starts {
+    invariant @are_starts_of(starts, paths, nearest)
+    invariant every earlier in starts[..done] { nearest[earlier] is not none }
+
+    nearest[start] = start
+  }
+
+  // In this order, a junction comes after the one before it on its path.
+  junctions = List.filled_by(@junction_count, junction => junction)
+  for junction in junctions.sorted_by(it => paths.cost(it) else 0) {
+    invariant @are_starts_of(starts, paths, nearest)
+    invariant every start in starts { nearest[start] is not none }
+
+    if nearest[junction] is not none or paths.cost(junction) is none { continue }
+    (previous, _) = paths.last_step(junction) else panic("only a start has no step before it")
+    prove @has_last_step(paths, junction)
+    prove if nearest[previous] is some(start) {
+      can_walk(@all, start, junction, paths.cost_spec(junction))
+    }
+
+    nearest[junction] = nearest[previous]
+  }
+
+  nearest
+}
+
+pub spec fn Passages.are_starts_of(
+  self,
+  starts: [Int],
+  paths: ShortestPaths,
+  nearest: [Int?],
+) -> Bool {
+  nearest.size == @junction_count and every junction, found in nearest {
+    if found is some(start) {
+      starts.has(start) and can_walk(@all, start, junction, paths.cost_spec(junction))
+    }
+  }
+}
+
+// What the graph library proves of a search, in terms of passages.
+pub spec fn Passages.is_search_from(self, starts: [Int], paths: ShortestPaths) -> Bool {
+  every start in starts { 0 <= start < @junction_count and paths.cost_spec(start) == 0 }
+    and every it in @all {
+      is_no_shortcut(paths, it.from, it.to, it.length)
+        and is_no_shortcut(paths, it.to, it.from, it.length)
+    }
+    and every junction in 0..@junction_count {
+      not paths.has_path(junction) or starts.has(junction) or @has_last_step(paths, junction)
+    }
+}
+
+spec fn is_no_shortcut(paths: ShortestPaths, from: Size, to: Size, length: Int) -> Bool {
+  not paths.has_path(from) or paths.cost_spec(to) <= paths.cost_spec(from) + length
+}
+
+spec fn Passages.has_last_step(self, paths: ShortestPaths, junction: Size) -> Bool {
+  paths.last_step(junction) is some((previous, edge))
+    and previous < @junction_count
+    and edge < @all.size
+    and paths.has_path(previous)
+    and paths.cost_spec(junction) == paths.cost_spec(previous) + @all[edge].length
+    and ((@all[edge].from == previous and @all[edge].to == junction)
+      or (@all[edge].to == previous and @all[edge].from == junction))
+}
+
+pub proof fn Passages.no_walk_is_shorter(
+  self,
+  starts: [Int],
+  paths: ShortestPaths,
+  start: Int,
+  to: Size,
+  distance: u32,
+) {
+  require @is_search_from(starts, paths), starts.has(start), can_walk(@all, start, to, distance)
+  decreases distance
+  claim paths.has_path(to) and paths.cost_spec(to) <= distance
+
+  prove every last in @all {
+    if last.length <= distance
+        and last.to == to
+        and can_walk(@all, start, last.from, distance - last.length) {
+      paths.cost_spec(to) <= distance
+    }
+  } by {
+    @no_walk_is_shorter(starts, paths, start, last.from, u32(distance - last.length))
+  }
+
+  prove every last in @all {
+    if last.length <= distance
+        and last.from == to
+        and can_walk(@all, start, last.to, distance - last.length) {
+      paths.cost_spec(to) <= distance
+    }
+  } by {
+    @no_walk_is_shorter(starts, paths, start, last.to, u32(distance - last.length))
+  }
+}
