@@ -58,6 +58,7 @@ spec fn is_loaded_from(entry: PointEntry, point: Point) -> Bool {
 }
 
 pub fn Survey.of(file: SurveyFile) -> Survey {
+  claim if succeeds { result.walkways.is_loaded_from(file.walkways) }
   claim if succeeds { result.points.size == file.points.size }
   claim if succeeds {
     every i, entry in file.points { is_loaded_from(entry, result.points[i]) }

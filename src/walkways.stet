@@ -98,11 +98,56 @@ spec fn is_nearest_to_junction(
     }
 }
 
+// Whether these are the plan's corridors, stairs and exits, with none added, lost or changed.
+pub spec fn Walkways.is_loaded_from(self, plan: Plan) -> Bool {
+  plan.junctions.all_distinct(it => it.name)
+    and plan.has_corridors(@corridors.values())
+    and @passages.all.size == @corridors.size + plan.stairs.size
+    and every i, it in @corridors.values() {
+      @passages.all[i] == Passage { from: it.from, to: it.to, length: it.length }
+    }
+    and every i, entry in plan.stairs { plan.is_stairs(entry, @passages.all[@corridors.size + i]) }
+    and plan.has_exits(@exits)
+}
+
+spec fn Plan.is_named(self, junction: Size, name: Text) -> Bool {
+  junction < @junctions.size and @junctions[junction].name == name
+}
+
+spec fn Plan.has_corridors(self, corridors: [Corridor]) -> Bool {
+  corridors.size == @corridors.size and every i, it in corridors { @is_corridor(@corridors[i], it) }
+}
+
+spec fn Plan.is_corridor(self, entry: CorridorEntry, it: Corridor) -> Bool {
+  it.id == entry.id
+    and it.length == entry.length_cm
+    and @is_named(it.from, entry.from)
+    and @is_named(it.to, entry.to)
+    and it.floor == @junctions[it.from].floor
+    and it.floor == @junctions[it.to].floor
+}
+
+spec fn Plan.is_stairs(self, entry: StairsEntry, it: Passage) -> Bool {
+  it.length == entry.length_cm and @is_named(it.from, entry.from) and @is_named(it.to, entry.to)
+}
+
+spec fn Plan.has_exits(self, exits: [Exit]) -> Bool {
+  exits.size == @exits.size and exits.all_distinct(it => it.id) and every i, it in exits {
+    it.id == @exits[i].id and @is_named(it.junction, @exits[i].at)
+  }
+}
+
 pub fn Walkways.of(plan: Plan) -> Walkways fails PlanError {
+  claim if succeeds { result.is_loaded_from(plan) }
+
   junctions = number_junctions(plan)
   corridors = check_corridors(plan, junctions)
   var all = corridors.values().map(it => Passage { from: it.from, to: it.to, length: it.length })
-  for stairs in plan.stairs {
+  spec level = all
+  for done, stairs in plan.stairs {
+    invariant all.size == level.size + done and all[..level.size] == level
+    invariant every i in 0..done { plan.is_stairs(plan.stairs[i], all[level.size + i]) }
+
     (from, to) = (junctions.find(stairs.from), junctions.find(stairs.to))
     all.push(Passage { from, to, length: stairs.length_cm })
   }
@@ -118,9 +163,21 @@ fn JunctionNumbers.find(self, name: Str) -> Size fails PlanError {
   @by_name.get(name) else fail :unknown_junction(name)
 }
 
+spec fn JunctionNumbers.are_of(self, plan: Plan) -> Bool {
+  every name, number in @by_name { plan.is_named(number, name) }
+}
+
 fn number_junctions(plan: Plan) -> JunctionNumbers fails PlanError {
+  claim if succeeds {
+    result.are_of(plan) and plan.junctions.all_distinct(it => it.name)
+  }
+
   var by_name = Map<Text, Size>()
   for number, junction in plan.junctions {
+    invariant every name, earlier in by_name { plan.is_named(earlier, name) }
+    invariant every it in plan.junctions[..number] { by_name.has(it.name) }
+    invariant plan.junctions[..number].all_distinct(it => it.name)
+
     if by_name.has(junction.name) { fail :repeated_junction(junction.name) }
     by_name[junction.name] = number
   }
@@ -130,8 +187,17 @@ fn number_junctions(plan: Plan) -> JunctionNumbers fails PlanError {
 
 fn check_corridors(plan: Plan, junctions: JunctionNumbers) -> Map<CorridorId, Corridor>
     fails PlanError {
+  proved require junctions.are_of(plan)
+  claim if succeeds { plan.has_corridors(result.values()) }
+  claim if succeeds {
+    every id, corridor in result { corridor.id == id }
+  }
+
   var corridors = Map<CorridorId, Corridor>()
-  for entry in plan.corridors {
+  for done, entry in plan.corridors {
+    invariant corridors.size == done
+    invariant every i, it in corridors.values() { plan.is_corridor(plan.corridors[i], it) }
+
     if corridors.has(entry.id) { fail :repeated_corridor(entry.id) }
     from = junctions.find(entry.from)
     to = junctions.find(entry.to)
@@ -144,8 +210,16 @@ fn check_corridors(plan: Plan, junctions: JunctionNumbers) -> Map<CorridorId, Co
 }
 
 fn check_exits(plan: Plan, junctions: JunctionNumbers) -> List<Exit> fails PlanError {
+  proved require junctions.are_of(plan)
+  claim if succeeds { plan.has_exits(result) }
+
   var ids = Set<ExitId>(), exits = List<Exit>()
-  for entry in plan.exits {
+  for done, entry in plan.exits {
+    invariant exits.size == done and exits.all_distinct(it => it.id)
+    invariant every i, it in exits {
+      ids.has(it.id) and it.id == plan.exits[i].id and plan.is_named(it.junction, plan.exits[i].at)
+    }
+
     if not ids.add(entry.id) { fail :repeated_exit(entry.id) }
     exits.push(Exit { id: entry.id, junction: junctions.find(entry.at) })
   }
