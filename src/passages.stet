@@ -103,7 +103,8 @@ pub spec fn Passages.are_starts_of(
 
 // What the graph library proves of a search, in terms of passages.
 pub spec fn Passages.is_search_from(self, starts: [Int], paths: ShortestPaths) -> Bool {
-  every start in starts { 0 <= start < @junction_count and paths.cost_spec(start) == 0 }
+  paths.node_count == @junction_count
+    and every start in starts { 0 <= start < @junction_count and paths.cost_spec(start) == 0 }
     and every it in @all {
       is_no_shortcut(paths, it.from, it.to, it.length)
         and is_no_shortcut(paths, it.to, it.from, it.length)
@@ -157,5 +158,48 @@ pub proof fn Passages.no_walk_is_shorter(
     }
   } by {
     @no_walk_is_shorter(starts, paths, start, last.to, u32(distance - last.length))
+  }
+}
+
+// From one start, a junction's cost is the length of a route to it, and no route is shorter.
+pub proof fn Passages.costs_are_shortest(self, start: Int, paths: ShortestPaths, to: Size) {
+  require @is_search_from([start], paths)
+  claim if paths.has_path(to) { can_walk(@all, start, to, paths.cost_spec(to)) }
+  claim every distance in 0..=0xffff_ffff {
+    if can_walk(@all, start, to, distance) {
+      paths.has_path(to) and paths.cost_spec(to) <= distance
+    }
+  } by {
+    @no_walk_is_shorter([start], paths, start, to, u32(distance))
+  }
+
+  if paths.has_path(to) { @cost_is_a_walk(start, paths, to) }
+}
+
+proof fn Passages.cost_is_a_walk(self, start: Int, paths: ShortestPaths, to: Size) {
+  require @is_search_from([start], paths), to < @junction_count, paths.has_path(to)
+  decreases max(paths.cost_spec(to), 0)
+  claim can_walk(@all, start, to, paths.cost_spec(to))
+
+  @no_cost_is_negative([start], paths)
+  if to != start and paths.last_step(to) is some((previous, _)) {
+    prove @has_last_step(paths, to)
+    @cost_is_a_walk(start, paths, Int(previous))
+  }
+}
+
+proof fn Passages.no_cost_is_negative(self, starts: [Int], paths: ShortestPaths) {
+  require @is_search_from(starts, paths)
+  claim every junction in 0..@junction_count { paths.cost_spec(junction) >= 0 }
+
+  // The junction that costs least has no step before it, so it's a start.
+  costs = range_list(0, @junction_count).map(junction => paths.cost_spec(junction))
+  if costs.min() is some(least) and costs.find(least) is some(junction) {
+    prove every other in 0..@junction_count {
+      costs[other] >= least and costs[other] == paths.cost_spec(other)
+    }
+
+    prove not @has_last_step(paths, junction)
+    prove least >= 0
   }
 }

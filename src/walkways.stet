@@ -1,5 +1,6 @@
 // Where a shopper can walk: corridors that run between junctions, stairs between floors, and exits.
 // Distances are in centimetres, and are always measured along the walkways.
+import graph { ShortestPaths }
 import json { Json }
 import ./passages { Length, Passage, Passages, can_walk, max_length }
 
@@ -308,26 +309,95 @@ fn Walkways.way_out_through(self, junction: Size, walk_there: Along) -> WayOut {
   WayOut { exit, walk: u32(walk_there + walk_on) }
 }
 
+// Whether some route between two places is exactly that long.
+pub spec fn Walkways.can_go(self, start: Place, end: Place, distance: Int) -> Bool {
+  (start.corridor == end.corridor and distance == (end.along - start.along).abs())
+    or @can_reach(start.corridor.from, end, distance - start.along)
+    or @can_reach(start.corridor.to, end, distance - (start.corridor.length - start.along))
+}
+
+pub spec fn Walkways.is_shortest(self, start: Place, end: Place, walk: Int?) -> Bool {
+  (if walk is some(length) { @can_go(start, end, length) }) and every distance: u32 {
+    if @can_go(start, end, distance) { is_at_most(walk, distance) }
+  }
+}
+
+pub spec fn is_at_most(walk: Int?, limit: Int) -> Bool { walk is some(length) and length <= limit }
+
 // The shortest walk from `start` to each of `places`, or none where there's no way.
 pub fn Walkways.walks(self, start: Place, places: [Place]) -> List<Int?> {
+  claim result.size == places.size
+  claim every i, place in places { @is_shortest(start, place, result[i]) }
+
   var walks = places.map(place => {
     if place.corridor == start.corridor { some((place.along - start.along).abs()) } else { none }
   })
 
-  for (first_junction, walk_out) in start.ends() {
-    // The search is costly, and can't help if every place is nearer than the junction is.
-    if walks.all(walk => walk is some(known) and known <= walk_out) { continue }
+  [back, ahead] = start.ends()
+  @shorten_through(back.0, back.1, places, edit walks)
+  @shorten_through(ahead.0, ahead.1, places, edit walks)
+  walks
+}
 
-    paths = @passages.search([first_junction])
-    for index, place in places {
-      for (last_junction, walk_in) in place.ends() {
-        walk = walk_out + (paths.cost(last_junction) else continue) + walk_in
-        walks[index] = min(walks[index] else walk, walk)
-      }
-    }
+// Shortens each of `walks` that's quicker by way of a junction, which is `walk_there` away.
+fn Walkways.shorten_through(
+  self,
+  junction: Size,
+  walk_there: Along,
+  places: [Place],
+  edit walks: List<Int?>,
+) {
+  require walks.size == places.size
+  claim walks.size == places.size
+  claim every i, place in places {
+    @is_shortened(junction, walk_there, place, (old walks)[i], walks[i])
   }
 
-  walks
+  // The search is costly, and can't help if every place is nearer than the junction is.
+  if walks.all(walk => walk is some(known) and known <= walk_there) { return }
+
+  paths = @passages.search([junction])
+  for index, place in places {
+    invariant walks.size == places.size
+    invariant every i in index..places.size { walks[i] == (old walks)[i] }
+    invariant every i in 0..index {
+      @is_shortened(junction, walk_there, places[i], (old walks)[i], walks[i])
+    }
+
+    walk = walk_there + (@walk_on(junction, paths, place) else continue)
+    walks[index] = min(walks[index] else walk, walk)
+  }
+}
+
+spec fn Walkways.is_shortened(
+  self,
+  junction: Size,
+  walk_there: Along,
+  place: Place,
+  before: Int?,
+  after: Int?,
+) -> Bool {
+  (after == before or (after is some(walk) and @can_reach(junction, place, walk - walk_there)))
+    and (if before is some(walk) { is_at_most(after, walk) })
+    and every distance: u32 {
+      if @can_reach(junction, place, distance - walk_there) { is_at_most(after, distance) }
+    }
+}
+
+// The shortest walk to a place from the junction that `paths` start at.
+fn Walkways.walk_on(self, junction: Size, paths: ShortestPaths, place: Place) -> Int? {
+  proved require @passages.is_search_from([junction], paths)
+  claim if result is some(walk) { @can_reach(junction, place, walk) }
+  claim every distance in 0..=0xffff_ffff {
+    if @can_reach(junction, place, distance) { is_at_most(result, distance) }
+  }
+
+  proof @passages.costs_are_shortest(junction, paths, place.corridor.from)
+  proof @passages.costs_are_shortest(junction, paths, place.corridor.to)
+  [back, ahead] = place.ends()
+  by_back = paths.cost(back.0).map(cost => cost + back.1)
+  by_ahead = paths.cost(ahead.0).map(cost => cost + ahead.1)
+  if by_back is some(a) and by_ahead is some(b) { min(a, b) } else { by_back else by_ahead }
 }
 
 // Whether the place is on one of these corridors, between its ends.
