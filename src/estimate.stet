@@ -1,5 +1,7 @@
 // Turns the survey points that a phone might be at into one place and its uncertainty.
-import ./walkways { Along, Place, Walkways }
+part proofs/estimate
+
+import ./walkways { Along, Place, Walkways, is_at_most }
 
 // The percentage of the candidates' weight that has to be on the reported floor, and that has to be
 // within the reported uncertainty.
@@ -80,21 +82,119 @@ proof fn near_is_on_floor(best: Candidate, candidates: [Candidate]) {
   if candidates.size > 0 { near_is_on_floor(best, candidates[..candidates.size - 1]) }
 }
 
+// Whether a walk of `radius` from the place reaches a candidate, and the stretch that it stands
+// for.
+spec fn is_within(walkways: Walkways, place: Place, radius: Int, candidate: Candidate) -> Bool {
+  any distance in 0..=radius - candidate.reach { walkways.can_go(place, candidate.place, distance) }
+}
+
+// Whether that walk reaches 95% of the weight, and each candidate that has a quarter of the most.
+pub spec fn covers(walkways: Walkways, place: Place, radius: Int, candidates: [Candidate]) -> Bool {
+  inside = candidates.filter(each => is_within(walkways, place, radius, each))
+  candidates.map(each => each.weight).max() is some(most)
+    and 100 * inside.sum(each => each.weight) >= 95 * candidates.sum(each => each.weight)
+    and every each in candidates {
+      if 4 * each.weight >= most { is_within(walkways, place, radius, each) }
+    }
+}
+
 // The shortest walk from `place` that covers every contender and nearly all of the weight, along
 // with the stretches that those candidates stand for. Returns none if that's too far to be of use.
 pub fn uncertainty(walkways: Walkways, place: Place, candidates: [Candidate]) -> Uncertainty? {
-  best = try candidates.map(each => each.weight).max()
-  var reachable = List<(Int, Weight)>()
-  for index, walk in walkways.walks(place, candidates.map(each => each.place)) {
-    reachable.push(((walk else continue) + candidates[index].reach, candidates[index].weight))
+  claim every radius in 0..=2500 {
+    covers(walkways, place, radius, candidates) == is_at_most(result, radius)
   }
 
+  best = try candidates.map(each => each.weight).max()
   total = candidates.sum(each => each.weight)
-  var covered = 0, contenders_left = candidates.count(each => is_contender(each.weight, best))
-  for (radius, weight) in reachable.sorted() {
+  goal = Goal { best, total, contenders: candidates.count(each => is_contender(each.weight, best)) }
+  reachable = radii(walkways, place, candidates)
+  spec unsorted = reachable
+  nearest_first = reachable.sorted()
+  proof mean_is_between(candidates, 0, 1_000_000)
+  prove every radius in 0..=2500 {
+    covers(walkways, place, radius, candidates) == goal.is_met_by(up_to(radius, nearest_first))
+  } by {
+    spec inside = candidates.filter(each => is_within(walkways, place, radius, each))
+    prove up_to(radius, unsorted) == inside.map(each => each.weight)
+    order_is_ignored(goal, radius, nearest_first, unsorted)
+    all_contenders_are_in(best, candidates, each => is_within(walkways, place, radius, each))
+  }
+
+  Uncertainty.of(try least_radius(goal, nearest_first))
+}
+
+// The radius that each candidate needs, with its weight. Those that can't be walked to are left
+// out.
+fn radii(walkways: Walkways, place: Place, candidates: [Candidate]) -> List<(Int, Weight)> {
+  claim every each in result { each.0 >= 0 }
+  claim every radius in 0..=2500 {
+    up_to(radius, result)
+      == candidates
+        .filter(each => is_within(walkways, place, radius, each))
+        .map(each => each.weight)
+  }
+
+  walks = walkways.walks(place, candidates.map(each => each.place))
+  var reachable = List<(Int, Weight)>()
+  for index, candidate in candidates {
+    invariant every each in reachable { each.0 >= 0 }
+    invariant every radius in 0..=2500 {
+      up_to(radius, reachable)
+        == candidates[..index]
+          .filter(each => is_within(walkways, place, radius, each))
+          .map(each => each.weight)
+    }
+
+    prove walkways.is_shortest(place, candidate.place, walks[index])
+    prove every radius in 0..=2500 {
+      is_within(walkways, place, radius, candidate)
+        == is_at_most(walks[index], radius - candidate.reach)
+    }
+
+    reachable.push(((walks[index] else continue) + candidate.reach, candidate.weight))
+  }
+
+  reachable
+}
+
+// The greatest weight, the sum of the weights, and the number of contenders.
+data Goal { best: Weight, total: Int, contenders: Size }
+
+spec fn Goal.is_met_by(self, weights: [Weight]) -> Bool {
+  weights.count(weight => is_contender(weight, @best)) >= @contenders
+    and 100 * weights.sum() >= 95 * @total
+}
+
+spec fn up_to(radius: Int, radii: [(Int, Weight)]) -> [Weight] {
+  radii.filter(each => each.0 <= radius).map(each => each.1)
+}
+
+fn least_radius(goal: Goal, nearest_first: [(Int, Weight)]) -> Int? {
+  proved require goal.total > 0 and nearest_first.sorted((a, b) => a.0 < b.0)
+  claim if result is some(radius) {
+    any each in nearest_first { each.0 == radius }
+  }
+
+  claim every radius in 0..=2500 {
+    goal.is_met_by(up_to(radius, nearest_first)) == is_at_most(result, radius)
+  } by {
+    prefixes_bound_a_radius(goal, radius, nearest_first)
+  }
+
+  var covered = 0, contenders = 0
+  for done, (radius, weight) in nearest_first {
+    spec weights = nearest_first[..done].map(each => each.1)
+
+    invariant covered == weights.sum()
+      and contenders == weights.count(it => is_contender(it, goal.best))
+    invariant not is_met_by_first(goal, done, nearest_first)
+
     covered += weight
-    if is_contender(weight, best) { contenders_left -= 1 }
-    if contenders_left == 0 and is_confident(covered, total) { return Uncertainty.of(radius) }
+    if is_contender(weight, goal.best) { contenders += 1 }
+    prove is_met_by_first(goal, done + 1, nearest_first)
+      == (contenders >= goal.contenders and 100 * covered >= 95 * goal.total)
+    if contenders >= goal.contenders and is_confident(covered, goal.total) { return radius }
   }
 
   none
