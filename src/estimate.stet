@@ -20,7 +20,22 @@ pub type Weight = Int where 1 <= it <= full_weight
 
 pub data Candidate { place: Place, reach: Along, weight: Weight }
 
+// The spec functions here restate NOTES.md with its numbers, so that the claims share no slip with
+// the code. This one is whether the best's floor has 95% of the weight, and no candidate on another
+// floor has a quarter of the best's.
+pub spec fn wins_its_floor(best: Candidate, candidates: [Candidate]) -> Bool {
+  floor = best.place.corridor.floor
+  here = candidates.filter(each => each.place.corridor.floor == floor)
+  100 * here.sum(each => each.weight) >= 95 * candidates.sum(each => each.weight)
+    and every each in candidates {
+      each.place.corridor.floor == floor or 4 * each.weight < best.weight
+    }
+}
+
 pub fn is_floor_clear(best: Candidate, candidates: [Candidate]) -> Bool {
+  claim result == wins_its_floor(best, candidates)
+
+  proof weight_is_here_or_elsewhere(best, candidates)
   elsewhere = candidates.filter(each => each.place.corridor.floor != best.place.corridor.floor)
   total = candidates.sum(each => each.weight)
   is_confident(total - elsewhere.sum(each => each.weight), total)
@@ -33,12 +48,26 @@ fn is_contender(weight: Weight, best: Weight) -> Bool { 4 * weight >= best }
 
 fn is_confident(weight: Int, total: Int) -> Bool { 100 * weight >= confidence * total }
 
+// Whether a place is the weighted mean, rounded down, of just those candidates that are on its own
+// floor and corridor, and within 10 m of the best.
+pub spec fn is_mean(place: Place, best: Candidate, candidates: [Candidate]) -> Bool {
+  near = candidates.filter(each => {
+    each.place.corridor == place.corridor and (each.place.along - best.place.along).abs() <= 1000
+  })
+
+  weight = near.sum(each => each.weight)
+  place.corridor == best.place.corridor
+    and weight > 0
+    and place.along == near.sum(each => each.weight * each.place.along) / weight
+}
+
 // The weighted mean of the candidates that are near the best, on its corridor. A mean that went
 // around a corner would be inside a shop, and one that took in another floor would be nowhere.
 pub fn blend(best: Candidate, candidates: [Candidate]) -> Place {
   require candidates.has(best)
   claim result.corridor == best.place.corridor
   claim (result.along - best.place.along).abs() <= blend_radius
+  claim is_mean(result, best, candidates)
 
   near = candidates.filter(each => is_near(each.place, best.place))
   spec low = max(best.place.along - blend_radius, 0)

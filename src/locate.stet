@@ -3,7 +3,7 @@ import ./estimate { Candidate, Uncertainty, Weight, full_weight }
 import ./matching { Fit }
 import ./pattern { Pattern }
 import ./survey { Survey }
-import ./walkways { Place, WayOut }
+import ./walkways { Place, Walkways, WayOut }
 
 // One beacon is spent on the phone's gain and one on the place, which leaves two to confirm them.
 const min_beacons = 4
@@ -18,21 +18,33 @@ pub type Answer = located(Position) | cant_tell(Doubt)
 // `point` is a position in the survey's points.
 data Match { point: Size, fit: Fit }
 
+// The point that fits best, how well it fits, and all the points that are likely enough to matter.
+data Ranking { fit: Fit, best: Candidate, candidates: List<Candidate> }
+
 pub fn locate(survey: Survey, heard: Pattern) -> Answer {
   claim if result is :located(position) { survey.walkways.contains(position.place) }
   claim if result is :located(position) { is_near_a_point(position.place, survey) }
+  claim if result is :located(Position { place, way_out, .. }) {
+    survey.walkways.is_nearest_exit(place, way_out.exit, way_out.walk)
+  }
+
   claim (result == :cant_tell(:too_few_beacons))
     == (heard.signals.count(signal => survey.has(signal.beacon)) < 4)
+  claim if result != :cant_tell(:too_few_beacons) {
+    evidence = evidence_in(survey, heard)
+    follows_from(
+      survey.walkways,
+      rank(survey, evidence),
+      matching.max_plausible_cost(evidence),
+      result,
+    )
+  }
 
-  evidence = heard.loudest(max_beacons, beacon => survey.knows(beacon))
+  evidence = evidence_in(survey, heard)
   if evidence.signals.size < min_beacons { return :cant_tell(:too_few_beacons) }
 
-  matches = match_points(survey, evidence)
-  winner = matches.min_by(each => each.fit.cost) else return :cant_tell(:no_match)
-  if not is_convincing(winner.fit, evidence) { return :cant_tell(:no_match) }
-
-  candidates = matches.filter_map(each => weigh(survey, each, winner.fit.cost))
-  best = weigh(survey, winner, winner.fit.cost) else panic("the winner has full weight")
+  Ranking { fit, best, candidates } = rank(survey, evidence) else return :cant_tell(:no_match)
+  if not is_convincing(fit, evidence) { return :cant_tell(:no_match) }
   if not estimate.is_floor_clear(best, candidates) { return :cant_tell(:floor_unclear) }
 
   place = estimate.blend(best, candidates)
@@ -41,11 +53,53 @@ pub fn locate(survey: Survey, heard: Pattern) -> Answer {
   :located(Position { place, uncertainty, way_out: survey.walkways.nearest_exit(place) })
 }
 
+// NOTES.md's rules for the answer, once the points have been scored. Only one answer meets them,
+// apart from its exit, so a position can't be withheld any more than it can be guessed.
+spec fn follows_from(walkways: Walkways, ranking: Ranking?, max_cost: F64, answer: Answer) -> Bool {
+  Ranking { fit, best, candidates } = ranking else return answer == :cant_tell(:no_match)
+  if not (fit.agreeing >= 4 and fit.agreeing >= 3 * fit.disagreeing and fit.cost <= max_cost) {
+    return answer == :cant_tell(:no_match)
+  }
+
+  if not estimate.wins_its_floor(best, candidates) { return answer == :cant_tell(:floor_unclear) }
+  if answer is :located(Position { place, uncertainty, .. }) {
+    return estimate.is_mean(place, best, candidates)
+      and uncertainty <= 2500
+      and every radius in 0..=2500 {
+        estimate.covers(walkways, place, radius, candidates) == (radius >= uncertainty)
+      }
+  }
+
+  answer == :cant_tell(:place_unclear) and any place: Place {
+    estimate.is_mean(place, best, candidates)
+      and not estimate.covers(walkways, place, 2500, candidates)
+  }
+}
+
 // Whether the surveyor stood within 10 m of the place, on the same corridor and so the same floor.
 spec fn is_near_a_point(place: Place, survey: Survey) -> Bool {
   any point in survey.points {
     point.place.corridor == place.corridor and (point.place.along - place.along).abs() <= 1000
   }
+}
+
+fn evidence_in(survey: Survey, heard: Pattern) -> Pattern {
+  heard.loudest(max_beacons, beacon => survey.knows(beacon))
+}
+
+// Returns none if no point heard any of the beacons.
+fn rank(survey: Survey, evidence: Pattern) -> Ranking? {
+  claim if result is some(Ranking { best, candidates, .. }) {
+    candidates.has(best) and every each in candidates {
+      any point in survey.points { each.place == point.place and each.reach == point.reach }
+    }
+  }
+
+  matches = match_points(survey, evidence)
+  winner = try matches.min_by(each => each.fit.cost)
+  candidates = matches.filter_map(each => weigh(survey, each, winner.fit.cost))
+  best = weigh(survey, winner, winner.fit.cost) else panic("the winner has full weight")
+  Ranking { fit: winner.fit, best, candidates }
 }
 
 // A point that heard too few of the beacons can't be the answer, but it can still be a rival to it.

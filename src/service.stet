@@ -2,6 +2,7 @@
 import ./locate { locate }
 import ./pattern { Pattern, has_no_repeats, is_fainter_by }
 import ./survey { Survey }
+import ./walkways { Place }
 import ./wire { is_readable, is_reply_to, is_request, listed }
 
 // Returns none for a datagram that should get no reply.
@@ -16,6 +17,14 @@ pub fn respond(survey: Survey, datagram: [u8]) -> List<u8>? uses nothing {
   // A sender's address can be forged, so a larger reply could be used to flood someone else.
   claim if result is some(reply) { reply.size <= datagram.size }
   claim if result is some(reply) and reply[8] == 0 { names_a_walkway(reply, survey) }
+  claim if result is some(reply) and reply[8] == 0 { names_the_nearest_exit(reply, survey) }
+
+  // So whatever `locate` claims of its answer is true of the reply's bytes.
+  claim if result is some(reply)
+      and Pattern.of(listed(datagram)) is some(heard)
+      and is_readable(datagram) {
+    wire.tells(reply, locate(survey, heard))
+  }
 
   id = try wire.request_id(datagram)
   readings = wire.readings(datagram) else return wire.bad_request(id)
@@ -41,6 +50,15 @@ spec fn names_a_walkway(reply: [u8], survey: Survey) -> Bool {
       and reply.be16(10) == corridor.id
       and reply.be32(12) is some(along)
       and along <= corridor.length
+  }
+}
+
+// Whether a reply's exit is the reply's walk from the reply's place, and no exit is nearer.
+spec fn names_the_nearest_exit(reply: [u8], survey: Survey) -> Bool {
+  reply.be16(18) is some(exit) and reply.be32(20) is some(walk) and any place: Place {
+    wire.names(reply, place)
+      and survey.walkways.contains(place)
+      and survey.walkways.is_nearest_exit(place, exit, walk)
   }
 }
 

@@ -1,6 +1,7 @@
 // The bytes of requests and replies. README.md has their layouts.
-import ./locate { Doubt, Position }
+import ./locate { Answer, Doubt, Position }
 import ./pattern { Dbm, Reading }
+import ./walkways { Place }
 
 // The marks differ so that a server never answers a reply, and two can't keep each other busy.
 const request_mark = "LOC?"
@@ -34,6 +35,32 @@ pub spec fn listed(request: [u8]) -> [Reading] {
 // Whether a reply has its mark, and then the id of the request.
 pub spec fn is_reply_to(request: [u8], reply: [u8]) -> Bool {
   reply.size >= 9 and reply[..4] == "LOC!" and reply.be32(4) == request.be32(4)
+}
+
+// Whether a reply's status, and every field after it, is that of the answer.
+pub spec fn tells(reply: [u8], answer: Answer) -> Bool {
+  match answer {
+    :located(Position { place, uncertainty, way_out }) => names(reply, place)
+      and reply.be16(16) == u16(uncertainty)
+      and reply.be16(18) == way_out.exit
+      and reply.be32(20) == way_out.walk
+    :cant_tell(doubt) => reply.size == 9
+      and reply[8] == match doubt {
+        :too_few_beacons => 2
+        :no_match => 3
+        :floor_unclear => 4
+        :place_unclear => 5
+      }
+  }
+}
+
+// Whether a reply gives a position, with the place's floor, corridor and distance along it.
+pub spec fn names(reply: [u8], place: Place) -> Bool {
+  reply.size == 24
+    and reply[8] == 0
+    and i8.wrap(reply[9]) == place.corridor.floor
+    and reply.be16(10) == place.corridor.id
+    and reply.be32(12) == u32(place.along)
 }
 
 // Returns none if the datagram isn't a request at all.

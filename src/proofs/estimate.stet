@@ -1,5 +1,16 @@
-// Lemmas for the proof that the uncertainty is the least radius that covers the candidates.
+// Lemmas for the claims about the floor and the uncertainty.
 part of estimate
+
+proof fn weight_is_here_or_elsewhere(best: Candidate, candidates: [Candidate]) {
+  spec here = candidates.filter(each => each.place.corridor.floor == best.place.corridor.floor)
+  spec elsewhere = candidates.filter(each => each.place.corridor.floor != best.place.corridor.floor)
+  claim here.sum(each => each.weight) + elsewhere.sum(each => each.weight)
+    == candidates.sum(each => each.weight)
+
+  if candidates.size > 0 {
+    weight_is_here_or_elsewhere(best, candidates[..candidates.size - 1])
+  }
+}
 
 spec fn is_met_by_first(goal: Goal, count: Int, radii: [(Int, Weight)]) -> Bool {
   0 <= count <= radii.size and goal.is_met_by(radii[..count].map(each => each.1))
