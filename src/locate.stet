@@ -23,7 +23,7 @@ data Ranking { fit: Fit, best: Candidate, candidates: List<Candidate> }
 
 pub fn locate(survey: Survey, heard: Pattern) -> Answer {
   claim if result is :located(position) { survey.walkways.contains(position.place) }
-  claim if result is :located(position) { is_near_a_point(position.place, survey) }
+  claim if result is :located(position) { is_near_a_point(position.place, survey, heard) }
   claim if result is :located(Position { place, way_out, .. }) {
     survey.walkways.is_nearest_exit(place, way_out.exit, way_out.walk)
   }
@@ -76,10 +76,13 @@ spec fn follows_from(walkways: Walkways, ranking: Ranking?, max_cost: F64, answe
   }
 }
 
-// Whether the surveyor stood within 10 m of the place, on the same corridor and so the same floor.
-spec fn is_near_a_point(place: Place, survey: Survey) -> Bool {
+// Whether the surveyor heard four of the phone's beacons at a point within 10 m of the place, on
+// the same corridor and so the same floor.
+spec fn is_near_a_point(place: Place, survey: Survey, heard: Pattern) -> Bool {
   any point in survey.points {
-    point.place.corridor == place.corridor and (point.place.along - place.along).abs() <= 1000
+    point.place.corridor == place.corridor
+      and (point.place.along - place.along).abs() <= 1000
+      and heard.shared_with(point.pattern) >= 4
   }
 }
 
@@ -95,6 +98,29 @@ fn rank(survey: Survey, evidence: Pattern) -> Ranking? {
     }
   }
 
+  claim if result is some(Ranking { fit, best, .. }) {
+    any point in survey.points {
+      point.place == best.place and fit.agreeing <= evidence.shared_with(point.pattern)
+    }
+  }
+
+  // No point fits better than the best.
+  claim if result is some(ranking) {
+    every point in survey.points {
+      not (matching.fit(evidence, point.pattern) is some(fit) and fit.cost < ranking.fit.cost)
+    }
+  }
+
+  // No point that's likely enough to matter is overlooked, however few of the beacons it heard.
+  claim every index, point in survey.points {
+    if matching.fit(evidence, point.pattern) is some(fit) {
+      result is some(ranking)
+        and if weigh(survey, Match { point: index, fit }, ranking.fit.cost) is some(rival) {
+          ranking.candidates.has(rival)
+        }
+    }
+  }
+
   matches = match_points(survey, evidence)
   winner = try matches.min_by(each => each.fit.cost)
   candidates = matches.filter_map(each => weigh(survey, each, winner.fit.cost))
@@ -104,6 +130,17 @@ fn rank(survey: Survey, evidence: Pattern) -> Ranking? {
 
 // A point that heard too few of the beacons can't be the answer, but it can still be a rival to it.
 fn match_points(survey: Survey, evidence: Pattern) -> List<Match> {
+  claim every each in result {
+    each.point < survey.points.size
+      and each.fit.agreeing <= evidence.shared_with(survey.points[each.point].pattern)
+  }
+
+  claim every index, point in survey.points {
+    if matching.fit(evidence, point.pattern) is some(fit) {
+      any each in result { identical(each, Match { point: index, fit }) }
+    }
+  }
+
   survey.points_sharing(evidence).map(point => {
     fit = matching.fit(evidence, survey.points[point].pattern) else panic("they share beacons")
     Match { point, fit }

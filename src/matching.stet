@@ -25,6 +25,9 @@ data Deviation { level: Level, error: F64, is_surveyed: Bool }
 
 // Returns none if the patterns have no beacon in common.
 pub fn fit(heard: Pattern, surveyed: Pattern) -> Fit? {
+  claim if result is not none { heard.shared_with(surveyed) > 0 }
+  claim if result is some(found) { found.agreeing <= heard.shared_with(surveyed) }
+
   comparisons = compare(heard, surveyed)
   gain = try estimate_gain(comparisons)
 
@@ -36,7 +39,10 @@ pub fn fit(heard: Pattern, surveyed: Pattern) -> Fit? {
   var deviations = List<Deviation>(), missed = List<F64>()
   deviations.reserve(heard.signals.size)
   missed.reserve(surveyed.signals.size)
-  for comparison in comparisons {
+  for done, comparison in comparisons {
+    invariant deviations.count(each => each.is_surveyed)
+      == comparisons[..done].count(each => each is :both(_, _))
+
     match comparison {
       :both(level, expected) => {
         error = (F64(level - expected) - gain).abs()
@@ -59,8 +65,12 @@ pub fn fit(heard: Pattern, surveyed: Pattern) -> Fit? {
 // The fit if the phone's hearing runs out at `limit`, so that any fainter beacon disagrees.
 // `missed` has the levels at which it should have heard the beacons that only the survey has.
 fn fit_with_limit(limit: Level, deviations: [Deviation], missed: [F64]) -> Fit {
+  claim result.agreeing <= deviations.count(each => each.is_surveyed)
+
   var total = Fit { cost: 0.0, agreeing: 0, disagreeing: 0 }
-  for deviation in deviations {
+  for done, deviation in deviations {
+    invariant total.agreeing <= deviations[..done].count(each => each.is_surveyed)
+
     error = if deviation.level < limit { F64.infinity() } else { deviation.error }
     total.cost += cost(error, tolerance)
     if error > tolerance {
@@ -94,10 +104,20 @@ fn cost(error: F64, limit: F64) -> F64 { (min(error, limit) / noise).powi(2) / 2
 
 // Merges the two patterns, which are both in order of their beacons.
 fn compare(heard: Pattern, surveyed: Pattern) -> List<Comparison> {
+  claim result.count(each => each is :both(_, _)) <= heard.shared_with(surveyed)
+
   var comparisons = List<Comparison>(), rest = surveyed.signals[..]
   comparisons.reserve(heard.signals.size + surveyed.signals.size)
-  for signal in heard.signals {
+  for done, signal in heard.signals {
+    invariant every each in rest { surveyed.has(each.beacon) }
+    invariant comparisons.count(each => each is :both(_, _))
+      <= heard.signals[..done].count(each => surveyed.has(each.beacon))
+
     while rest.first() is some(skipped) and skipped.beacon < signal.beacon {
+      invariant every each in rest { surveyed.has(each.beacon) }
+      invariant comparisons.count(each => each is :both(_, _))
+        <= heard.signals[..done].count(each => surveyed.has(each.beacon))
+
       comparisons.push(:only_surveyed(skipped.level))
       rest = rest[1..]
     }

@@ -22,6 +22,11 @@ pub spec fn Pattern.has(self, beacon: BeaconId) -> Bool {
   any signal in @signals { signal.beacon == beacon }
 }
 
+// How many of its beacons the other pattern has too.
+pub spec fn Pattern.shared_with(self, other: Pattern) -> Int {
+  @signals.count(signal => other.has(signal.beacon))
+}
+
 fn Pattern.new(take signals: List<Signal>) -> Pattern {
   Pattern { limits: possible_limits(signals), signals }
 }
@@ -65,11 +70,27 @@ fn sort_key(signal: Signal) -> Int { Int(signal.beacon) * 128 + signal.level }
 // The pattern of just the `count` loudest beacons that pass `is_wanted`. A tie goes to the lower
 // id.
 pub fn Pattern.loudest(self, count: Size, is_wanted: fn(BeaconId) -> Bool) -> Pattern {
+  claim result.signals.size == min(count, @signals.count(signal => is_wanted(signal.beacon)))
+  claim every other: Pattern { result.shared_with(other) <= @shared_with(other) }
+
   var kept = @signals.filter(signal => is_wanted(signal.beacon))
+  spec wanted = kept
   kept.sort_by_int(signal => -signal.level)
+  spec loudest_first = kept
   kept.truncate(count)
+  spec loudest = kept
   faintest = kept.last()?.level else return Pattern([])
   kept.sort_by_int(sort_key)
+  prove every other: Pattern {
+    kept.count(it => other.has(it.beacon)) <= @shared_with(other)
+  } by {
+    prove kept.count(it => other.has(it.beacon)) == loudest.count(it => other.has(it.beacon))
+    prove loudest.count(it => other.has(it.beacon))
+      <= loudest_first.count(it => other.has(it.beacon))
+    prove loudest_first.count(it => other.has(it.beacon))
+      == wanted.count(it => other.has(it.beacon))
+  }
+
   Pattern(kept.map(signal => Signal { ..signal, level: signal.level - faintest }))
 }
 
