@@ -37,6 +37,18 @@ fn serve(socket: net.Socket, survey: Survey) -> Bool {
     limits: tasks.request_limits,
     () => next_datagram(socket),
     datagram => {
+      // What's proved of `respond` is true of what's sent: once, unchanged, and to the one who
+      // asked.
+      claim Udp.reply.calls.size <= 1
+      claim before Udp.reply(_, to, bytes) {
+        to == datagram.sender
+          and last service.respond(_, request) returned some(reply)
+          and request == datagram.bytes
+          and bytes == reply
+      }
+
+      claim after service.respond(_, _) returned some(_) { Udp.reply called }
+
       reply = service.respond(survey, datagram.bytes) else return
       _ = Udp.reply(socket, datagram.sender, reply)  // A phone that hears nothing asks again.
     },
