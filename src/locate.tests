@@ -147,3 +147,27 @@ test "a point where the surveyor heard only a beacon or two is still a rival" {
   expect ask(survey_with([(1, 1000, heard), (2, 3000, sparse)]), heard) == "floor_unclear"
   expect ask(survey_with([(1, 0, heard), (1, 4000, sparse)]), heard) == "place_unclear"
 }
+
+// Two beacons are `error` dB out, one each way, so it's exp(-error² / 25) times as likely as
+// `west`.
+fn west_off_by(error: Int) -> List<(BeaconId, Dbm)> {
+  [(1, Dbm(-45 + error)), (2, Dbm(-60 - error))] + west[2..]
+}
+
+test "a neighbour draws the place toward it by how likely it is" {
+  expect ask(survey_with([(1, 1000, west), (1, 2000, west_off_by(5))]), west)
+    == "floor -1, 1268±1232, exit 7 in 1268"
+}
+
+test "a rival matters if it has 7% of the likelihood, and not if it has 4%" {
+  expect ask(survey_with([(1, 1000, west), (2, 0, west_off_by(8))]), west) == "floor_unclear"
+  expect ask(survey_with([(1, 1000, west), (2, 0, west_off_by(9))]), west) == at_10_m
+  expect ask(survey_with([(1, 1000, west), (1, 4000, west_off_by(8))]), west) == "place_unclear"
+  expect ask(survey_with([(1, 1000, west), (1, 4000, west_off_by(9))]), west) == at_10_m
+}
+
+test "rivals that are each unlikely add up" {
+  rivals = List.filled_by(5, i => (u16(2), Along(1000 * i), west_off_by(10)))
+  expect ask(survey_with(rivals[..2] + [(1, 1000, west)]), west) == at_10_m
+  expect ask(survey_with(rivals[..3] + [(1, 1000, west)]), west) == "floor_unclear"
+}

@@ -97,6 +97,15 @@ test "a datagram that isn't a request gets no reply, and the server carries on" 
   })
 }
 
+test "the largest request is answered, and one that's a byte longer isn't" {
+  with_server(() => {
+    strangers = List.filled_by(255 - upstairs.size, i => (u32(1000 + i), Dbm(-50)))
+    largest = request(7, strangers + upstairs)
+    expect largest.size == 1284 and send(largest) == send(request(7, upstairs))
+    expect send(largest + [0]).is_empty()
+  })
+}
+
 test "a shutdown is prompt and clean" {
   with_server(() => {
     since = checkpoint()

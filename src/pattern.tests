@@ -35,3 +35,22 @@ test "hearing may run out above the faintest quarter, or above a minority that's
   expect limits_of([-90, -88, -77, -70, -60]) == [0, 2, 13]
   expect limits_of([-90, -88, -70, -60]) == [0, 2]
 }
+
+// Strengths are close together, so that there are many ties.
+type Close = Int where -64 <= it <= -60
+data Source { dbm: Close, is_wanted: Bool }
+
+test "a beacon is kept if too few wanted ones are louder, or as loud with a lower id" (
+  sources: List<Source>,
+) {
+  all = List.filled_by(sources.size, i => Reading { beacon: u32(i), dbm: sources[i].dbm })
+  wanted = all.filter(it => sources[it.beacon].is_wanted)
+  heard = Pattern.of(all) else panic("no repeats")
+  for count in 0..=all.size {
+    kept = wanted.filter(it => {
+      wanted.count(other => (other.dbm, it.beacon) > (it.dbm, other.beacon)) < count
+    })
+
+    expect heard.loudest(count, beacon => sources[beacon].is_wanted) == Pattern.of(kept)
+  }
+}

@@ -34,3 +34,22 @@ test "points that make no sense are refused" {
   expect survey_of([point(3000), point(3001)]) fails PointError.past_the_end(1)
   expect survey_of([point(0, [1, 2, 1])]) fails PointError.repeated_beacon(0)
 }
+
+type Stop = Int where 0 <= it <= 3000
+
+test "a point's reach is the walk to the farthest spot that has no nearer point" (
+  first: Stop,
+  more: List<Stop>,
+) {
+  stops = (more + [first]).last_items(6)
+  for each in survey_of(stops.map(stop => point(stop))).points {
+    // In half centimetres, since that's where two points' stretches can meet.
+    var farthest = 0
+    for spot in 0..=6000 {
+      walk = (spot - 2 * each.place.along).abs()
+      if stops.all(stop => (spot - 2 * stop).abs() >= walk) { farthest = max(farthest, walk) }
+    }
+
+    expect each.reach == farthest.ceil_div(2)
+  }
+}
