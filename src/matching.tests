@@ -24,6 +24,21 @@ test "a beacon that wasn't heard in the survey disagrees only if it's loud or fa
     == Fit { cost: cost(tolerance, tolerance), agreeing: 5, disagreeing: 1 }
 }
 
+test "a beacon disagrees only once it's over 13 dB out" {
+  expect fit_of(surveyed[..2] + [(3, each(-57, -83))] + surveyed[3..])?.agreeing == 5
+
+  // The point's -90 may be a stray, so a beacon that it lacks could be anything from there to -80.
+  expect fit_of(surveyed + [(6, each(-67, -103))])?.disagreeing == 0
+  expect fit_of(surveyed + [(6, each(-66, -104))])?.disagreeing == 1
+}
+
+test "the surveyor's hearing ran out above all the strays that trail by more than noise" {
+  rest: List<(BeaconId, Dbm)> = surveyed + [(6, -55)]
+  expect surveyor_limit(pattern_of(rest + [(7, -92), (8, -97)])) == 0
+  expect surveyor_limit(pattern_of(rest + [(7, -92), (8, -98)])) == 6
+  expect surveyor_limit(pattern_of(rest + [(7, -100), (8, -110)])) == 20
+}
+
 test "a phone that hears more keenly than the surveyor doesn't disagree" {
   beyond: List<(BeaconId, Dbm)> = [(6, -96), (7, -102), (8, -104), (9, -105), (10, -106)]
   expect fit_of(surveyed + beyond) == Fit { cost: 2.5, agreeing: 5, disagreeing: 0 }

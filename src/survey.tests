@@ -1,10 +1,10 @@
 import ./walkways { CorridorEntry, ExitEntry, JunctionEntry }
 
-// One corridor of 30 m.
+// Corridors 1 and 3 are side by side, and each is 30 m long.
 fn survey_of(points: [PointEntry]) -> Survey {
   walkways = Plan {
     junctions: [JunctionEntry { name: "a", floor: -1 }, JunctionEntry { name: "b", floor: -1 }],
-    corridors: [CorridorEntry { id: 1, from: "a", to: "b", length_cm: 3000 }],
+    corridors: [u16(1), 3].map(id => CorridorEntry { id, from: "a", to: "b", length_cm: 3000 }),
     exits: [ExitEntry { id: 1, at: "a" }],
   }
 
@@ -18,6 +18,11 @@ fn point(along_cm: Along, beacons: [BeaconId] = [], corridor: CorridorId = 1) ->
 test "a point reaches halfway to its neighbours, or to the corridor's end" {
   survey = survey_of([point(1000), point(300), point(600), point(600), point(2001)])
   expect survey.points.map(each => each.reach) == [501, 300, 200, 200, 999]
+}
+
+test "a point on another corridor doesn't shorten a reach" {
+  survey = survey_of([point(1000), point(2000, corridor: 3)])
+  expect survey.points.map(each => each.reach) == [2000, 2000]
 }
 
 test "points are found by the beacons that they share with a pattern" {

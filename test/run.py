@@ -120,6 +120,12 @@ def check_largest_request_and_flood():
     expected = ask(request(1, heard))
     assert expected[8] == 0 and ask(largest) == expected
 
+    # One byte more gets no reply, so the first to come back is for the request after it.
+    with new_phone() as phone:
+        phone.send(request(2, heard + faint) + b"\0")
+        phone.send(largest)
+        assert phone.recv(2000) == expected
+
     with new_phone() as flooder:
         for _ in range(100_000):
             flooder.send(largest)
