@@ -100,7 +100,9 @@ fn rank(survey: Survey, evidence: Pattern) -> Ranking? {
 
   claim if result is some(Ranking { fit, best, .. }) {
     any point in survey.points {
-      point.place == best.place and fit.agreeing <= evidence.shared_with(point.pattern)
+      point.place == best.place
+        and identical(matching.fit(evidence, point.pattern), some(fit))
+        and fit.agreeing <= evidence.shared_with(point.pattern)
     }
   }
 
@@ -132,6 +134,7 @@ fn rank(survey: Survey, evidence: Pattern) -> Ranking? {
 fn match_points(survey: Survey, evidence: Pattern) -> List<Match> {
   claim every each in result {
     each.point < survey.points.size
+      and identical(matching.fit(evidence, survey.points[each.point].pattern), some(each.fit))
       and each.fit.agreeing <= evidence.shared_with(survey.points[each.point].pattern)
   }
 
