@@ -168,18 +168,6 @@ fn radii(walkways: Walkways, place: Place, candidates: [Candidate]) -> List<(Int
   var reachable = List<(Int, Weight)>()
   for index, candidate in candidates {
     invariant every each in reachable { each.0 >= 0 }
-    invariant every radius in 0..=2500 {
-      up_to(radius, reachable)
-        == candidates[..index]
-          .filter(each => is_within(walkways, place, radius, each))
-          .map(each => each.weight)
-    }
-
-    prove walkways.is_shortest(place, candidate.place, walks[index])
-    prove every radius in 0..=2500 {
-      is_within(walkways, place, radius, candidate)
-        == is_at_most(walks[index], radius - candidate.reach)
-    }
 
     reachable.push(((walks[index] else continue) + candidate.reach, candidate.weight))
   }
@@ -213,10 +201,6 @@ fn least_radius(goal: Goal, nearest_first: [(Int, Weight)]) -> Int? {
 
   var covered = 0, contenders = 0
   for done, (radius, weight) in nearest_first {
-    spec weights = nearest_first[..done].map(each => each.1)
-
-    invariant covered == weights.sum()
-      and contenders == weights.count(it => is_contender(it, goal.best))
     invariant not is_met_by_first(goal, done, nearest_first)
 
     covered += weight

@@ -114,7 +114,6 @@ fn compare(heard: Pattern, surveyed: Pattern) -> List<Comparison> {
       <= heard.signals[..done].count(each => surveyed.has(each.beacon))
 
     while rest.first() is some(skipped) and skipped.beacon < signal.beacon {
-      invariant every each in rest { surveyed.has(each.beacon) }
       invariant comparisons.count(each => each is :both(_, _))
         <= heard.signals[..done].count(each => surveyed.has(each.beacon))
 

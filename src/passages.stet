@@ -63,7 +63,6 @@ pub fn Passages.nearest_starts(self, starts: [Int], paths: ShortestPaths) -> Lis
 
   var nearest = List<Int?>.filled(@junction_count, none)
   for done, start in starts {
-    invariant @are_starts_of(starts, paths, nearest)
     invariant every earlier in starts[..done] { nearest[earlier] is not none }
 
     nearest[start] = start
@@ -72,15 +71,13 @@ pub fn Passages.nearest_starts(self, starts: [Int], paths: ShortestPaths) -> Lis
   // In this order, a junction comes after the one before it on its path.
   junctions = List.filled_by(@junction_count, junction => junction)
   for junction in junctions.sorted_by(it => paths.cost(it) else 0) {
+    // A route from a start to the junction before is one passage short of a route to this one.
     invariant @are_starts_of(starts, paths, nearest)
     invariant every start in starts { nearest[start] is not none }
 
     if nearest[junction] is not none or paths.cost(junction) is none { continue }
     (previous, _) = paths.last_step(junction) else panic("only a start has no step before it")
     prove @has_last_step(paths, junction)
-    prove if nearest[previous] is some(start) {
-      can_walk(@all, start, junction, paths.cost_spec(junction))
-    }
 
     nearest[junction] = nearest[previous]
   }
@@ -183,7 +180,6 @@ proof fn Passages.cost_is_a_walk(self, start: Int, paths: ShortestPaths, to: Siz
 
   @no_cost_is_negative([start], paths)
   if to != start and paths.last_step(to) is some((previous, _)) {
-    prove @has_last_step(paths, to)
     @cost_is_a_walk(start, paths, Int(previous))
   }
 }
@@ -198,8 +194,5 @@ proof fn Passages.no_cost_is_negative(self, starts: [Int], paths: ShortestPaths)
     prove every other in 0..@junction_count {
       costs[other] >= least and costs[other] == paths.cost_spec(other)
     }
-
-    prove not @has_last_step(paths, junction)
-    prove least >= 0
   }
 }

@@ -84,7 +84,6 @@ pub fn Pattern.loudest(self, count: Size, is_wanted: fn(BeaconId) -> Bool) -> Pa
   prove every other: Pattern {
     kept.count(it => other.has(it.beacon)) <= @shared_with(other)
   } by {
-    prove kept.count(it => other.has(it.beacon)) == loudest.count(it => other.has(it.beacon))
     prove loudest.count(it => other.has(it.beacon))
       <= loudest_first.count(it => other.has(it.beacon))
     prove loudest_first.count(it => other.has(it.beacon))
@@ -111,11 +110,20 @@ pub proof fn beacons_are_kept(readings: [Reading]) {
 
   if readings.map(reading => reading.dbm).min() is some(faintest) {
     signals = readings.map(reading => above(faintest, reading))
-    prove signals.map(it => it.beacon) == readings.map(it => it.beacon)
-    if Pattern.of(readings) is some(pattern) {
-      prove is_permutation(pattern.signals, signals)
-      permutation_map(pattern.signals, signals, it => it.beacon)
-    }
+    if Pattern.of(readings) is some(pattern) { prove is_permutation(pattern.signals, signals) }
+  }
+}
+
+pub proof fn counts_are_kept(readings: [Reading], is_counted: fn(BeaconId) -> Bool) {
+  claim if Pattern.of(readings) is some(pattern) {
+    pattern.signals.count(it => is_counted(it.beacon))
+      == readings.count(it => is_counted(it.beacon))
+  }
+
+  beacons_are_kept(readings)
+  if Pattern.of(readings) is some(pattern) {
+    prove pattern.signals.map(it => it.beacon).count(is_counted)
+      == readings.map(it => it.beacon).count(is_counted)
   }
 }
 

@@ -30,9 +30,9 @@ pub fn respond(survey: Survey, datagram: [u8]) -> List<u8>? uses nothing {
   readings = wire.readings(datagram) else return wire.bad_request(id)
   proof pattern.only_repeats_are_refused(readings)
   heard = Pattern.of(readings) else return wire.bad_request(id)
-  proof pattern.beacons_are_kept(readings)
-  prove heard.signals.map(it => it.beacon).count(it => survey.has(it))
-    == readings.map(it => it.beacon).count(it => survey.has(it))
+  proof pattern.counts_are_kept(readings, beacon => survey.has(beacon))
+  prove heard.signals.count(it => survey.has(it.beacon))
+    == listed(datagram).count(it => survey.has(it.beacon))
   match locate(survey, heard) {
     :located(position) => wire.located(id, position)
     :cant_tell(doubt) => wire.cant_tell(id, doubt)

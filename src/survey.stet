@@ -127,11 +127,6 @@ fn index_by_beacon(points: [Point]) -> Map<BeaconId, List<Size>> {
 pub fn Survey.knows(self, beacon: BeaconId) -> Bool {
   claim result == @has(beacon)
 
-  prove if @heard_at.get(beacon) is some(indexes) { lists(@heard_at, beacon, indexes[0]) }
-  prove every index, point in @points {
-    if point.pattern.has(beacon) { lists(@heard_at, beacon, index) }
-  }
-
   @heard_at.has(beacon)
 }
 

@@ -175,10 +175,6 @@ fn number_junctions(plan: Plan) -> JunctionNumbers fails PlanError {
 
   var by_name = Map<Text, Size>()
   for number, junction in plan.junctions {
-    invariant every name, earlier in by_name { plan.is_named(earlier, name) }
-    invariant every it in plan.junctions[..number] { by_name.has(it.name) }
-    invariant plan.junctions[..number].all_distinct(it => it.name)
-
     if by_name.has(junction.name) { fail :repeated_junction(junction.name) }
     by_name[junction.name] = number
   }
@@ -251,11 +247,6 @@ fn find_ways_out(plan: Plan, passages: Passages, exits: [Exit]) -> List<(ExitId,
   nearest = passages.nearest_starts(starts, paths)
   var ways_out = List<(ExitId, WalkFromJunction)>()
   for number, junction in plan.junctions {
-    invariant ways_out.size == number
-    invariant every earlier, (exit, walk) in ways_out {
-      is_nearest_to_junction(passages.all, exits, earlier, exit, walk)
-    }
-
     cost = paths.cost(number) else fail :no_way_out(junction.name)
     walk = WalkFromJunction.of(cost) else fail :too_far_from_exit(junction.name)
     start = nearest[number] else panic("a path has a start")
@@ -268,7 +259,6 @@ fn find_ways_out(plan: Plan, passages: Passages, exits: [Exit]) -> List<(ExitId,
       passages.no_walk_is_shorter(starts, paths, exit.junction, number, distance)
     }
 
-    prove is_nearest_to_junction(passages.all, exits, number, id, walk)
     ways_out.push((id, walk))
   }
 
@@ -358,12 +348,6 @@ fn Walkways.shorten_through(
 
   paths = @passages.search([junction])
   for index, place in places {
-    invariant walks.size == places.size
-    invariant every i in index..places.size { walks[i] == (old walks)[i] }
-    invariant every i in 0..index {
-      @is_shortened(junction, walk_there, places[i], (old walks)[i], walks[i])
-    }
-
     walk = walk_there + (@walk_on(junction, paths, place) else continue)
     walks[index] = min(walks[index] else walk, walk)
   }

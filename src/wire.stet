@@ -110,7 +110,11 @@ fn header(id: u32, status: u8) -> List<u8> {
 
 pub fn bad_request(id: u32) -> List<u8> { header(id, bad_request_status) }
 
-pub fn cant_tell(id: u32, doubt: Doubt) -> List<u8> { header(id, doubt_status(doubt)) }
+pub fn cant_tell(id: u32, doubt: Doubt) -> List<u8> {
+  claim tells(result, :cant_tell(doubt)) and result[..4] == "LOC!" and result.be32(4) == id
+
+  header(id, doubt_status(doubt))
+}
 
 pub fn located(id: u32, position: Position) -> List<u8> {
   claim result.size == 24 and result.be32(4) == id and result[8] == 0

@@ -25,7 +25,6 @@ proof fn prefixes_bound_a_radius(goal: Goal, radius: Int, radii: [(Int, Weight)]
     }
   } by {
     filter_all(radii[..count], each => each.0 <= radius)
-    prove radii == radii[..count] + radii[count..]
     prove up_to(radius, radii) == radii[..count].map(each => each.1) + up_to(radius, radii[count..])
   }
 
@@ -35,8 +34,6 @@ proof fn prefixes_bound_a_radius(goal: Goal, radius: Int, radii: [(Int, Weight)]
     }
   } by {
     filter_none(radii[count..], each => each.0 <= radius)
-    prove radii == radii[..count] + radii[count..]
-    prove up_to(radius, radii) == up_to(radius, radii[..count])
     fewer_weigh_less(goal, radius, radii[..count])
   }
 }
@@ -52,13 +49,6 @@ proof fn fewer_weigh_less(goal: Goal, radius: Int, radii: [(Int, Weight)]) {
 proof fn order_is_ignored(goal: Goal, radius: Int, a: [(Int, Weight)], b: [(Int, Weight)]) {
   require is_permutation(a, b)
   claim goal.is_met_by(up_to(radius, a)) == goal.is_met_by(up_to(radius, b))
-
-  permutation_filter(a, b, each => each.0 <= radius)
-  permutation_map(
-    a.filter(each => each.0 <= radius),
-    b.filter(each => each.0 <= radius),
-    each => each.1,
-  )
 }
 
 proof fn all_contenders_are_in(
