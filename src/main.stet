@@ -37,14 +37,12 @@ fn serve(socket: net.Socket, survey: Survey) -> Bool {
     limits: tasks.request_limits,
     () => next_datagram(socket),
     datagram => {
-      // What's proved of `respond` is true of what's sent: once, unchanged, and to the one who
-      // asked.
+      // These make what's proved of `respond` true of what the phone is sent.
+      claim service.respond called
+      claim before service.respond(_, request) { request == datagram.bytes }
       claim Udp.reply.calls.size <= 1
       claim before Udp.reply(_, to, bytes) {
-        to == datagram.sender
-          and last service.respond(_, request) returned some(reply)
-          and request == datagram.bytes
-          and bytes == reply
+        to == datagram.sender and last service.respond returned some(reply) and bytes == reply
       }
 
       claim after service.respond(_, _) returned some(_) { Udp.reply called }

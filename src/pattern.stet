@@ -114,6 +114,17 @@ pub proof fn beacons_are_kept(readings: [Reading]) {
   }
 }
 
+pub proof fn strengths_are_kept(readings: [Reading]) {
+  claim if Pattern.of(readings) is some(pattern)
+      and readings.map(it => it.dbm).min() is some(faintest) {
+    every reading in readings {
+      any signal in pattern.signals {
+        signal.beacon == reading.beacon and signal.level == reading.dbm - faintest
+      }
+    }
+  }
+}
+
 pub proof fn counts_are_kept(readings: [Reading], is_counted: fn(BeaconId) -> Bool) {
   claim if Pattern.of(readings) is some(pattern) {
     pattern.signals.count(it => is_counted(it.beacon))
