@@ -1,7 +1,10 @@
 # Notes
 
 ## Open questions
-None.
+- Should a survey point that heard only one or two of a phone's beacons be a rival? It is for now,
+  since that's safer. Without it, about a fifth of the shoppers on a simulated corridor of such
+  points were placed elsewhere, with an uncertainty that missed them. With it, they're told that the
+  server can't tell, but so are 5 to 8% more of the shoppers in the rest of that station.
 
 ## Rules that must always hold
 1. I'm always shown on a walkway, never inside a shop or a wall.
