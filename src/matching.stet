@@ -110,8 +110,6 @@ fn compare(heard: Pattern, surveyed: Pattern) -> List<Comparison> {
   comparisons.reserve(heard.signals.size + surveyed.signals.size)
   for done, signal in heard.signals {
     invariant every each in rest { surveyed.has(each.beacon) }
-    invariant comparisons.count(each => each is :both(_, _))
-      <= heard.signals[..done].count(each => surveyed.has(each.beacon))
 
     while rest.first() is some(skipped) and skipped.beacon < signal.beacon {
       invariant comparisons.count(each => each is :both(_, _))

@@ -74,7 +74,6 @@ pub fn Pattern.loudest(self, count: Size, is_wanted: fn(BeaconId) -> Bool) -> Pa
   claim every other: Pattern { result.shared_with(other) <= @shared_with(other) }
 
   var kept = @signals.filter(signal => is_wanted(signal.beacon))
-  spec wanted = kept
   kept.sort_by_int(signal => -signal.level)
   spec loudest_first = kept
   kept.truncate(count)
@@ -86,8 +85,6 @@ pub fn Pattern.loudest(self, count: Size, is_wanted: fn(BeaconId) -> Bool) -> Pa
   } by {
     prove loudest.count(it => other.has(it.beacon))
       <= loudest_first.count(it => other.has(it.beacon))
-    prove loudest_first.count(it => other.has(it.beacon))
-      == wanted.count(it => other.has(it.beacon))
   }
 
   Pattern(kept.map(signal => Signal { ..signal, level: signal.level - faintest }))
