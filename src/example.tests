@@ -43,6 +43,12 @@ test "a beacon that the survey didn't hear there doesn't move the shopper, faint
   expect found is :located(position) and position.way_out.exit == 1
 }
 
+test "a beacon carried from where nothing else was heard doesn't outweigh five that agree" {
+  var file = example_file()
+  file.points[file.points.size - 1].heard = [(204, -58)]
+  expect_near(1500, answer(Survey.of(file), at_15_m + [(204, each(-60, -45, -20))]))
+}
+
 test "a beacon that's far too faint doesn't make up the four that have to agree" {
   expect ask(at_15_m[..3] + [(201, -100)]) == :cant_tell(:no_match)
 }

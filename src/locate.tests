@@ -66,6 +66,13 @@ test "a beacon that has been carried here from another floor is discounted" {
   expect ask(two_floors(), west + [(6, -30)]) == ask(two_floors(), west)
 }
 
+test "a beacon that has been carried here doesn't make its old place a rival" {
+  survey = survey_with([(1, 1000, [(1, -70), (2, -74), (3, -78), (4, -82), (5, -86)])])
+  heard: List<(BeaconId, Dbm)> = [(1, -65), (2, -79), (3, -78), (4, -82), (5, -86)]
+  expect ask(survey, heard) == at_10_m
+  expect ask(survey, heard + [(6, -45)]) == at_10_m
+}
+
 test "a beacon that has been moved closer is discounted" {
   expect ask(two_floors(), west[..4] + [(5, -40)]) == ask(two_floors(), west)
 }
