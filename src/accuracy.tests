@@ -15,9 +15,13 @@ data Tally {
   misled: Int = 0,  // on the wrong floor, or over 25 m out
 }
 
-fn tally(scan: fn(Station, Spot, edit Rng) -> List<Reading>, stray: Dbm? = none) -> Tally {
+fn tally(
+  scan: fn(Station, Spot, edit Rng) -> List<Reading>,
+  stray: Dbm? = none,
+  surveyor_loss: F64 = 0.0,
+) -> Tally {
   var rng = random.new(1), total = Tally {}
-  station = Station(edit rng, stray)
+  station = Station(edit rng, stray, loss: surveyor_loss)
   for _ in 0..shoppers {
     truth = station.random_place(edit rng)
     heard = Pattern.of(scan(station, spot_of(truth), edit rng)) else panic("a repeated beacon")
@@ -77,6 +81,24 @@ test "a beacon that has been moved since the survey is discounted" {
   })
 
   expect total.located >= 950 and total.misled <= 2
+  expect_trustworthy(total)
+}
+
+// A fainter surveyor hears fewer beacons at each point: about five at a loss of 10 dB, and not 13.
+test "a beacon that has been moved here is discounted in a thin survey too" {
+  (loss, least_percent) = each((5.0, 97), (10.0, 85))
+  unmoved = tally(
+    surveyor_loss: loss,
+    (station, at, rng) => Receiver {}.scan(station.beacons, at, edit rng),
+  )
+  total = tally(surveyor_loss: loss, (station, at, rng) => {
+    var beacons = copy station.beacons
+    beacons[rng.below(beacons.size)] = at
+    Receiver {}.scan(beacons, at, edit rng)
+  })
+
+  expect unmoved.located >= 750
+  expect 100 * total.located >= least_percent * unmoved.located and total.misled <= 2
   expect_trustworthy(total)
 }
 

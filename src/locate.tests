@@ -73,6 +73,34 @@ test "a beacon that has been carried here doesn't make its old place a rival" {
   expect ask(survey, heard + [(6, -45)]) == at_10_m
 }
 
+type Usual = Int where -85 <= it <= -50
+type Noise = Int where -4 <= it <= 4
+data Heard { dbm: Usual, noise: Noise }
+type HeardHere = List<Heard> where 4 <= it.size <= 19
+
+// What a point near the moved beacon's old place heard, of it and of beacons that are still there.
+data OldPoint { moved: Dbm, others: List<Dbm> }
+type OldPlace = List<OldPoint> where 1 <= it.size <= 5
+
+test "a moved beacon changes nothing, whatever the survey heard at its old place" (
+  here: HeardHere,
+  old_place: OldPlace,
+) {
+  moved: BeaconId = 99
+  var points: List<(CorridorId, Along, List<(BeaconId, Dbm)>)> = [
+    (1, 1000, List.filled_by(here.size, i => (u32(10 + i), Dbm(here[i].dbm)))),
+  ]
+  for index, point in old_place {
+    others = List.filled_by(point.others.size, i => (u32(100 + i), point.others[i]))
+    points.push((2, 1000 * index, others + [(moved, point.moved)]))
+  }
+
+  survey = survey_with(points)
+  heard = List.filled_by(here.size, i => (u32(10 + i), Dbm(here[i].dbm + here[i].noise)))
+  expect ask(survey, heard) == at_10_m
+  for dbm in [-127, -110, -30, -1] { expect ask(survey, heard + [(moved, Dbm(dbm))]) == at_10_m }
+}
+
 test "a beacon that has been moved closer is discounted" {
   expect ask(two_floors(), west[..4] + [(5, -40)]) == ask(two_floors(), west)
 }

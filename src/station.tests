@@ -70,8 +70,14 @@ pub fn unheard(beacons: [Spot], heard: [Reading], edit rng: Rng) -> BeaconId {
 }
 
 // With a `stray`, three survey points in ten have a false reading of that strength. With `sparse`,
-// the surveyor heard only that many beacons at each point of corridor 0.
-pub fn Station.new(edit rng: Rng, stray: Dbm? = none, sparse: Size? = none) -> Station {
+// the surveyor heard only that many beacons at each point of corridor 0. `loss` is how many dB
+// more faintly the surveyor hears than an ordinary phone.
+pub fn Station.new(
+  edit rng: Rng,
+  stray: Dbm? = none,
+  sparse: Size? = none,
+  loss: F64 = 0.0,
+) -> Station {
   per_floor = side * side
   var ends = List<(Int, Int)>()
   for junction in 0..2 * per_floor {
@@ -86,7 +92,7 @@ pub fn Station.new(edit rng: Rng, stray: Dbm? = none, sparse: Size? = none) -> S
     }
   }
 
-  surveyor = Receiver { noise: 1.5, misses: 0.0 }  // A surveyor averages many scans.
+  surveyor = Receiver { loss, noise: 1.5, misses: 0.0 }  // A surveyor averages many scans.
   var points = List<PointEntry>(), corridors = List<CorridorEntry>()
   for id, (from, to) in ends {
     corridors.push(CorridorEntry {
