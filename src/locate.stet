@@ -57,7 +57,7 @@ pub fn locate(survey: Survey, heard: Pattern) -> Answer {
 // apart from its exit, so a position can't be withheld any more than it can be guessed.
 spec fn follows_from(walkways: Walkways, ranking: Ranking?, max_cost: F64, answer: Answer) -> Bool {
   Ranking { fit, best, candidates } = ranking else return answer == :cant_tell(:no_match)
-  if not (fit.agreeing >= 4 and fit.agreeing >= 3 * fit.disagreeing and fit.cost <= max_cost) {
+  if not (fit.agreeing >= 4 and fit.agreeing >= 3 * fit.disagreeing.size and fit.cost <= max_cost) {
     return answer == :cant_tell(:no_match)
   }
 
@@ -153,7 +153,7 @@ fn match_points(survey: Survey, evidence: Pattern) -> List<Match> {
 // Some point always fits best, even if it fits badly.
 fn is_convincing(fit: Fit, evidence: Pattern) -> Bool {
   fit.agreeing >= min_beacons
-    and fit.agreeing >= 3 * fit.disagreeing
+    and fit.agreeing >= 3 * fit.disagreeing.size
     and fit.cost <= matching.max_plausible_cost(evidence)
 }
 

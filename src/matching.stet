@@ -1,5 +1,5 @@
 // How well what a phone hears fits what was heard at one survey point.
-import ./pattern { Level, Pattern }
+import ./pattern { BeaconId, Level, Pattern, Signal }
 
 // How far, in dB, two readings of a beacon in one place typically differ.
 const noise = 5.0
@@ -13,15 +13,15 @@ const tolerance = 13.0
 const silence_tolerance = 10.0
 
 pub data Fit {
-  cost: F64,          // the negative log of how likely the phone is to hear this there, roughly
-  agreeing: Size,     // beacons that both heard, at strengths that fit the rest
-  disagreeing: Size,  // beacons that the phone heard, at strengths that don't
+  cost: F64,  // the negative log of how likely the phone is to hear this there, roughly
+  agreeing: Size,  // how many beacons both heard, at strengths that fit the rest
+  disagreeing: List<BeaconId>,  // beacons that the phone heard, at strengths that don't
 }
 
-type Comparison = both(heard: Level, surveyed: Level) | only_heard(Level) | only_surveyed(Level)
+type Comparison = both(heard: Signal, surveyed: Level) | only_heard(Signal) | only_surveyed(Level)
 
 // A beacon that the phone heard, and by how many dB it's out of line with the survey point.
-data Deviation { level: Level, error: F64, is_surveyed: Bool }
+data Deviation { signal: Signal, error: F64, is_surveyed: Bool }
 
 // Returns none if the patterns have no beacon in common.
 pub fn fit(heard: Pattern, surveyed: Pattern) -> Fit? {
@@ -44,14 +44,14 @@ pub fn fit(heard: Pattern, surveyed: Pattern) -> Fit? {
       == comparisons[..done].count(each => each is :both(_, _))
 
     match comparison {
-      :both(level, expected) => {
-        error = (F64(level - expected) - gain).abs()
-        deviations.push(Deviation { level, error, is_surveyed: true })
+      :both(signal, expected) => {
+        error = (F64(signal.level - expected) - gain).abs()
+        deviations.push(Deviation { signal, error, is_surveyed: true })
       }
-      :only_heard(level) => {
+      :only_heard(signal) => {
         // Ordinary noise is the least that it costs, or a point would gain by not knowing a beacon.
-        error = max(F64(level) - loudest_unsurveyed, faintest_unsurveyed - F64(level))
-        deviations.push(Deviation { level, error: max(error, noise), is_surveyed: false })
+        error = max(F64(signal.level) - loudest_unsurveyed, faintest_unsurveyed - F64(signal.level))
+        deviations.push(Deviation { signal, error: max(error, noise), is_surveyed: false })
       }
       :only_surveyed(expected) => missed.push(F64(expected) + gain)
     }
@@ -59,29 +59,34 @@ pub fn fit(heard: Pattern, surveyed: Pattern) -> Fit? {
 
   // A very faint beacon shows either that the phone should have heard more, or that the beacon is
   // wrong. The cheaper of the two counts, so it never costs more than any other that disagrees.
-  heard.limits.map(limit => fit_with_limit(limit, deviations, missed)).min_by(each => each.cost)
-}
+  (limit, total) = try heard.limits
+    .map(each => (each, cost_with_limit(each, deviations, missed)))
+    .min_by(each => each.1)
 
-// The fit if the phone's hearing runs out at `limit`, so that any fainter beacon disagrees.
-// `missed` has the levels at which it should have heard the beacons that only the survey has.
-fn fit_with_limit(limit: Level, deviations: [Deviation], missed: [F64]) -> Fit {
-  claim result.agreeing <= deviations.count(each => each.is_surveyed)
-
-  var total = Fit { cost: 0.0, agreeing: 0, disagreeing: 0 }
+  var agreeing = 0, disagreeing = List<BeaconId>()
   for done, deviation in deviations {
-    invariant total.agreeing <= deviations[..done].count(each => each.is_surveyed)
+    invariant agreeing <= deviations[..done].count(each => each.is_surveyed)
 
-    error = if deviation.level < limit { F64.infinity() } else { deviation.error }
-    total.cost += cost(error, tolerance)
-    if error > tolerance {
-      total.disagreeing += 1
+    if deviation.error_with_limit(limit) > tolerance {
+      disagreeing.push(deviation.signal.beacon)
     } else if deviation.is_surveyed {
-      total.agreeing += 1
+      agreeing += 1
     }
   }
 
-  total.cost += missed.sum(level => cost(max(level - F64(limit), 0.0), silence_tolerance))
-  total
+  Fit { cost: total, agreeing, disagreeing }
+}
+
+// If the phone's hearing runs out at `limit`, any fainter beacon disagrees.
+fn Deviation.error_with_limit(self, limit: Level) -> F64 {
+  if @signal.level < limit { F64.infinity() } else { @error }
+}
+
+// `missed` has the levels at which the phone should have heard the beacons that only the survey
+// has.
+fn cost_with_limit(limit: Level, deviations: [Deviation], missed: [F64]) -> F64 {
+  deviations.sum(each => cost(each.error_with_limit(limit), tolerance))
+    + missed.sum(level => cost(max(level - F64(limit), 0.0), silence_tolerance))
 }
 
 // Where the surveyor's hearing ran out. Readings that trail the rest by more than noise are passed
@@ -120,10 +125,10 @@ fn compare(heard: Pattern, surveyed: Pattern) -> List<Comparison> {
     }
 
     if rest.first() is some(same) and same.beacon == signal.beacon {
-      comparisons.push(:both(signal.level, same.level))
+      comparisons.push(:both(signal, same.level))
       rest = rest[1..]
     } else {
-      comparisons.push(:only_heard(signal.level))
+      comparisons.push(:only_heard(signal))
     }
   }
 
@@ -135,7 +140,7 @@ fn compare(heard: Pattern, surveyed: Pattern) -> List<Comparison> {
 // are near their median, so a beacon that disagrees has no part in it.
 fn estimate_gain(comparisons: [Comparison]) -> F64? {
   var differences = comparisons.filter_map(comparison => {
-    if comparison is :both(level, expected) { level - expected } else { none }
+    if comparison is :both(signal, expected) { signal.level - expected } else { none }
   })
 
   differences.sort()
