@@ -28,8 +28,10 @@
   beacon should have been heard.
 - The floor has to have 95% of the likelihood. A point that's a quarter as likely as the best always
   counts against the floor or in the uncertainty, however densely the best place was surveyed.
-- Every point that heard any of the phone's beacons is a rival. One that heard fewer than four can't
-  be the answer, so if it fits best, the server can't tell.
+- Every point that heard any of the phone's beacons is a rival, but for the next rule. One that
+  heard fewer than four can't be the answer, so if it fits best, the server can't tell.
+- Beacons that disagree at the best of the points where four agree are taken to have been moved. A
+  point where only one or two agree is judged without them, and is no rival if it heard no others.
 - The uncertainty includes half the gap to the next survey point, or all of the way to a corridor's
   end. So beside a long stretch that wasn't surveyed, the server can't tell.
 - Nobody is placed on stairs, or on a corridor that has no survey points.

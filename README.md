@@ -61,10 +61,10 @@ It's a JSON file like [example/survey.json](example/survey.json), which is made 
 
 Every floor and corridor in earshot of the beacons must be surveyed. There's no limit on how faint a phone may be, so a shopper somewhere that wasn't surveyed can sound like a faint phone somewhere that was. They may be told that the server can't tell, or they may be placed on the wrong corridor or floor, with an uncertainty that doesn't cover where they are and an exit that isn't their nearest.
 
-A point that heard fewer than four beacons can't be the answer, but it's a rival wherever those beacons are loud. So the server will more often be unable to tell on the corridors nearby.
+A point that heard fewer than four beacons can't be the answer, but it's a rival wherever those beacons are loud, unless they seem to have been moved. So the server will more often be unable to tell on the corridors nearby.
 
 ## How it works
-Strengths are only compared with each other, so a phone's faintness cancels out. Each survey point is scored on how well it fits, and a beacon that's over 13 dB out of line with the rest costs the same however far out it is, loud or faint. A point also pays for a beacon that only one side heard, if the other should have heard it too. That's judged from the faintest readings on each side, leaving out any strays. The best point is averaged with its neighbours on the same corridor. All the other likely points, on any floor, go into the uncertainty or the decision that it can't tell.
+Strengths are only compared with each other, so a phone's faintness cancels out. Each survey point is scored on how well it fits, and a beacon that's over 13 dB out of line with the rest costs the same however far out it is, loud or faint. A point also pays for a beacon that only one side heard, if the other should have heard it too. That's judged from the faintest readings on each side, leaving out any strays. A moved beacon always fits its old place, so a point where only one or two beacons agree gets no help from any that disagree at the best point where four do. The best point is averaged with its neighbours on the same corridor. All the other likely points, on any floor, go into the uncertainty or the decision that it can't tell.
 
 ## What's proved
 These hold for every survey that loads and every datagram. They're about the replies that are made, and don't say that a request can't panic. They rely on the proofs of Stet's own libraries, including its shortest paths.
@@ -84,7 +84,7 @@ These hold for every survey that loads and every datagram. They're about the rep
 - There's a route from that place to the reply's exit that's exactly the reply's walk, and no route to any exit is shorter.
 
 **From the scores to the reply.** These take as given which 20 beacons are used, and each point's score, weight and stretch of corridor. Those are only tested.
-- No point fits better than the one that's taken as the best, and no point that's likely enough to have a weight is left out.
+- No point fits better than the one that's taken as the best, no point that's likely enough to have a weight is left out, and every weight comes from its own point's score.
 - The status is 3 exactly when the best point has fewer than four beacons that agree, or fewer than three for each that doesn't, or a score over the limit.
 - Failing that, it's 4 exactly when the best point's floor has under 95% of the weight, or a point on another floor has a quarter of the best's.
 - The reply's place is the weighted mean of just those points that are on the best's corridor and within 10 m of it. So it's never a blend of floors.
@@ -94,8 +94,8 @@ These hold for every survey that loads and every datagram. They're about the rep
 - Reading the survey's JSON, keeping its strengths, and that a sound survey is accepted.
 - That a datagram of over 1,284 bytes gets no reply, and that the socket's datagrams reach the proved code as they were sent.
 - Choosing the 20 loudest beacons, and the stretch that a point stands for, against plain versions on generated inputs.
-- Scoring a point, which includes deciding which beacons agree, and turning scores into weights. Whole answers are tested on both sides of the 20 loudest, of three that agree for each that doesn't, and of the limit on the score.
-- That a beacon that's far too loud or far too faint is discounted. This is tried on generated patterns, in the simulated station, and by adding each beacon at each strength to the five loudest of each point in the example survey. A beacon whose wrong strength happens to fit another place can still mislead.
+- Scoring a point, which includes deciding which beacons agree and discounting the others, and turning scores into weights. Whole answers are tested on both sides of the 20 loudest, of three that agree for each that doesn't, and of the limit on the score.
+- That a beacon that's far too loud or far too faint is discounted. This is tried on generated patterns and surveys, in the simulated station, and by adding each beacon at each strength to the five loudest of each point in the example survey. A beacon whose wrong strength happens to fit another place can still mislead.
 - That odd surveys and requests cause no panic. Indexes, overflow and a few assumptions, such as that the best point has a weight, are checked at run time. A panic would end only that request, or stop the server from starting if it came while the survey was loading.
 - Accuracy, in a simulated station of two floors with 4 dB of noise, and not in a real one. Each row is 1,000 shoppers, and "misled" means on the wrong floor or over 25 m out. In all but the last row, the truth is within the uncertainty for at least 95% of those who are located.
 
@@ -109,4 +109,4 @@ These hold for every survey that loads and every datagram. They're about the rep
 | Three survey points in ten have a stray reading that's as faint | 980 or more | 0 |
 | The right beacons, with random strengths | at most 20 | |
 
-The same share is within the uncertainty on a corridor where the surveyor heard only one to three beacons at each point, though few shoppers there are located.
+With a surveyor who hears only about five beacons at each point, and not 13, 750 or more are located. A beacon that's moved to the shopper's spot leaves at least four in five as many, with at most 2 misled. At least 95% are within the uncertainty there too, as they are on a corridor where the surveyor heard only one to three beacons at each point, though few shoppers there are located.

@@ -64,39 +64,40 @@ fn beacon_near(beacons: [Spot], at: Spot, metres: F64) -> Int {
 
 type Move = any_brought_here | audible_brought_here | nearest_taken_away
 
+fn scan_after(move: Move, station: Station, at: Spot, edit rng: Rng) -> List<Reading> {
+  var beacons = copy station.beacons
+  (moved, to) = match move {
+    :any_brought_here => (rng.below(beacons.size), at)
+    :audible_brought_here => (beacon_near(beacons, at, 25.0), at)
+    :nearest_taken_away => (beacon_near(beacons, at, 0.0), Spot { ..at, x: at.x + 25.0 })
+  }
+
+  beacons[moved] = to
+  Receiver {}.scan(beacons, at, edit rng)
+}
+
 // Each shopper meets a move that matters to them. With noise on top, a move now and then mimics
 // another place, and README.md gives the rate.
 test "a beacon that has been moved since the survey is discounted" {
   move = each(Move.all)
-  total = tally((station, at, rng) => {
-    var beacons = copy station.beacons
-    (moved, to) = match move {
-      :any_brought_here => (rng.below(beacons.size), at)
-      :audible_brought_here => (beacon_near(beacons, at, 25.0), at)
-      :nearest_taken_away => (beacon_near(beacons, at, 0.0), Spot { ..at, x: at.x + 25.0 })
-    }
-
-    beacons[moved] = to
-    Receiver {}.scan(beacons, at, edit rng)
-  })
-
+  total = tally((station, at, rng) => scan_after(move, station, at, edit rng))
   expect total.located >= 950 and total.misled <= 2
   expect_trustworthy(total)
 }
 
 // A fainter surveyor hears fewer beacons at each point: about five at a loss of 10 dB, and not 13.
 test "a beacon that has been moved here is discounted in a thin survey too" {
-  (loss, least_percent) = each((5.0, 97), (10.0, 85))
+  (loss, move, least_percent) = each(
+    (5.0, Move.any_brought_here, 97),
+    (10.0, Move.any_brought_here, 85),
+    (5.0, Move.audible_brought_here, 90),
+    (10.0, Move.audible_brought_here, 80),
+  )
   unmoved = tally(
     surveyor_loss: loss,
     (station, at, rng) => Receiver {}.scan(station.beacons, at, edit rng),
   )
-  total = tally(surveyor_loss: loss, (station, at, rng) => {
-    var beacons = copy station.beacons
-    beacons[rng.below(beacons.size)] = at
-    Receiver {}.scan(beacons, at, edit rng)
-  })
-
+  total = tally(surveyor_loss: loss, (station, at, rng) => scan_after(move, station, at, edit rng))
   expect unmoved.located >= 750
   expect 100 * total.located >= least_percent * unmoved.located and total.misled <= 2
   expect_trustworthy(total)

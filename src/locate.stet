@@ -1,12 +1,15 @@
 // Decides where a phone is, or why that can't be told.
 import ./estimate { Candidate, Uncertainty, Weight, full_weight }
 import ./matching { Fit }
-import ./pattern { Pattern }
+import ./pattern { BeaconId, Pattern }
 import ./survey { Survey }
 import ./walkways { Place, Walkways, WayOut }
 
 // One beacon is spent on the phone's gain and one on the place, which leaves two to confirm them.
 const min_beacons = 4
+
+// So a point where fewer than this many agree has none to confirm it.
+const min_confirmed = 3
 
 // Fainter beacons add little, and leaving them out bounds the work that one request can cause.
 const max_beacons = 20
@@ -17,6 +20,9 @@ pub type Answer = located(Position) | cant_tell(Doubt)
 
 // `point` is a position in the survey's points.
 data Match { point: Size, fit: Fit }
+
+// The beacons that disagree with the rest, and the pattern of that rest.
+data Discount { odd: List<BeaconId>, rest: Pattern }
 
 // The point that fits best, how well it fits, and all the points that are likely enough to matter.
 data Ranking { fit: Fit, best: Candidate, candidates: List<Candidate> }
@@ -101,7 +107,7 @@ fn rank(survey: Survey, evidence: Pattern) -> Ranking? {
   claim if result is some(Ranking { fit, best, .. }) {
     any point in survey.points {
       point.place == best.place
-        and identical(matching.fit(evidence, point.pattern), some(fit))
+        and identical(score(survey, evidence, point.pattern), some(fit))
         and fit.agreeing <= evidence.shared_with(point.pattern)
     }
   }
@@ -109,13 +115,13 @@ fn rank(survey: Survey, evidence: Pattern) -> Ranking? {
   // No point fits better than the best.
   claim if result is some(ranking) {
     every point in survey.points {
-      not (matching.fit(evidence, point.pattern) is some(fit) and fit.cost < ranking.fit.cost)
+      not (score(survey, evidence, point.pattern) is some(fit) and fit.cost < ranking.fit.cost)
     }
   }
 
   // No point that's likely enough to matter is overlooked, however few of the beacons it heard.
   claim every index, point in survey.points {
-    if matching.fit(evidence, point.pattern) is some(fit) {
+    if score(survey, evidence, point.pattern) is some(fit) {
       result is some(ranking)
         and if weigh(survey, Match { point: index, fit }, ranking.fit.cost) is some(rival) {
           ranking.candidates.has(rival)
@@ -123,11 +129,75 @@ fn rank(survey: Survey, evidence: Pattern) -> Ranking? {
     }
   }
 
-  matches = match_points(survey, evidence)
+  // Every candidate has the weight of its own point's score.
+  claim if result is some(ranking) {
+    every rival in ranking.candidates {
+      any index, point in survey.points {
+        score(survey, evidence, point.pattern) is some(fit)
+          and weigh(survey, Match { point: index, fit }, ranking.fit.cost) == rival
+      }
+    }
+  }
+
+  matches = score_points(survey, evidence)
   winner = try matches.min_by(each => each.fit.cost)
   candidates = matches.filter_map(each => weigh(survey, each, winner.fit.cost))
   best = weigh(survey, winner, winner.fit.cost) else panic("the winner has full weight")
   Ranking { fit: winner.fit, best, candidates }
+}
+
+// A point's fit, once the odd beacons have been discounted.
+spec fn score(survey: Survey, evidence: Pattern, surveyed: Pattern) -> Fit? {
+  discount = discount_in(evidence, match_points(survey, evidence))
+  discount.apply(try matching.fit(evidence, surveyed), surveyed)
+}
+
+fn score_points(survey: Survey, evidence: Pattern) -> List<Match> {
+  claim every each in result {
+    each.point < survey.points.size
+      and identical(score(survey, evidence, survey.points[each.point].pattern), some(each.fit))
+      and each.fit.agreeing <= evidence.shared_with(survey.points[each.point].pattern)
+  }
+
+  claim every index, point in survey.points {
+    if score(survey, evidence, point.pattern) is some(fit) {
+      any each in result { identical(each, Match { point: index, fit }) }
+    }
+  }
+
+  matches = match_points(survey, evidence)
+  discount = discount_in(evidence, matches)
+  matches.filter_map(each => {
+    Match { ..each, fit: try discount.apply(each.fit, survey.points[each.point].pattern) }
+  })
+}
+
+// The odd beacons are those that disagree at the best of the points where enough others agree.
+fn discount_in(evidence: Pattern, matches: [Match]) -> Discount {
+  claim if matches.all(each => each.fit.agreeing < 4) {
+    result.odd.is_empty()
+  } else {
+    any leader in matches {
+      leader.fit.agreeing >= 4
+        and result.odd == leader.fit.disagreeing
+        and not matches.any(each => each.fit.agreeing >= 4 and each.fit.cost < leader.fit.cost)
+    }
+  }
+
+  supported = matches.filter(each => each.fit.agreeing >= min_beacons)
+  odd = supported.min_by(each => each.fit.cost)?.fit.disagreeing else []
+  Discount { odd, rest: evidence.loudest(max_beacons, beacon => not odd.has(beacon)) }
+}
+
+// A moved beacon always fits its old place, and a point that heard few beacons has little else to
+// count against it. So an unconfirmed point has to make its case without the odd beacons, and pays
+// for them in full. Returns none if it heard no others. A confirmed point keeps its fit, since the
+// phone may really be there, with beacons that are odd only at the wrong place.
+fn Discount.apply(self, fit: Fit, surveyed: Pattern) -> Fit? {
+  claim if fit.agreeing >= 3 or @odd.is_empty() { identical(result, some(fit)) }
+
+  if fit.agreeing >= min_confirmed or @odd.is_empty() { return fit }
+  (try matching.fit(@rest, surveyed)).with_disagreeing(@odd)
 }
 
 // A point that heard too few of the beacons can't be the answer, but it can still be a rival to it.

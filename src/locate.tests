@@ -4,6 +4,7 @@ import ./walkways { Along, CorridorEntry, CorridorId, ExitEntry, JunctionEntry, 
 
 const west: List<(BeaconId, Dbm)> = [(1, -45), (2, -60), (3, -70), (4, -80), (5, -90)]
 const east: List<(BeaconId, Dbm)> = [(1, -90), (2, -80), (3, -70), (4, -60), (5, -45)]
+const steady: List<(BeaconId, Dbm)> = [(1, -70), (2, -74), (3, -78), (4, -82), (5, -86)]
 const elsewhere: List<(BeaconId, Dbm)> = [(6, -50), (7, -60), (8, -70), (9, -80)]
 
 // Corridor 1 is on floor -1 with an exit at its start, and stairs of 10 m lead from its end to the
@@ -67,10 +68,25 @@ test "a beacon that has been carried here from another floor is discounted" {
 }
 
 test "a beacon that has been carried here doesn't make its old place a rival" {
-  survey = survey_with([(1, 1000, [(1, -70), (2, -74), (3, -78), (4, -82), (5, -86)])])
+  survey = survey_with([(1, 1000, steady)])
   heard: List<(BeaconId, Dbm)> = [(1, -65), (2, -79), (3, -78), (4, -82), (5, -86)]
   expect ask(survey, heard) == at_10_m
   expect ask(survey, heard + [(6, -45)]) == at_10_m
+}
+
+test "a point where only one or two agree is a rival as if a moved beacon hadn't been heard" {
+  heard = steady + [(10, -45)]
+  unlikely = survey_with([(1, 1000, steady), (2, 0, [(1, -70), (10, -45), (11, -60)])])
+  expect ask(unlikely, steady) == at_10_m and ask(unlikely, heard) == at_10_m
+
+  likely = survey_with([(1, 1000, steady), (2, 0, copy steady[..2]), (2, 1000, [(10, -50)])])
+  expect ask(likely, steady) == "floor_unclear" and ask(likely, heard) == "floor_unclear"
+}
+
+test "a beacon that disagrees at the best point still speaks for one where three agree" {
+  survey = survey_with([(1, 1000, steady), (2, 0, [(1, -70), (2, -74), (10, -45), (11, -60)])])
+  expect ask(survey, steady) == at_10_m
+  expect ask(survey, steady + [(10, -45)]) == "floor_unclear"
 }
 
 type Usual = Int where -85 <= it <= -50

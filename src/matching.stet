@@ -77,6 +77,15 @@ pub fn fit(heard: Pattern, surveyed: Pattern) -> Fit? {
   Fit { cost: total, agreeing, disagreeing }
 }
 
+// The fit with more beacons, which all disagree.
+pub fn Fit.with_disagreeing(self, beacons: [BeaconId]) -> Fit {
+  Fit {
+    cost: @cost + F64(beacons.size) * cost(tolerance, tolerance),
+    agreeing: @agreeing,
+    disagreeing: @disagreeing + beacons,
+  }
+}
+
 // If the phone's hearing runs out at `limit`, any fainter beacon disagrees.
 fn Deviation.error_with_limit(self, limit: Level) -> F64 {
   if @signal.level < limit { F64.infinity() } else { @error }
