@@ -58,6 +58,19 @@ test "two beacons in seven are too many to discount, faint or loud" {
   expect ask(at_35_m + [(106, dbm), (109, dbm)]) == :cant_tell(:no_match)
 }
 
+test "a shopper where the surveyor heard nothing gets an uncertainty that covers them" {
+  var file = example_file()
+  heard = file.points.first_where(point => point.corridor == 3 and point.along_cm == 1500)?.heard
+    else panic("the example has that point")
+  for edit point in file.points {
+    if point.corridor == 3 and point.along_cm >= 1500 { point.heard = [] }
+  }
+
+  expect answer(Survey.of(file), heard) is :located(position)
+    and position.place.corridor.id == 3
+    and (position.place.along - 1500).abs() <= position.uncertainty
+}
+
 // A phone that missed a point's fainter beacons is the easiest to mislead.
 test "no beacon at any strength outweighs a point's five loudest" {
   file = example_file()
