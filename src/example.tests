@@ -71,6 +71,20 @@ test "a shopper where the surveyor heard nothing gets an uncertainty that covers
     and (position.place.along - 1500).abs() <= position.uncertainty
 }
 
+test "points that heard nothing give the answers that leaving them out does" (picks: List<u8>) {
+  whole = example_file()
+  var blanked = copy whole
+  for pick in picks {
+    blanked.points[1 + Int(pick) % (whole.points.size - 1)].heard = []
+  }
+
+  with_blanks = Survey.of(blanked)
+  without = Survey.of(SurveyFile { ..blanked, points: blanked.points.filter(it => it.heard != []) })
+  for point in whole.points {
+    expect answer(with_blanks, point.heard) == answer(without, point.heard)
+  }
+}
+
 // A phone that missed a point's fainter beacons is the easiest to mislead.
 test "no beacon at any strength outweighs a point's five loudest" {
   file = example_file()
