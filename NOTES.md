@@ -33,7 +33,8 @@
 - Beacons that disagree at the best of the points where four agree are taken to have been moved. A
   point where only one or two agree is judged without them, and is no rival if it heard no others.
 - The uncertainty includes half the gap to the next survey point, or all of the way to a corridor's
-  end. So beside a long stretch that wasn't surveyed, the server can't tell.
+  end. So beside a long stretch that wasn't surveyed, the server can't tell. A point that heard
+  nothing counts as not surveyed.
 - Nobody is placed on stairs, or on a corridor that has no survey points.
 - If two exits are equally near, the choice is arbitrary, but always the same for one survey.
 - A survey with a repeated name or id, an unknown field, or no points is refused at the start.

@@ -20,8 +20,8 @@ PointError is Shown {
   }
 }
 
-// A point stands for the stretch of its corridor that has no nearer point, and `reach` is the walk
-// to the farther end of that stretch.
+// A point stands for the stretch of its corridor that has no nearer point that heard anything, and
+// `reach` is the walk to the farther end of that stretch.
 pub data Point { place: Place, pattern: Pattern, reach: Along }
 
 pub type Survey {
@@ -67,8 +67,13 @@ pub fn Survey.of(file: SurveyFile) -> Survey {
   walkways = Walkways.of(file.walkways)
   if file.points.is_empty() { fail PointError.no_points }
 
+  // A point that heard nothing is never a candidate, so its neighbours have to stand for it.
   var stops = Map<CorridorId, List<Along>>()
-  for entry in file.points { stops.get_or_insert(entry.corridor, []).push(entry.along_cm) }
+  for entry in file.points {
+    edit alongs = stops.get_or_insert(entry.corridor, [])
+    if not entry.heard.is_empty() { alongs.push(entry.along_cm) }
+  }
+
   for _, edit alongs in stops { alongs.sort() }
 
   var points = List<Point>()
@@ -89,7 +94,7 @@ pub fn Survey.of(file: SurveyFile) -> Survey {
   Survey { walkways, heard_at: index_by_beacon(points), points }
 }
 
-// `stops` are the positions of all the points on the place's corridor, in order.
+// `stops` are the positions of the points on the place's corridor that heard anything, in order.
 fn reach(place: Place, stops: [Along]) -> Along {
   here = place.along
   previous = stops[..stops.partition_point(stop => stop < here)].last()

@@ -11,7 +11,7 @@ fn survey_of(points: [PointEntry]) -> Survey {
   Survey.of(SurveyFile { walkways, points: copy points })
 }
 
-fn point(along_cm: Along, beacons: [BeaconId] = [], corridor: CorridorId = 1) -> PointEntry {
+fn point(along_cm: Along, beacons: [BeaconId] = [1], corridor: CorridorId = 1) -> PointEntry {
   PointEntry { corridor, along_cm, heard: beacons.map(beacon => (beacon, -70)) }
 }
 
