@@ -5,6 +5,14 @@
   since that's safer. Without it, about a fifth of the shoppers on a simulated corridor of such
   points were placed elsewhere, with an uncertainty that missed them. With it, they're told that the
   server can't tell, but so are 5 to 8% more of the shoppers in the rest of that station.
+- Are four beacons enough for a position? They are for now, but one of the four can be a moved one
+  that happens to fit somewhere else, which bends rule 5. On the example survey, a phone 10 m along
+  corridor 2 that hears `104=-74 105=-61 107=-76 106=-48`, where 106 should be -73, is told 19.3 m,
+  ±6.8 m. With simulated beacons 24 m apart, a faint phone and a beacon moved 25 m, a fifth of those
+  who are located are outside their uncertainty. Asking for five would turn away many faint phones.
+- Should the uncertainty be wider? It's meant to miss 5% of shoppers at most. In the simulated
+  station it misses about 7% if a phone's scan lacks half of the beacons, or if each point was
+  surveyed by a single scan, and 11% with both. A wider one would more often be too wide to give.
 
 ## Rules that must always hold
 1. I'm always shown on a walkway, never inside a shop or a wall.

@@ -83,7 +83,7 @@ These hold for every survey that loads and every datagram. They're about the rep
 - The place is within 10 m of a survey point on the same corridor that heard at least four of the request's beacons.
 - There's a route from that place to the reply's exit that's exactly the reply's walk, and no route to any exit is shorter.
 
-**From the scores to the reply.** These take as given which 20 beacons are used, and each point's score, weight and stretch of corridor. Those are only tested.
+**From the scores to the reply.** These take as given which 20 beacons are used, each point's score, weight and stretch of corridor, and that no point is counted twice. Those are only tested. A point that heard none of the 20, or only ones that seem to have been moved, has no score.
 - No point fits better than the one that's taken as the best, no point that's likely enough to have a weight is left out, and every weight comes from its own point's score.
 - The status is 3 exactly when the best point has fewer than four beacons that agree, or fewer than three for each that doesn't, or a score over the limit.
 - Failing that, it's 4 exactly when the best point's floor has under 95% of the weight, or a point on another floor has a quarter of the best's.
@@ -95,7 +95,7 @@ These hold for every survey that loads and every datagram. They're about the rep
 - That a datagram of over 1,284 bytes gets no reply, and that the socket's datagrams reach the proved code as they were sent.
 - Choosing the 20 loudest beacons, and the stretch that a point stands for, against plain versions on generated inputs.
 - Scoring a point, which includes deciding which beacons agree and discounting the others, and turning scores into weights. Whole answers are tested on both sides of the 20 loudest, of three that agree for each that doesn't, and of the limit on the score.
-- That a beacon that's far too loud or far too faint is discounted. This is tried on generated patterns and surveys, in the simulated station, and by adding each beacon at each strength to the five loudest of each point in the example survey. A beacon whose wrong strength happens to fit another place can still mislead.
+- That a beacon that's far too loud or far too faint is discounted. This is tried on generated patterns and surveys, in the simulated station, and by adding each beacon at each strength to the five loudest of each point in the example survey. A beacon whose wrong strength happens to fit another place can still mislead, mostly when the phone hears only four or five.
 - That odd surveys and requests cause no panic. Indexes, overflow and a few assumptions, such as that the best point has a weight, are checked at run time. A panic would end only that request, or stop the server from starting if it came while the survey was loading.
 - Accuracy, in a simulated station of two floors with 4 dB of noise, and not in a real one. Each row is 1,000 shoppers, and "misled" means on the wrong floor or over 25 m out. In all but the last row, the truth is within the uncertainty for at least 95% of those who are located.
 
@@ -109,4 +109,4 @@ These hold for every survey that loads and every datagram. They're about the rep
 | Three survey points in ten have a stray reading that's as faint | 980 or more | 0 |
 | The right beacons, with random strengths | at most 20 | |
 
-With a surveyor who hears only about five beacons at each point, and not 13, 750 or more are located. A beacon that's moved to the shopper's spot leaves at least four in five as many, with at most 2 misled. At least 95% are within the uncertainty there too, as they are on a corridor where the surveyor heard only one to three beacons at each point, though few shoppers there are located.
+With a surveyor who hears only about five beacons at each point, and not 13, 750 or more are located. A beacon that's moved to the shopper's spot leaves at least four in five as many, with at most 2 misled. At least 95% are within the uncertainty there too, as they are on a corridor where the surveyor heard only one to three beacons at each point, though few shoppers there are located. It's less than 95% if a phone's scan lacks half of the beacons or the survey is as noisy as a phone, and NOTES.md has the figures.
