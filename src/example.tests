@@ -1,9 +1,9 @@
 // Requests with odd beacons, on the example survey.
 import json
-import ./locate { Answer, locate }
+import ./locate { Answer, Position, locate }
 import ./pattern { BeaconId, Dbm, Pattern, Reading }
 import ./survey { Survey, SurveyFile }
-import ./walkways { Along }
+import ./walkways { Along, CorridorId }
 
 const example: [u8] = embed "../example/survey.json"
 
@@ -107,4 +107,68 @@ test "no beacon at any strength outweighs a point's five loudest" {
       }
     }
   }
+}
+
+// The example survey, but one of its points heard only these beacons.
+fn with_poor_point(corridor: CorridorId, along: Along, heard: [(BeaconId, Dbm)]) -> SurveyFile {
+  var file = example_file()
+  edit point = file.points.first_where(it => it.corridor == corridor and it.along_cm == along)
+    else panic("the example has that point")
+  point.heard = copy heard
+  file
+}
+
+fn with_last_point(heard: [(BeaconId, Dbm)]) -> Survey {
+  Survey.of(with_poor_point(4, 3000, heard))
+}
+
+// The answer in words, with distances in centimetres.
+fn describe(found: Answer) -> Text {
+  match found {
+    :cant_tell(doubt) => doubt.name
+    :located(Position { place, uncertainty, way_out }) => {
+      where = "floor {place.corridor.floor}, corridor {place.corridor.id}"
+      "{where}, {place.along}±{uncertainty}, exit {way_out.exit} in {way_out.walk}"
+    }
+  }
+}
+
+const usual_answer = "floor -1, corridor 1, 1464±714, exit 1 in 1464"
+
+test "a far-off point that heard one of the beacons doesn't cost a shopper their position" {
+  survey = with_last_point([(102, -95)])
+  fainter: List<(BeaconId, Dbm)> = [(107, -96), (104, -95), (103, -86), (102, -73), (101, -90)]
+  expect describe(answer(survey, each(at_15_m, fainter, at_15_m + [(201, -45)]))) == usual_answer
+}
+
+test "nor does one that heard two of them" {
+  survey = with_last_point([(102, -81), (103, -94)])
+  expect describe(answer(survey, at_15_m + [(108, -85)]))
+    == "floor -1, corridor 1, 1473±723, exit 1 in 1473"
+}
+
+test "a far-off point is still a rival if there are only three beacons that it didn't hear" {
+  expect answer(with_last_point([(102, -95)]), at_15_m[..4]) == :cant_tell(:floor_unclear)
+  expect answer(with_last_point([(102, -81), (103, -94)]), at_15_m) == :cant_tell(:floor_unclear)
+}
+
+test "a far-off point is still a rival if it heard three of the beacons" {
+  survey = with_last_point([(101, -98), (102, -81), (103, -94)])
+  expect answer(survey, at_15_m + [(108, -85), (105, -87)]) == :cant_tell(:floor_unclear)
+}
+
+test "a point that heard one beacon is a rival at a walk of 25 m, and not at 1 cm more" {
+  var file = with_poor_point(2, 0, [(102, -95)])
+  expect answer(Survey.of(file), at_15_m) == :cant_tell(:place_unclear)
+
+  for edit point in file.points {
+    if point.corridor == 2 and point.along_cm == 0 { point.along_cm = 1 }
+  }
+
+  expect describe(answer(Survey.of(file), at_15_m)) == usual_answer
+}
+
+test "a point that heard one beacon is still a rival if it's near by the stairs" {
+  survey = Survey.of(with_poor_point(4, 0, [(104, -77)]))
+  expect answer(survey, at_35_m) == :cant_tell(:floor_unclear)
 }
