@@ -2,7 +2,7 @@
 import random { Rng }
 import ./locate { locate }
 import ./pattern { Dbm, Pattern, Reading }
-import ./station { Receiver, Spot, Station, spot_of, unheard }
+import ./station { Caught, Receiver, Spot, Station, spot_of, unheard }
 import ./walkways { Place }
 
 const shoppers = 1000
@@ -19,9 +19,10 @@ fn tally(
   scan: fn(Station, Spot, edit Rng) -> List<Reading>,
   stray: Dbm? = none,
   surveyor_loss: F64 = 0.0,
+  poor: Caught? = none,
 ) -> Tally {
   var rng = random.new(1), total = Tally {}
-  station = Station(edit rng, stray, loss: surveyor_loss)
+  station = Station(edit rng, stray, loss: surveyor_loss, poor: poor)
   for _ in 0..shoppers {
     truth = station.random_place(edit rng)
     heard = Pattern.of(scan(station, spot_of(truth), edit rng)) else panic("a repeated beacon")
@@ -125,6 +126,14 @@ test "stray readings in the survey are discounted, however loud or faint they ar
   stray: Dbm = each(-127, -110, -100, -30)
   total = tally((station, at, rng) => Receiver {}.scan(station.beacons, at, edit rng), stray)
   expect total.located >= 980 and total.misled == 0
+  expect_trustworthy(total)
+}
+
+// A point that caught only its loudest beacon fits the shoppers beside it, and stays their rival.
+test "most shoppers are located though one survey point in twenty heard a single beacon" {
+  (poor, least_located) = each((Caught.any_one, 900), (Caught.loudest, 800))
+  total = tally(poor: poor, (station, at, rng) => Receiver {}.scan(station.beacons, at, edit rng))
+  expect total.located >= least_located and total.misled == 0
   expect_trustworthy(total)
 }
 

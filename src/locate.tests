@@ -117,6 +117,42 @@ test "a moved beacon changes nothing, whatever the survey heard at its old place
   for dbm in [-127, -110, -30, -1] { expect ask(survey, heard + [(moved, Dbm(dbm))]) == at_10_m }
 }
 
+// Which of the phone's beacons a poor point heard, and what it heard of others.
+data PoorPoint { first: (u8, Dbm), second: (u8, Dbm)?, others: List<Dbm> }
+type PoorPoints = List<PoorPoint> where 1 <= it.size <= 6
+type HeardWell = List<Heard> where 5 <= it.size <= 20
+
+test "far-off points that heard one or two of the beacons change nothing, if four others agree" (
+  here: HeardWell,
+  poor_points: PoorPoints,
+) {
+  var points: List<(CorridorId, Along, List<(BeaconId, Dbm)>)> = [
+    (1, 1000, List.filled_by(here.size, i => (u32(10 + i), Dbm(here[i].dbm)))),
+  ]
+
+  far_off: List<(CorridorId, Along)> = [
+    (1, 4000),
+    (2, 0),
+    (2, 1000),
+    (2, 2000),
+    (2, 3000),
+    (2, 4000),
+  ]
+  for index, point in poor_points {
+    var caught = List.filled_by(point.others.size, i => (u32(100 + i), point.others[i]))
+    first = Int(point.first.0) % here.size
+    caught.push((u32(10 + first), point.first.1))
+    if here.size >= 6 and point.second is some((pick, dbm)) and Int(pick) % here.size != first {
+      caught.push((u32(10 + Int(pick) % here.size), dbm))
+    }
+
+    points.push((far_off[index].0, far_off[index].1, caught))
+  }
+
+  heard = List.filled_by(here.size, i => (u32(10 + i), Dbm(here[i].dbm + here[i].noise)))
+  expect ask(survey_with(points), heard) == at_10_m
+}
+
 test "a beacon that has been moved closer is discounted" {
   expect ask(two_floors(), west[..4] + [(5, -40)]) == ask(two_floors(), west)
 }

@@ -69,14 +69,29 @@ pub fn unheard(beacons: [Spot], heard: [Reading], edit rng: Rng) -> BeaconId {
   }
 }
 
+// Which of a point's beacons a poor scan catches.
+pub type Caught = any_one | loudest | faintest
+
+fn catch_one(caught: Caught, heard: [Reading], edit rng: Rng) -> Reading {
+  found = match caught {
+    :any_one => rng.choice(heard)
+    :loudest => heard.max_by(it => it.dbm)
+    :faintest => heard.min_by(it => it.dbm)
+  }
+
+  found else panic("every point is in earshot of a beacon")
+}
+
 // With a `stray`, three survey points in ten have a false reading of that strength. With `sparse`,
 // the surveyor heard only that many beacons at each point of corridor 0. `loss` is how many dB
-// more faintly the surveyor hears than an ordinary phone.
+// more faintly the surveyor hears than an ordinary phone. With `poor`, one point in twenty heard a
+// single beacon.
 pub fn Station.new(
   edit rng: Rng,
   stray: Dbm? = none,
   sparse: Size? = none,
   loss: F64 = 0.0,
+  poor: Caught? = none,
 ) -> Station {
   per_floor = side * side
   var ends = List<(Int, Int)>()
@@ -105,6 +120,7 @@ pub fn Station.new(
     for along_cm in 0..=corridor_length by survey_spacing {
       var heard = surveyor.scan(beacons, between(from, to, along_cm), edit rng)
       if id == 0 and sparse is some(count) { heard = copy heard.sorted_by(it => -it.dbm)[..count] }
+      if poor is some(caught) and rng.chance(0.05) { heard = [catch_one(caught, heard, edit rng)] }
       if stray is some(dbm) and rng.chance(0.3) {
         heard.push(Reading { beacon: unheard(beacons, heard, edit rng), dbm })
       }
