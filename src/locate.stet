@@ -148,8 +148,9 @@ fn rank(survey: Survey, evidence: Pattern) -> Ranking? {
 
 // A point's fit, once the odd beacons have been discounted.
 spec fn score(survey: Survey, evidence: Pattern, surveyed: Pattern) -> Fit? {
-  discount = discount_in(evidence, match_points(survey, evidence))
-  discount.apply(try matching.fit(evidence, surveyed), surveyed)
+  fit = try matching.fit(evidence, surveyed)
+  leader = leader_of(match_points(survey, evidence)) else return fit
+  discount_in(evidence, leader).apply(fit, surveyed)
 }
 
 fn score_points(survey: Survey, evidence: Pattern) -> List<Match> {
@@ -166,26 +167,30 @@ fn score_points(survey: Survey, evidence: Pattern) -> List<Match> {
   }
 
   matches = match_points(survey, evidence)
-  discount = discount_in(evidence, matches)
+  leader = leader_of(matches) else return matches
+  discount = discount_in(evidence, leader)
   matches.filter_map(each => {
     Match { ..each, fit: try discount.apply(each.fit, survey.points[each.point].pattern) }
   })
 }
 
-// The odd beacons are those that disagree at the best of the points where enough others agree.
-fn discount_in(evidence: Pattern, matches: [Match]) -> Discount {
-  claim if matches.all(each => each.fit.agreeing < 4) {
-    result.odd.is_empty()
-  } else {
-    any leader in matches {
-      leader.fit.agreeing >= 4
-        and result.odd == leader.fit.disagreeing
-        and not matches.any(each => each.fit.agreeing >= 4 and each.fit.cost < leader.fit.cost)
-    }
+// The leader is the best of the points where enough beacons agree.
+fn leader_of(matches: [Match]) -> Match? {
+  claim (result is none) == matches.all(each => each.fit.agreeing < 4)
+  claim if result is some(leader) {
+    leader.fit.agreeing >= 4
+      and any each in matches { identical(each, leader) }
+      and not matches.any(each => each.fit.agreeing >= 4 and each.fit.cost < leader.fit.cost)
   }
 
-  supported = matches.filter(each => each.fit.agreeing >= min_beacons)
-  odd = supported.min_by(each => each.fit.cost)?.fit.disagreeing else []
+  matches.filter(each => each.fit.agreeing >= min_beacons).min_by(each => each.fit.cost)
+}
+
+// The odd beacons are those that disagree at the leader.
+fn discount_in(evidence: Pattern, leader: Match) -> Discount {
+  claim result.odd == leader.fit.disagreeing
+
+  odd = leader.fit.disagreeing
   Discount { odd, rest: evidence.loudest(max_beacons, beacon => not odd.has(beacon)) }
 }
 
