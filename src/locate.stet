@@ -2,7 +2,7 @@
 import ./estimate { Candidate, Uncertainty, Weight, full_weight }
 import ./matching { Fit }
 import ./pattern { BeaconId, Pattern }
-import ./survey { Survey }
+import ./survey { Point, Survey }
 import ./walkways { Place, Walkways, WayOut }
 
 // One beacon is spent on the phone's gain and one on the place, which leaves two to confirm them.
@@ -107,7 +107,7 @@ fn rank(survey: Survey, evidence: Pattern) -> Ranking? {
   claim if result is some(Ranking { fit, best, .. }) {
     any point in survey.points {
       point.place == best.place
-        and identical(score(survey, evidence, point.pattern), some(fit))
+        and identical(score(survey, evidence, point), some(fit))
         and fit.agreeing <= evidence.shared_with(point.pattern)
     }
   }
@@ -115,14 +115,26 @@ fn rank(survey: Survey, evidence: Pattern) -> Ranking? {
   // No point fits better than the best.
   claim if result is some(ranking) {
     every point in survey.points {
-      not (score(survey, evidence, point.pattern) is some(fit) and fit.cost < ranking.fit.cost)
+      not (score(survey, evidence, point) is some(fit) and fit.cost < ranking.fit.cost)
     }
   }
 
-  // No point that's likely enough to matter is overlooked, however few of the beacons it heard.
+  // No point that has a score and is likely enough to matter is overlooked.
   claim every index, point in survey.points {
-    if score(survey, evidence, point.pattern) is some(fit) {
+    if score(survey, evidence, point) is some(fit) {
       result is some(ranking)
+        and if weigh(survey, Match { point: index, fit }, ranking.fit.cost) is some(rival) {
+          ranking.candidates.has(rival)
+        }
+    }
+  }
+
+  // Whatever is set aside, a phone is never ranked as if a place where three of its beacons agree
+  // hadn't been surveyed.
+  claim every index, point in survey.points {
+    if matching.fit(evidence, point.pattern) is some(fit) and fit.agreeing >= 3 {
+      result is some(ranking)
+        and not (fit.cost < ranking.fit.cost)
         and if weigh(survey, Match { point: index, fit }, ranking.fit.cost) is some(rival) {
           ranking.candidates.has(rival)
         }
@@ -133,7 +145,7 @@ fn rank(survey: Survey, evidence: Pattern) -> Ranking? {
   claim if result is some(ranking) {
     every rival in ranking.candidates {
       any index, point in survey.points {
-        score(survey, evidence, point.pattern) is some(fit)
+        score(survey, evidence, point) is some(fit)
           and weigh(survey, Match { point: index, fit }, ranking.fit.cost) == rival
       }
     }
@@ -146,22 +158,38 @@ fn rank(survey: Survey, evidence: Pattern) -> Ranking? {
   Ranking { fit: winner.fit, best, candidates }
 }
 
-// A point's fit, once the odd beacons have been discounted.
-spec fn score(survey: Survey, evidence: Pattern, surveyed: Pattern) -> Fit? {
-  fit = try matching.fit(evidence, surveyed)
+// A point's fit, once the odd beacons have been discounted. One that's ruled out has none.
+spec fn score(survey: Survey, evidence: Pattern, point: Point) -> Fit? {
+  fit = try matching.fit(evidence, point.pattern)
   leader = leader_of(match_points(survey, evidence)) else return fit
-  discount_in(evidence, leader).apply(fit, surveyed)
+  if is_ruled_out(survey, evidence, leader, point) { return none }
+  discount_in(evidence, leader).apply(fit, point.pattern)
+}
+
+// README.md's rule for a far-off point that heard little, with its numbers.
+spec fn is_ruled_out(survey: Survey, evidence: Pattern, leader: Match, point: Point) -> Bool {
+  lead = survey.points.get(leader.point) else return false
+  agreeing = evidence.signals
+    .filter(it => lead.pattern.has(it.beacon))
+    .map(it => it.beacon)
+    .filter(beacon => not leader.fit.disagreeing.has(beacon))
+
+  evidence.shared_with(point.pattern) <= 2
+    and leader.fit.agreeing >= 3 * leader.fit.disagreeing.size
+    and leader.fit.cost <= matching.max_plausible_cost(evidence)
+    and agreeing.count(beacon => not point.pattern.has(beacon)) >= 4
+    and not any distance in 0..=2500 { survey.walkways.can_go(lead.place, point.place, distance) }
 }
 
 fn score_points(survey: Survey, evidence: Pattern) -> List<Match> {
   claim every each in result {
     each.point < survey.points.size
-      and identical(score(survey, evidence, survey.points[each.point].pattern), some(each.fit))
+      and identical(score(survey, evidence, survey.points[each.point]), some(each.fit))
       and each.fit.agreeing <= evidence.shared_with(survey.points[each.point].pattern)
   }
 
   claim every index, point in survey.points {
-    if score(survey, evidence, point.pattern) is some(fit) {
+    if score(survey, evidence, point) is some(fit) {
       any each in result { identical(each, Match { point: index, fit }) }
     }
   }
