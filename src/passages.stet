@@ -55,6 +55,71 @@ pub fn Passages.search(self, starts: [Int]) -> ShortestPaths {
   paths
 }
 
+// Whether `walks` has only real walks from `start`, including the shortest to each junction that's
+// within `limit`.
+pub spec fn Passages.are_walks_within(
+  self,
+  start: Size,
+  limit: Int,
+  walks: Map<Size, Int>,
+) -> Bool {
+  every to, walk in walks { can_walk(@all, start, to, walk) } and every to: Size {
+    every distance in 0..=limit {
+      if can_walk(@all, start, to, distance) { walks.get(to) is some(walk) and walk <= distance }
+    }
+  }
+}
+
+// Like `search`, but it stops at `limit`, so its work doesn't grow with the size of the station.
+pub fn Passages.search_within(self, start: Size, limit: Int) -> Map<Size, Int> {
+  claim @are_walks_within(start, limit, result)
+
+  var walks = Map<Size, Int>(), queue = Heap<(Int, Size)>()
+  walks[start] = 0
+  queue.push((0, start), (a, b) => a < b)
+  while queue.pop((a, b) => a < b) is some((walk, from)) {
+    invariant walks.get(start) == 0
+    invariant every to, known in walks { can_walk(@all, start, to, known) }
+    invariant every at, known in walks {
+      queue.items().has((known, at)) or @leads_no_nearer(walks, at, known, limit)
+    }
+
+    if walks.get(from) != walk { continue }  // A shorter walk there has been found since.
+    edges = @network.out_edges(from)
+    prove every edge, it in @all {
+      if it.from == from or it.to == from { edges.has(u32(edge)) }
+    }
+
+    for done, edge in edges {
+      invariant walks.get(from) == walk
+      invariant every at, known in walks {
+        at == from or queue.items().has((known, at)) or @leads_no_nearer(walks, at, known, limit)
+      }
+
+      invariant every earlier in edges[..done] {
+        is_followed(@all[earlier], walks, from, walk, limit)
+      }
+
+      passage = @all[edge]
+      to = if passage.from == from { passage.to } else { passage.from }
+      further = walk + passage.length
+      if further > limit or (walks.get(to) is some(known) and known <= further) { continue }
+      walks[to] = further
+      queue.push((further, to), (a, b) => a < b)
+    }
+  }
+
+  prove every to: Size {
+    every distance in 0..=limit {
+      if can_walk(@all, start, to, distance) { walks.get(to) is some(walk) and walk <= distance }
+    }
+  } by {
+    @no_walk_is_missed(start, limit, walks, to, distance)
+  }
+
+  walks
+}
+
 // For each junction, the start that its path leads back to, or none if it has no path. The library
 // has `ShortestPaths.starts`, but claims nothing of it.
 pub fn Passages.nearest_starts(self, starts: [Int], paths: ShortestPaths) -> List<Int?> {
@@ -194,5 +259,61 @@ proof fn Passages.no_cost_is_negative(self, starts: [Int], paths: ShortestPaths)
     prove every other in 0..@junction_count {
       costs[other] >= least and costs[other] == paths.cost_spec(other)
     }
+  }
+}
+
+// Whether a walk to a junction is over the limit, or `walks` has one that's no longer.
+spec fn is_covered(walks: Map<Size, Int>, to: Size, distance: Int, limit: Int) -> Bool {
+  distance > limit or (walks.get(to) is some(walk) and walk <= distance)
+}
+
+// Whether no passage from a junction, which is `walk` away, would add to `walks` or shorten one.
+spec fn Passages.leads_no_nearer(
+  self,
+  walks: Map<Size, Int>,
+  from: Size,
+  walk: Int,
+  limit: Int,
+) -> Bool {
+  every it in @all { is_followed(it, walks, from, walk, limit) }
+}
+
+spec fn is_followed(it: Passage, walks: Map<Size, Int>, from: Size, walk: Int, limit: Int) -> Bool {
+  (it.from != from or is_covered(walks, it.to, walk + it.length, limit))
+    and (it.to != from or is_covered(walks, it.from, walk + it.length, limit))
+}
+
+proof fn Passages.no_walk_is_missed(
+  self,
+  start: Size,
+  limit: Int,
+  walks: Map<Size, Int>,
+  to: Size,
+  distance: Int,
+) {
+  require walks.get(start) == 0,
+    every at, known in walks { @leads_no_nearer(walks, at, known, limit) }
+  require can_walk(@all, start, to, distance)
+  decreases max(distance, 0)
+  claim is_covered(walks, to, distance, limit)
+
+  prove every last in @all {
+    if last.length <= distance
+        and last.to == to
+        and can_walk(@all, start, last.from, distance - last.length) {
+      is_covered(walks, to, distance, limit)
+    }
+  } by {
+    @no_walk_is_missed(start, limit, walks, last.from, distance - last.length)
+  }
+
+  prove every last in @all {
+    if last.length <= distance
+        and last.from == to
+        and can_walk(@all, start, last.to, distance - last.length) {
+      is_covered(walks, to, distance, limit)
+    }
+  } by {
+    @no_walk_is_missed(start, limit, walks, last.to, distance - last.length)
   }
 }

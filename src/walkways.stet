@@ -384,6 +384,73 @@ fn Walkways.walk_on(self, junction: Size, paths: ShortestPaths, place: Place) ->
   if by_back is some(a) and by_ahead is some(b) { min(a, b) } else { by_back else by_ahead }
 }
 
+// The places that are within a walk of `radius` from `centre`. The maps have the walks on from the
+// two ends of its corridor, to the junctions that are near enough.
+pub type Vicinity {
+  centre: Place,
+  radius: Along,
+  by_back: Map<Size, Int>,
+  by_ahead: Map<Size, Int>,
+}
+
+pub fn Walkways.vicinity(self, centre: Place, radius: Along) -> Vicinity {
+  claim every place: Place {
+    result.has(place) == any distance in 0..=radius { @can_go(centre, place, distance) }
+  }
+
+  [back, ahead] = centre.ends()
+  by_back = @passages.search_within(back.0, radius - back.1)
+  by_ahead = @passages.search_within(ahead.0, radius - ahead.1)
+  found = Vicinity { centre, radius, by_back, by_ahead }
+  prove every place: Place {
+    if found.has(place) {
+      any distance in 0..=radius { @can_go(centre, place, distance) }
+    }
+  } by {
+    @has_a_route(centre, radius, place, back.0, back.1, found.by_back)
+    @has_a_route(centre, radius, place, ahead.0, ahead.1, found.by_ahead)
+    prove if place.corridor == centre.corridor {
+      @can_go(centre, place, (place.along - centre.along).abs())
+    }
+  }
+
+  found
+}
+
+pub fn Vicinity.has(self, place: Place) -> Bool {
+  [back, ahead] = @centre.ends()
+  (place.corridor == @centre.corridor and (place.along - @centre.along).abs() <= @radius)
+    or reaches(@by_back, place, @radius - back.1)
+    or reaches(@by_ahead, place, @radius - ahead.1)
+}
+
+// Whether one of these walks to junctions can go on to the place within `limit`.
+fn reaches(walks: Map<Size, Int>, place: Place, limit: Int) -> Bool {
+  [back, ahead] = place.ends()
+  (walks.get(back.0) is some(walk) and walk <= limit - back.1)
+    or (walks.get(ahead.0) is some(walk) and walk <= limit - ahead.1)
+}
+
+proof fn Walkways.has_a_route(
+  self,
+  centre: Place,
+  radius: Along,
+  place: Place,
+  junction: Size,
+  walk_there: Along,
+  walks: Map<Size, Int>,
+) {
+  require (junction, walk_there) == centre.ends()[0] or (junction, walk_there) == centre.ends()[1]
+  require @passages.are_walks_within(junction, radius - walk_there, walks)
+  claim if reaches(walks, place, radius - walk_there) {
+    any distance in 0..=radius { @can_go(centre, place, distance) }
+  }
+
+  [back, ahead] = place.ends()
+  if walks.get(back.0) is some(walk) { prove @can_go(centre, place, walk_there + walk + back.1) }
+  if walks.get(ahead.0) is some(walk) { prove @can_go(centre, place, walk_there + walk + ahead.1) }
+}
+
 // Whether the place is on one of these corridors, between its ends.
 pub spec fn Walkways.contains(self, place: Place) -> Bool {
   @corridors.values().has(place.corridor) and 0 <= place.along <= place.corridor.length

@@ -155,9 +155,31 @@ test "a walk between two places is the shortest there is" (
   }
 }
 
+type Radius = Int where 0 <= it <= 60
+
+test "a vicinity has just the places that are within its radius" (
+  lengths: [Short; 4],
+  more: List<Link>,
+  centre_along: Short,
+  radius: Radius,
+) {
+  walkways = Walkways.of(plan_of(chain(lengths) + more, Set.of([Junction(0)])))
+  places = walkways.corridors.values().flat_map(it => {
+    List.filled_by(it.length + 1, along => walkways.place(it.id, along))
+  })
+
+  for id, corridor in walkways.corridors {
+    centre = walkways.place(id, centre_along % (corridor.length + 1))
+    nearby = walkways.vicinity(centre, radius)
+    expect places.map(place => nearby.has(place))
+      == walkways.walks(centre, places).map(walk => walk is some(length) and length <= radius)
+  }
+}
+
 test "there's no walk between passages that aren't joined" {
   passages = [Link { from: 0, to: 2, length: 9 }, Link { from: 1, to: 3, length: 9 }]
   walkways = Walkways.of(plan_of(passages, Set.of([Junction(0), 1, 4])))
   expect walkways.walks(walkways.place(0, 1), [walkways.place(1, 1), walkways.place(0, 9)])
     == [none, 8]
+  expect not walkways.vicinity(walkways.place(0, 1), max_length).has(walkways.place(1, 1))
 }
