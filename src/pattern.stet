@@ -17,6 +17,9 @@ pub type Pattern {
   pub readonly signals: List<Signal>,  // in order of their beacons' ids, with no beacon twice
   pub readonly limits: List<Level>,    // where hearing may have run out, in rising order
 }
+  claim is_in_order(@signals)
+
+spec fn is_in_order(signals: [Signal]) -> Bool { signals.sorted((a, b) => a.beacon < b.beacon) }
 
 pub spec fn Pattern.has(self, beacon: BeaconId) -> Bool {
   any signal in @signals { signal.beacon == beacon }
@@ -27,7 +30,26 @@ pub spec fn Pattern.shared_with(self, other: Pattern) -> Int {
   @signals.count(signal => other.has(signal.beacon))
 }
 
+// Its beacons that the other pattern has too. Both are in order, so one pass finds them.
+pub fn Pattern.in_common(self, other: Pattern) -> List<BeaconId> {
+  claim result == @signals.filter(it => other.has(it.beacon)).map(it => it.beacon)
+
+  var common = List<BeaconId>(), at = 0
+  for done, signal in @signals {
+    invariant done == @signals.size
+      or every i in 0..at { other.signals[i].beacon < @signals[done].beacon }
+    invariant common == @signals[..done].filter(it => other.has(it.beacon)).map(it => it.beacon)
+
+    while at < other.signals.size and other.signals[at].beacon < signal.beacon { at += 1 }
+    if other.signals.get(at)?.beacon == signal.beacon { common.push(signal.beacon) }
+  }
+
+  common
+}
+
 fn Pattern.new(take signals: List<Signal>) -> Pattern {
+  proved require is_in_order(signals)
+
   Pattern { limits: possible_limits(signals), signals }
 }
 

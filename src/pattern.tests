@@ -22,6 +22,15 @@ test "the loudest wanted beacons make a pattern of their own" {
   expect all.loudest(5, _ => false).signals.is_empty()
 }
 
+fn pattern_with(beacons: [BeaconId]) -> Pattern {
+  Pattern.of(beacons.map(beacon => Reading { beacon, dbm: -70 })) else panic("no repeats")
+}
+
+test "two patterns have in common the beacons that both heard" {
+  expect pattern_with([9, 2, 5, 12]).in_common(pattern_with([1, 9, 3, 4, 2])) == [2, 9]
+  expect pattern_with([9, 2]).in_common(pattern_with([])).is_empty()
+}
+
 fn limits_of(strengths: [Dbm]) -> List<Level>? {
   readings = List.filled_by(strengths.size, i => Reading { beacon: u32(i), dbm: strengths[i] })
   Pattern.of(readings)?.limits
