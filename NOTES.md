@@ -1,10 +1,6 @@
 # Notes
 
 ## Open questions
-- Should a survey point that heard only one or two of a phone's beacons be a rival? It is for now,
-  since that's safer. Without it, about a fifth of the shoppers on a simulated corridor of such
-  points were placed elsewhere, with an uncertainty that missed them. With it, they're told that the
-  server can't tell, but so are 5 to 8% more of the shoppers in the rest of that station.
 - Are four beacons enough for a position? They are for now, but one of the four can be a moved one
   that happens to fit somewhere else, which bends rule 5. On the example survey, a phone 10 m along
   corridor 2 that hears `104=-74 105=-61 107=-76 106=-48`, where 106 should be -73, is told 19.3 m,
@@ -22,6 +18,8 @@
 5. One beacon that disagrees with the rest can't outweigh them, however loud or faint it is.
 6. With too little evidence I'm told so, and never given a guess.
 7. No exit is a shorter walk from my reported position than the one that I'm given.
+8. A far-off survey point that heard only one or two of my beacons doesn't cost me my position, when
+   four others that it never heard place me well.
 
 ## Other rules
 - The thresholds below are provisional until there's a survey of a real station to try them on.
@@ -36,10 +34,14 @@
   beacon should have been heard.
 - The floor has to have 95% of the likelihood. A point that's a quarter as likely as the best always
   counts against the floor or in the uncertainty, however densely the best place was surveyed.
-- Every point that heard any of the phone's beacons is a rival, but for the next rule. One that
-  heard fewer than four can't be the answer, so if it fits best, the server can't tell.
-- Beacons that disagree at the best of the points where four agree are taken to have been moved. A
-  point where only one or two agree is judged without them, and is no rival if it heard no others.
+- Every point that heard any of the phone's beacons is a rival, but for README.md's rule on far-off
+  points and the next rule here. A rival that heard fewer than four can't be the answer, so if it
+  fits best, the server can't tell.
+- Beacons that disagree at the leader are taken to have been moved. A point where only one or two
+  agree is judged without them, and is no rival if it heard no others. But they still count among
+  the beacons that a far-off point heard, so one that heard a moved beacon and two more is a rival.
+- If two points tie for leader, the choice is arbitrary, but always the same for one survey and one
+  set of readings. The 25 m is measured from that one.
 - The uncertainty includes half the gap to the next survey point, or all of the way to a corridor's
   end. So beside a long stretch that wasn't surveyed, the server can't tell. A point that heard
   nothing counts as not surveyed.

@@ -61,10 +61,16 @@ It's a JSON file like [example/survey.json](example/survey.json), which is made 
 
 Every floor and corridor in earshot of the beacons must be surveyed. There's no limit on how faint a phone may be, so a shopper somewhere that wasn't surveyed can sound like a faint phone somewhere that was. They may be told that the server can't tell, or they may be placed on the wrong corridor or floor, with an uncertainty that doesn't cover where they are and an exit that isn't their nearest.
 
-A point that heard fewer than four beacons can't be the answer, but it's a rival wherever those beacons are loud, unless they seem to have been moved. So the server will more often be unable to tell on the corridors nearby.
+A point that heard fewer than four beacons can't be the answer, but it's a rival wherever those beacons are loud, unless they seem to have been moved or the rule below leaves it out. So the server will more often be unable to tell on the corridors nearby, and it's worth surveying such a point again.
 
 ## How it works
 Strengths are only compared with each other, so a phone's faintness cancels out. Each survey point is scored on how well it fits, and a beacon that's over 13 dB out of line with the rest costs the same however far out it is, loud or faint. A point also pays for a beacon that only one side heard, if the other should have heard it too. That's judged from the faintest readings on each side, leaving out any strays. A moved beacon always fits its old place, so a point where only one or two beacons agree gets no help from any that disagree at the best point where four do. The best point is averaged with its neighbours on the same corridor. All the other likely points, on any floor, go into the uncertainty or the decision that it can't tell.
+
+Call the best of the points where four beacons agree the leader. A far-off point that heard little is no rival, and can't be the best either, when all of these hold:
+- It heard only one or two of the phone's beacons, of the 20 that are used.
+- The leader's fit is good enough for a position: at least three agree for each that doesn't, and its score is within the limit.
+- At least four of the beacons that agree at the leader weren't heard at that point.
+- The shortest walk between it and the leader, stairs included, is over 25 m, or there's none. At exactly 25 m it's still a rival.
 
 ## What's proved
 These hold for every survey that loads and every datagram. They're about the replies that are made, and don't say that a request can't panic. They rely on the proofs of Stet's own libraries, including its shortest paths.
@@ -84,6 +90,7 @@ These hold for every survey that loads and every datagram. They're about the rep
 - There's a route from that place to the reply's exit that's exactly the reply's walk, and no route to any exit is shorter.
 
 **From the scores to the reply.** These take as given which 20 beacons are used, each point's score, weight and stretch of corridor, and that no point is counted twice. Those are only tested. A point that heard none of the 20, or only ones that seem to have been moved, has no score.
+- Nor has a far-off point that heard little, exactly when the four conditions above hold. That takes as given which beacons agree at a point, and the limit on the score. A point where three agree always keeps its score.
 - No point fits better than the one that's taken as the best, no point that's likely enough to have a weight is left out, and every weight comes from its own point's score.
 - The status is 3 exactly when the best point has fewer than four beacons that agree, or fewer than three for each that doesn't, or a score over the limit.
 - Failing that, it's 4 exactly when the best point's floor has under 95% of the weight, or a point on another floor has a quarter of the best's.
@@ -107,6 +114,8 @@ These hold for every survey that loads and every datagram. They're about the rep
 | A beacon has been moved to or from the shopper's spot | 950 or more | at most 2 |
 | A beacon is far too faint, at -100, -110 or -127 dBm, whether or not it belongs there | 950 or more | at most 2 |
 | Three survey points in ten have a stray reading that's as faint | 980 or more | 0 |
+| One survey point in twenty heard a single beacon, any one of those in earshot | 900 or more | 0 |
+| The same, but it's always the loudest | 800 or more | 0 |
 | The right beacons, with random strengths | at most 20 | |
 
-With a surveyor who hears only about five beacons at each point, and not 13, 750 or more are located. A beacon that's moved to the shopper's spot leaves at least four in five as many, with at most 2 misled. At least 95% are within the uncertainty there too, as they are on a corridor where the surveyor heard only one to three beacons at each point, though few shoppers there are located. It's less than 95% if a phone's scan lacks half of the beacons or the survey is as noisy as a phone, and NOTES.md has the figures.
+With a surveyor who hears only about five beacons at each point, and not 13, 750 or more are located. A beacon that's moved to the shopper's spot leaves at least four in five as many, with at most 2 misled, or 4 if it came from 25 m away. At least 95% are within the uncertainty there too, as they are on a corridor where the surveyor heard only one to three beacons at each point, though few shoppers there are located. It's less than 95% if a phone's scan lacks half of the beacons or the survey is as noisy as a phone, and NOTES.md has the figures.

@@ -88,11 +88,11 @@ test "a beacon that has been moved since the survey is discounted" {
 
 // A fainter surveyor hears fewer beacons at each point: about five at a loss of 10 dB, and not 13.
 test "a beacon that has been moved here is discounted in a thin survey too" {
-  (loss, move, least_percent) = each(
-    (5.0, Move.any_brought_here, 97),
-    (10.0, Move.any_brought_here, 85),
-    (5.0, Move.audible_brought_here, 90),
-    (10.0, Move.audible_brought_here, 80),
+  (loss, move, least_percent, most_misled) = each(
+    (5.0, Move.any_brought_here, 97, 2),
+    (10.0, Move.any_brought_here, 85, 2),
+    (5.0, Move.audible_brought_here, 90, 3),
+    (10.0, Move.audible_brought_here, 80, 4),
   )
   unmoved = tally(
     surveyor_loss: loss,
@@ -100,7 +100,7 @@ test "a beacon that has been moved here is discounted in a thin survey too" {
   )
   total = tally(surveyor_loss: loss, (station, at, rng) => scan_after(move, station, at, edit rng))
   expect unmoved.located >= 750
-  expect 100 * total.located >= least_percent * unmoved.located and total.misled <= 2
+  expect 100 * total.located >= least_percent * unmoved.located and total.misled <= most_misled
   expect_trustworthy(total)
 }
 

@@ -14,6 +14,9 @@ const min_confirmed = 3
 // Fainter beacons add little, and leaving them out bounds the work that one request can cause.
 const max_beacons = 20
 
+// A point that's within this walk of the leader is a rival, however few of the beacons it heard.
+const rival_radius = 2500
+
 pub data Position { place: Place, uncertainty: Uncertainty, way_out: WayOut }
 pub type Doubt = too_few_beacons | no_match | floor_unclear | place_unclear
 pub type Answer = located(Position) | cant_tell(Doubt)
@@ -197,7 +200,7 @@ fn score_points(survey: Survey, evidence: Pattern) -> List<Match> {
   matches = match_points(survey, evidence)
   leader = leader_of(matches) else return matches
   discount = discount_in(evidence, leader)
-  matches.filter_map(each => {
+  rivals_of(survey, evidence, leader, matches).filter_map(each => {
     Match { ..each, fit: try discount.apply(each.fit, survey.points[each.point].pattern) }
   })
 }
@@ -212,6 +215,60 @@ fn leader_of(matches: [Match]) -> Match? {
   }
 
   matches.filter(each => each.fit.agreeing >= min_beacons).min_by(each => each.fit.cost)
+}
+
+// The matches that still count, including the leader. A point that heard only a beacon or two fits
+// nearly any phone that hears them, so it's left out if the leader makes its case without those.
+// One that's near stays in, since the phone may really be there, hearing what a poor scan missed.
+fn rivals_of(
+  survey: Survey,
+  evidence: Pattern,
+  leader: Match,
+  take matches: List<Match>,
+) -> List<Match> {
+  proved require leader.point < survey.points.size and leader.fit.agreeing >= 4
+  proved require every each in matches {
+    each.point < survey.points.size
+      and each.fit.agreeing <= evidence.shared_with(survey.points[each.point].pattern)
+  }
+
+  claim identical(
+    result,
+    matches.filter(each => not is_ruled_out(survey, evidence, leader, survey.points[each.point])),
+  )
+
+  if not is_convincing(leader.fit, evidence) { return matches }
+
+  lead = survey.points[leader.point]
+  agreeing =
+    evidence.in_common(lead.pattern).filter(beacon => not leader.fit.disagreeing.has(beacon))
+  nearby = survey.walkways.vicinity(lead.place, rival_radius)
+  prove every point in survey.points {
+    is_ruled_out(survey, evidence, leader, point)
+      == (heard_too_little(point.pattern, evidence, agreeing) and not nearby.has(point.place))
+  }
+
+  matches.filter(each => {
+    point = survey.points[each.point]
+
+    // The first test only saves time.
+    each.fit.agreeing >= min_confirmed
+      or not heard_too_little(point.pattern, evidence, agreeing)
+      or nearby.has(point.place)
+  })
+}
+
+// Whether a point heard too few of the beacons to confirm it, and missed enough of those that agree
+// at the leader to place the phone.
+fn heard_too_little(surveyed: Pattern, evidence: Pattern, agreeing: [BeaconId]) -> Bool {
+  proved require every beacon in agreeing { evidence.has(beacon) }
+  claim result
+    == (evidence.shared_with(surveyed) <= 2
+      and agreeing.count(beacon => not surveyed.has(beacon)) >= 4)
+
+  heard = evidence.in_common(surveyed)
+  prove every beacon in agreeing { heard.has(beacon) == surveyed.has(beacon) }
+  heard.size < min_confirmed and agreeing.count(beacon => not heard.has(beacon)) >= min_beacons
 }
 
 // The odd beacons are those that disagree at the leader.
