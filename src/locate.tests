@@ -235,6 +235,57 @@ test "a point where the surveyor heard only a beacon or two is still a rival" {
   expect ask(survey_with([(1, 0, heard), (1, 4000, sparse)]), heard) == "place_unclear"
 }
 
+// Downstairs, 40 m from the true point, is one that heard only these beacons.
+fn with_far_point(here: [(BeaconId, Dbm)], far: [(BeaconId, Dbm)]) -> Survey {
+  survey_with([(1, 1000, copy here), (2, 0, copy far)])
+}
+
+test "a far-off point that fits better than the leader isn't the best" {
+  heard: List<(BeaconId, Dbm)> = [(1, -62), (2, -81), (3, -71), (4, -89), (5, -86)]
+  expect ask(with_far_point(steady, heard[..1]), heard) == at_10_m
+  expect ask(survey_with([(1, 1000, steady), (1, 3000, copy heard[..1])]), heard) == "no_match"
+}
+
+test "only beacons that agree at the leader make up the four that a far-off point didn't hear" {
+  heard = fading(6)
+  expect ask(with_far_point(heard, heard[..2]), heard) == at_10_m
+
+  // The leader didn't hear the last beacon, or heard it far louder.
+  expect ask(with_far_point(heard[..5], heard[..2]), heard) == "floor_unclear"
+  expect ask(with_far_point(heard[..5] + [(6, -45)], heard[..2]), heard) == "floor_unclear"
+}
+
+test "a far-off point's beacon needn't agree at the leader, so four that do are enough" {
+  heard = fading(5)
+  expect ask(with_far_point(heard[..4], heard[4..]), heard) == at_10_m
+  expect ask(with_far_point(heard[..4], heard[3..]), heard) == "floor_unclear"
+}
+
+test "a moved beacon counts among those that a far-off point heard" {
+  heard = fading(6) + [(10, -30)]
+  expect ask(with_far_point(fading(6), fading(1) + [(10, -65)]), heard) == at_10_m
+  expect ask(with_far_point(fading(6), fading(2) + [(10, -65)]), heard) == "floor_unclear"
+}
+
+test "a beacon that isn't among the 20 loudest doesn't count as one that a far-off point heard" {
+  surveyed = fading(21)
+  heard = List.filled_by(21, i => {
+    (surveyed[i].0, Dbm(surveyed[i].1 + if i % 2 == 0 { -4 } else { 4 }))
+  })
+
+  expect ask(with_far_point(surveyed, heard[..2] + [heard[20]]), heard) == at_10_m
+  expect ask(with_far_point(surveyed, heard[..2] + [heard[18]]), heard) == "floor_unclear"
+}
+
+test "a leader that isn't good enough gives no position, with or without far-off points" {
+  moved = with_moved(2, fading(7))
+  expect ask(with_far_point(fading(7), moved[6..]), moved) == "no_match"
+
+  level = List.filled_by(5, i => (u32(1 + i), Dbm(-60)))
+  noisy: List<(BeaconId, Dbm)> = [(1, -49), (2, -49), (3, -60), (4, -71), (5, -71)]
+  expect ask(with_far_point(level, noisy[..1]), noisy) == "no_match"
+}
+
 // Two beacons are `error` dB out, one each way, so it's exp(-error² / 25) times as likely as
 // `west`.
 fn west_off_by(error: Int) -> List<(BeaconId, Dbm)> {
