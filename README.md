@@ -118,4 +118,8 @@ These hold for every survey that loads and every datagram. They're about the rep
 | The same, but it's always the loudest | 800 or more | 0 |
 | The right beacons, with random strengths | at most 20 | |
 
-With a surveyor who hears only about five beacons at each point, and not 13, 750 or more are located. A beacon that's moved to the shopper's spot leaves at least four in five as many, with at most 2 misled, or 4 if it came from 25 m away. At least 95% are within the uncertainty there too, as they are on a corridor where the surveyor heard only one to three beacons at each point, though few shoppers there are located. It's less than 95% if a phone's scan lacks half of the beacons or the survey is as noisy as a phone, and NOTES.md has the figures.
+With a surveyor who hears only about five beacons at each point, and not 13, 750 or more are located. A beacon that's moved to the shopper's spot leaves at least four in five as many, with at most 2 misled, or 4 if it came from 25 m away. At least 95% are within the uncertainty there too.
+
+Leaving out far-off points has a cost. Where one point in twenty heard a single beacon, it raises those who are located from 60% to 92%, or from 71% to 81% if that beacon is always the loudest. But on a corridor where every point heard a single beacon, the shopper's own point can be left out, and about 5 shoppers in 1,000 are outside their uncertainty, where 1 would be without the rule. That's the mean of ten surveys, and the worst had 18. Only about 50 in 1,000 are located there, so it's 9% of those. If each point heard two beacons it's 3 in 1,000, and with three it's 2.
+
+It's less than 95% if a phone's scan lacks half of the beacons or the survey is as noisy as a phone, and NOTES.md has the figures.

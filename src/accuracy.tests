@@ -15,6 +15,16 @@ data Tally {
   misled: Int = 0,  // on the wrong floor, or over 25 m out
 }
 
+fn Tally.add(edit self, station: Station, truth: Place, readings: [Reading]) {
+  heard = Pattern.of(readings) else panic("a repeated beacon")
+  :located(position) = locate(station.survey, heard) else return
+  error = station.survey.walkways.walks(truth, [position.place])[0] else panic("it's all joined")
+  @located += 1
+  if error <= 500 { @within_5_m += 1 }
+  if error > position.uncertainty { @outside_uncertainty += 1 }
+  if error > 2500 or position.place.corridor.floor != truth.corridor.floor { @misled += 1 }
+}
+
 fn tally(
   scan: fn(Station, Spot, edit Rng) -> List<Reading>,
   stray: Dbm? = none,
@@ -25,13 +35,7 @@ fn tally(
   station = Station(edit rng, stray, loss: surveyor_loss, poor: poor)
   for _ in 0..shoppers {
     truth = station.random_place(edit rng)
-    heard = Pattern.of(scan(station, spot_of(truth), edit rng)) else panic("a repeated beacon")
-    :located(position) = locate(station.survey, heard) else continue
-    error = station.survey.walkways.walks(truth, [position.place])[0] else panic("it's all joined")
-    total.located += 1
-    if error <= 500 { total.within_5_m += 1 }
-    if error > position.uncertainty { total.outside_uncertainty += 1 }
-    if error > 2500 or position.place.corridor.floor != truth.corridor.floor { total.misled += 1 }
+    total.add(station, truth, scan(station, spot_of(truth), edit rng))
   }
 
   total
@@ -147,20 +151,32 @@ test "strengths that are random are seldom given a position" {
   expect total.located <= 20
 }
 
-// Their phones hear enough beacons to match a point on another corridor, but none on their own.
-test "shoppers where the surveyor heard few beacons aren't placed somewhere else" {
-  var rng = random.new(1), located = 0, outside_uncertainty = 0
-  station = Station(edit rng, sparse: each(1, 2, 3))
-  corridor = station.survey.walkways.corridors.get(0) else panic("there are corridors")
-  for _ in 0..shoppers {
-    truth = Place(corridor, rng.between(0, corridor.length))
-    readings = Receiver {}.scan(station.beacons, spot_of(truth), edit rng)
-    heard = Pattern.of(readings) else panic("a repeated beacon")
-    :located(position) = locate(station.survey, heard) else continue
-    error = station.survey.walkways.walks(truth, [position.place])[0] else panic("it's all joined")
-    located += 1
-    if error > position.uncertainty { outside_uncertainty += 1 }
+// Shoppers on a corridor where the surveyor heard only `sparse` beacons at each point. Their phones
+// hear enough beacons to match a point on another corridor, but none on their own.
+fn tally_sparse(sparse: Size, stations: Int) -> Tally {
+  var total = Tally {}
+  for seed in 1..=stations {
+    var rng = random.new(u64(seed))
+    station = Station(edit rng, sparse: sparse)
+    corridor = station.survey.walkways.corridors.get(0) else panic("there are corridors")
+    for _ in 0..shoppers {
+      truth = Place(corridor, rng.between(0, corridor.length))
+      total.add(station, truth, Receiver {}.scan(station.beacons, spot_of(truth), edit rng))
+    }
   }
 
-  expect 100 * outside_uncertainty <= 5 * located
+  total
+}
+
+test "shoppers where the surveyor heard few beacons aren't placed somewhere else" {
+  total = tally_sparse(each(1, 2, 3), stations: 1)
+  expect 100 * total.outside_uncertainty <= 5 * total.located
+}
+
+// This is the cost of leaving out far-off points. It varies a lot with the survey's noise, so it's
+// measured on ten surveys, and README.md has the figures.
+test "few of those shoppers are outside their uncertainty, on average" {
+  (sparse, most_outside, most_misled) = each((1, 50, 2), (2, 35, 1), (3, 20, 0))
+  total = tally_sparse(sparse, stations: 10)
+  expect total.outside_uncertainty <= most_outside and total.misled <= most_misled
 }
