@@ -6,9 +6,6 @@
   corridor 2 that hears `104=-74 105=-61 107=-76 106=-48`, where 106 should be -73, is told 19.3 m,
   ±6.8 m. With simulated beacons 24 m apart, a faint phone and a beacon moved 25 m, a fifth of those
   who are located are outside their uncertainty. Asking for five would turn away many faint phones.
-- Should the uncertainty be wider? It's meant to miss 5% of shoppers at most. In the simulated
-  station it misses about 7% if a phone's scan lacks half of the beacons, or if each point was
-  surveyed by a single scan, and 11% with both. A wider one would more often be too wide to give.
 
 ## Rules that must always hold
 1. I'm always shown on a walkway, never inside a shop or a wall.

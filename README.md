@@ -36,7 +36,7 @@ A request is one datagram, and so is its reply. Numbers are big-endian, and dist
 | floor | 1 | signed |
 | corridor | 2 | its id in the survey |
 | along | 4 | from the corridor's `from` end |
-| uncertainty | 2 | the shopper should be within this walk of the place, 19 times in 20 |
+| uncertainty | 2 | the shopper should be within this walk of the place, 19 times in 20, given an averaged survey and a fairly full scan |
 | exit | 2 | its id in the survey |
 | walk | 4 | from the place to that exit |
 
@@ -122,4 +122,10 @@ With a surveyor who hears only about five beacons at each point, and not 13, 750
 
 Leaving out far-off points has a cost. Where one point in twenty heard a single beacon, it raises those who are located from 60% to 92%, or from 71% to 81% if that beacon is always the loudest. But on a corridor where every point heard a single beacon, the shopper's own point can be left out, and about 5 shoppers in 1,000 are outside their uncertainty, where 1 would be without the rule. That's the mean of ten surveys, and the worst had 18. Only about 50 in 1,000 are located there, so it's 9% of those. If each point heard two beacons it's 3 in 1,000, and with three it's 2.
 
-It's less than 95% if a phone's scan lacks half of the beacons or the survey is as noisy as a phone, and NOTES.md has the figures.
+The uncertainty's "19 times in 20" takes an averaged survey and a fairly full scan. This is how many of those who are located are outside it, over five surveys.
+
+| At each survey point | The phone's scan lacks a tenth of the beacons | It lacks half |
+|-|-|-|
+| Several scans were averaged | 2% | 7% |
+| There was a single scan, as noisy as a phone's | 7% | 11% |
+| That scan also lacked a tenth of the beacons | 9% | 14% |

@@ -2,7 +2,7 @@
 import random { Rng }
 import ./locate { locate }
 import ./pattern { Dbm, Pattern, Reading }
-import ./station { Caught, Receiver, Spot, Station, spot_of, unheard }
+import ./station { Caught, Receiver, Spot, Station, averaging, spot_of, unheard }
 import ./walkways { Place }
 
 const shoppers = 1000
@@ -28,14 +28,18 @@ fn Tally.add(edit self, station: Station, truth: Place, readings: [Reading]) {
 fn tally(
   scan: fn(Station, Spot, edit Rng) -> List<Reading>,
   stray: Dbm? = none,
-  surveyor_loss: F64 = 0.0,
+  surveyor: Receiver = averaging,
   poor: Caught? = none,
+  stations: Int = 1,
 ) -> Tally {
-  var rng = random.new(1), total = Tally {}
-  station = Station(edit rng, stray, loss: surveyor_loss, poor: poor)
-  for _ in 0..shoppers {
-    truth = station.random_place(edit rng)
-    total.add(station, truth, scan(station, spot_of(truth), edit rng))
+  var total = Tally {}
+  for seed in 1..=stations {
+    var rng = random.new(u64(seed))
+    station = Station(edit rng, stray, surveyor: surveyor, poor: poor)
+    for _ in 0..shoppers {
+      truth = station.random_place(edit rng)
+      total.add(station, truth, scan(station, spot_of(truth), edit rng))
+    }
   }
 
   total
@@ -58,6 +62,27 @@ test "a noisier phone than the matching expects is still not misled" {
   total = tally((station, at, rng) => Receiver { noise: 6.0 }.scan(station.beacons, at, edit rng))
   expect total.located >= 950 and total.misled == 0
   expect 100 * total.outside_uncertainty <= 8 * total.located
+}
+
+// These are the figures in README.md, to the nearest percent.
+test "the uncertainty misses more shoppers if the survey isn't averaged or the scan isn't full" {
+  noisy = Receiver { misses: 0.0 }
+  (surveyor, misses, most_percent) = each(
+    (averaging, 0.1, 2),
+    (averaging, 0.5, 7),
+    (noisy, 0.1, 7),
+    (noisy, 0.5, 11),
+    (Receiver {}, 0.1, 9),
+    (Receiver {}, 0.5, 14),
+  )
+  total = tally(
+    surveyor: surveyor,
+    stations: 5,
+    (station, at, rng) => Receiver { misses }.scan(station.beacons, at, edit rng),
+  )
+  expect total.located >= 2000
+  expect total.outside_uncertainty.mul_div(100, total.located, :half_even) is some(percent)
+    and percent <= most_percent
 }
 
 // The beacon on the same floor whose distance from `at` is closest to `metres`.
@@ -98,11 +123,10 @@ test "a beacon that has been moved here is discounted in a thin survey too" {
     (5.0, Move.audible_brought_here, 90, 3),
     (10.0, Move.audible_brought_here, 80, 4),
   )
-  unmoved = tally(
-    surveyor_loss: loss,
-    (station, at, rng) => Receiver {}.scan(station.beacons, at, edit rng),
-  )
-  total = tally(surveyor_loss: loss, (station, at, rng) => scan_after(move, station, at, edit rng))
+  surveyor = Receiver { ..averaging, loss }
+  unmoved =
+    tally(surveyor: surveyor, (station, at, rng) => Receiver {}.scan(station.beacons, at, edit rng))
+  total = tally(surveyor: surveyor, (station, at, rng) => scan_after(move, station, at, edit rng))
   expect unmoved.located >= 750
   expect 100 * total.located >= least_percent * unmoved.located and total.misled <= most_misled
   expect_trustworthy(total)

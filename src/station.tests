@@ -82,15 +82,17 @@ fn catch_one(caught: Caught, heard: [Reading], edit rng: Rng) -> Reading {
   found else panic("every point is in earshot of a beacon")
 }
 
+// A good surveyor averages many scans.
+pub const averaging = Receiver { noise: 1.5, misses: 0.0 }
+
 // With a `stray`, three survey points in ten have a false reading of that strength. With `sparse`,
-// the surveyor heard only that many beacons at each point of corridor 0. `loss` is how many dB
-// more faintly the surveyor hears than an ordinary phone. With `poor`, one point in twenty heard a
-// single beacon.
+// the surveyor heard only that many beacons at each point of corridor 0. With `poor`, one point in
+// twenty heard a single beacon.
 pub fn Station.new(
   edit rng: Rng,
   stray: Dbm? = none,
   sparse: Size? = none,
-  loss: F64 = 0.0,
+  surveyor: Receiver = averaging,
   poor: Caught? = none,
 ) -> Station {
   per_floor = side * side
@@ -107,7 +109,6 @@ pub fn Station.new(
     }
   }
 
-  surveyor = Receiver { loss, noise: 1.5, misses: 0.0 }  // A surveyor averages many scans.
   var points = List<PointEntry>(), corridors = List<CorridorEntry>()
   for id, (from, to) in ends {
     corridors.push(CorridorEntry {
