@@ -1,18 +1,16 @@
 # Notes
 
 ## Open questions
-- Are four beacons enough for a position? They are for now, but one of the four can be a moved one
-  that happens to fit somewhere else, which bends rule 5. On the example survey, a phone 10 m along
-  corridor 2 that hears `104=-74 105=-61 107=-76 106=-48`, where 106 should be -73, is told 19.3 m,
-  ±6.8 m. With simulated beacons 24 m apart, a faint phone and a beacon moved 25 m, a fifth of those
-  who are located are outside their uncertainty. Asking for five would turn away many faint phones.
+None.
 
 ## Rules that must always hold
 1. I'm always shown on a walkway, never inside a shop or a wall.
 2. My position is never a blend of places on different floors.
 3. The order in which my phone lists the beacons never changes my answer.
 4. A phone that hears the same beacons, each more faintly by the same amount, gets my answer.
-5. One beacon that disagrees with the rest can't outweigh them, however loud or faint it is.
+5. One beacon that disagrees with the rest can't outweigh them, however loud or faint it is. This has
+   a limit: if its wrong strength happens to fit another place along with the rest, the readings
+   can't show that it's wrong, and I may be placed there. README.md has an example.
 6. With too little evidence I'm told so, and never given a guess.
 7. No exit is a shorter walk from my reported position than the one that I'm given.
 8. A far-off survey point that heard only one or two of my beacons doesn't cost me my position, when
@@ -44,5 +42,6 @@
   nothing counts as not surveyed.
 - Nobody is placed on stairs, or on a corridor that has no survey points.
 - If two exits are equally near, the choice is arbitrary, but always the same for one survey.
-- A survey with a repeated name or id, an unknown field, or no points is refused at the start.
+- A survey with a repeated name or id, an unknown field, or no points is refused at the start. An
+  operator may switch off the refusal of unknown fields, as README.md says.
 - Requests aren't logged, signed or encrypted, and anyone who can reach the port may ask.

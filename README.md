@@ -59,12 +59,16 @@ It's a JSON file like [example/survey.json](example/survey.json), which is made 
 - `walkways.exits` each have an `id`, and are `at` a junction. Every junction needs a way to one.
 - `points` each have a `corridor`, an `along_cm`, and the `[beacon, dBm]` pairs that were `heard` there. Survey every corridor from end to end, about every 5 m, and average several scans at each point. A point that heard nothing counts as not surveyed.
 
+A survey with an unknown field is refused. An operator may switch that off by starting the server with `STET_UNKNOWN_KEYS=warn`, which only logs a warning. The risk is that a misspelled `stairs` is then dropped, and if every floor has an exit of its own, the server starts with no stairs at all. Shoppers may be sent to an exit that isn't their nearest, and a point that's near by the stairs counts as far off, so they may be given a position when the floor is in doubt.
+
 Every floor and corridor in earshot of the beacons must be surveyed. There's no limit on how faint a phone may be, so a shopper somewhere that wasn't surveyed can sound like a faint phone somewhere that was. They may be told that the server can't tell, or they may be placed on the wrong corridor or floor, with an uncertainty that doesn't cover where they are and an exit that isn't their nearest.
 
 A point that heard fewer than four beacons can't be the answer, but it's a rival wherever those beacons are loud, unless they seem to have been moved or the rule below leaves it out. So the server will more often be unable to tell on the corridors nearby, and it's worth surveying such a point again.
 
 ## How it works
 Strengths are only compared with each other, so a phone's faintness cancels out. Each survey point is scored on how well it fits, and a beacon that's over 13 dB out of line with the rest costs the same however far out it is, loud or faint. A point also pays for a beacon that only one side heard, if the other should have heard it too. That's judged from the faintest readings on each side, leaving out any strays. A moved beacon always fits its old place, so a point where only one or two beacons agree gets no help from any that disagree at the best point where four do. The best point is averaged with its neighbours on the same corridor. All the other likely points, on any floor, go into the uncertainty or the decision that it can't tell.
+
+Four beacons that agree are enough for a position. If one's wrong strength happens to fit another place along with the rest, the readings can't show it, and it can mislead, mostly when the phone hears only four or five. On the example survey, a phone 10 m along corridor 2 that hears `104=-74 105=-61 107=-76 106=-48`, where 106 should be -73, is told 19.3 m, ±6.8 m.
 
 Call the best of the points where four beacons agree the leader. A far-off point that heard little is no rival, and can't be the best either, when all of these hold:
 - It heard only one or two of the phone's beacons, of the 20 that are used.
@@ -90,7 +94,7 @@ These hold for every survey that loads and every datagram. They're about the rep
 - There's a route from that place to the reply's exit that's exactly the reply's walk, and no route to any exit is shorter.
 
 **From the scores to the reply.** These take as given which 20 beacons are used, each point's score, weight and stretch of corridor, and that no point is counted twice. Those are only tested. A point that heard none of the 20, or only ones that seem to have been moved, has no score.
-- Nor has a far-off point that heard little, exactly when the four conditions above hold. That takes as given which beacons agree at a point, and the limit on the score. A point where three agree always keeps its score.
+- Any other point is left out as far off exactly when the four conditions above hold, and one where three beacons agree is never left out. Which beacons agree, and the limit on the score, are taken as given too.
 - No point fits better than the one that's taken as the best, no point that's likely enough to have a weight is left out, and every weight comes from its own point's score.
 - The status is 3 exactly when the best point has fewer than four beacons that agree, or fewer than three for each that doesn't, or a score over the limit.
 - Failing that, it's 4 exactly when the best point's floor has under 95% of the weight, or a point on another floor has a quarter of the best's.
@@ -102,7 +106,7 @@ These hold for every survey that loads and every datagram. They're about the rep
 - That a datagram of over 1,284 bytes gets no reply, and that the socket's datagrams reach the proved code as they were sent.
 - Choosing the 20 loudest beacons, and the stretch that a point stands for, against plain versions on generated inputs.
 - Scoring a point, which includes deciding which beacons agree and discounting the others, and turning scores into weights. Whole answers are tested on both sides of the 20 loudest, of three that agree for each that doesn't, and of the limit on the score.
-- That a beacon that's far too loud or far too faint is discounted. This is tried on generated patterns and surveys, in the simulated station, and by adding each beacon at each strength to the five loudest of each point in the example survey. A beacon whose wrong strength happens to fit another place can still mislead, mostly when the phone hears only four or five.
+- That a beacon that's far too loud or far too faint is discounted. This is tried on generated patterns and surveys, in the simulated station, and by adding each beacon at each strength to the five loudest of each point in the example survey.
 - That odd surveys and requests cause no panic. Indexes, overflow and a few assumptions, such as that the best point has a weight, are checked at run time. A panic would end only that request, or stop the server from starting if it came while the survey was loading.
 - Accuracy, in a simulated station of two floors with 4 dB of noise, and not in a real one. Each row is 1,000 shoppers, and "misled" means on the wrong floor or over 25 m out. In all but the last row, the truth is within the uncertainty for at least 95% of those who are located.
 

@@ -53,6 +53,12 @@ test "a beacon that's far too faint doesn't make up the four that have to agree"
   expect ask(at_15_m[..3] + [(201, -100)]) == :cant_tell(:no_match)
 }
 
+// README.md gives this as the limit of rule 5. The phone is really 10 m along.
+test "a wrong strength that fits another place along with the rest can't be seen" {
+  expect describe(ask([(104, -74), (105, -61), (107, -76), (106, -48)]))
+    == "floor -1, corridor 2, 1934±684, exit 2 in 4934"
+}
+
 test "two beacons in seven are too many to discount, faint or loud" {
   dbm: Dbm = each(-127, -105, -30)
   expect ask(at_35_m + [(106, dbm), (109, dbm)]) == :cant_tell(:no_match)

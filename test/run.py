@@ -94,6 +94,24 @@ def check_bad_surveys():
     expect_refusal("no exit can be reached from junction")
 
 
+def check_unknown_fields_can_be_allowed():
+    save({"points": [{"corridor": 1, "along_cm": 0, "heard": [[1, -50]]}], "walkways": {
+        "junctions": [{"name": "a", "floor": -1}, {"name": "b", "floor": -1}],
+        "corridors": [{"id": 1, "from": "a", "to": "b", "length_cm": 100}],
+        "exits": [{"id": 1, "at": "a"}], "stares": []}})
+    complaint = "the name at column 252 isn't allowed here"
+    expect_refusal(complaint)
+    lenient = subprocess.Popen(COMMAND, stdout=subprocess.PIPE, stderr=subprocess.PIPE, text=True,
+                               env={**os.environ, "STET_UNKNOWN_KEYS": "warn"})
+    try:
+        assert lenient.stdout.readline() == f"listening on 127.0.0.1:{PORT}\n"
+        lenient.terminate()
+        _, log = lenient.communicate(timeout=10)
+        assert complaint in log, log
+    finally:
+        lenient.kill()
+
+
 def check_many_phones(rng):
     phones = [new_phone() for _ in range(50)]
     started = time.monotonic()
@@ -135,6 +153,7 @@ def check_largest_request_and_flood():
 
 
 check_bad_surveys()
+check_unknown_fields_can_be_allowed()
 save(large_survey())
 server = subprocess.Popen(COMMAND, stdout=subprocess.PIPE, text=True)
 try:
