@@ -407,8 +407,6 @@ pub fn Walkways.vicinity(self, centre: Place, radius: Along) -> Vicinity {
       any distance in 0..=radius { @can_go(centre, place, distance) }
     }
   } by {
-    @has_a_route(centre, radius, place, back.0, back.1, found.by_back)
-    @has_a_route(centre, radius, place, ahead.0, ahead.1, found.by_ahead)
     prove if place.corridor == centre.corridor {
       @can_go(centre, place, (place.along - centre.along).abs())
     }
@@ -429,26 +427,6 @@ fn reaches(walks: Map<Size, Int>, place: Place, limit: Int) -> Bool {
   [back, ahead] = place.ends()
   (walks.get(back.0) is some(walk) and walk <= limit - back.1)
     or (walks.get(ahead.0) is some(walk) and walk <= limit - ahead.1)
-}
-
-proof fn Walkways.has_a_route(
-  self,
-  centre: Place,
-  radius: Along,
-  place: Place,
-  junction: Size,
-  walk_there: Along,
-  walks: Map<Size, Int>,
-) {
-  require (junction, walk_there) == centre.ends()[0] or (junction, walk_there) == centre.ends()[1]
-  require @passages.are_walks_within(junction, radius - walk_there, walks)
-  claim if reaches(walks, place, radius - walk_there) {
-    any distance in 0..=radius { @can_go(centre, place, distance) }
-  }
-
-  [back, ahead] = place.ends()
-  if walks.get(back.0) is some(walk) { prove @can_go(centre, place, walk_there + walk + back.1) }
-  if walks.get(ahead.0) is some(walk) { prove @can_go(centre, place, walk_there + walk + ahead.1) }
 }
 
 // Whether the place is on one of these corridors, between its ends.
