@@ -8,8 +8,8 @@ None.
 2. My position is never a blend of places on different floors.
 3. The order in which my phone lists the beacons never changes my answer.
 4. A phone that hears the same beacons, each more faintly by the same amount, gets my answer.
-5. One beacon that disagrees with the rest can't outweigh them, however loud or faint it is. This has
-   a limit: if its wrong strength happens to fit another place along with the rest, the readings
+5. One beacon that disagrees with the rest can't outweigh them, however loud or faint it is. This
+   has a limit: if its wrong strength happens to fit another place along with the rest, the readings
    can't show that it's wrong, and I may be placed there. README.md has an example.
 6. With too little evidence I'm told so, and never given a guess.
 7. No exit is a shorter walk from my reported position than the one that I'm given.

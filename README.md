@@ -59,7 +59,7 @@ It's a JSON file like [example/survey.json](example/survey.json), which is made 
 - `walkways.exits` each have an `id`, and are `at` a junction. Every junction needs a way to one.
 - `points` each have a `corridor`, an `along_cm`, and the `[beacon, dBm]` pairs that were `heard` there. Survey every corridor from end to end, about every 5 m, and average several scans at each point. A point that heard nothing counts as not surveyed.
 
-A survey with an unknown field is refused. An operator may switch that off by starting the server with `STET_UNKNOWN_KEYS=warn`, which only logs a warning. The risk is that a misspelled `stairs` is then dropped, and if every floor has an exit of its own, the server starts with no stairs at all. Shoppers may be sent to an exit that isn't their nearest, and a point that's near by the stairs counts as far off, so they may be given a position when the floor is in doubt.
+A survey with an unknown field is refused. An operator may switch that off by starting the server with `STET_UNKNOWN_KEYS=warn`, which only logs a warning. The risk is that a misspelled `stairs` is then dropped, and if every junction still has a way to an exit, the server starts with no stairs at all. Shoppers may be sent to an exit that isn't their nearest, and a point that's near by the stairs counts as far off, so they may be given a position when the floor is in doubt.
 
 Every floor and corridor in earshot of the beacons must be surveyed. There's no limit on how faint a phone may be, so a shopper somewhere that wasn't surveyed can sound like a faint phone somewhere that was. They may be told that the server can't tell, or they may be placed on the wrong corridor or floor, with an uncertainty that doesn't cover where they are and an exit that isn't their nearest.
 
@@ -124,7 +124,7 @@ These hold for every survey that loads and every datagram. They're about the rep
 
 With a surveyor who hears only about five beacons at each point, and not 13, 750 or more are located. A beacon that's moved to the shopper's spot leaves at least four in five as many, with at most 2 misled, or 4 if it came from 25 m away. At least 95% are within the uncertainty there too.
 
-Leaving out far-off points has a cost. Where one point in twenty heard a single beacon, it raises those who are located from 60% to 92%, or from 71% to 81% if that beacon is always the loudest. But on a corridor where every point heard a single beacon, the shopper's own point can be left out, and about 5 shoppers in 1,000 are outside their uncertainty, where 1 would be without the rule. That's the mean of ten surveys, and the worst had 18. Only about 50 in 1,000 are located there, so it's 9% of those. If each point heard two beacons it's 3 in 1,000, and with three it's 2.
+Leaving out far-off points has a cost. Where one point in twenty heard a single beacon, it raises those who are located from 60% to 92%, or from 71% to 81% if that beacon is always the loudest. If it's always the faintest, it's from 60% to 96% over ten surveys, with 4% outside their uncertainty. But on a corridor where every point heard a single beacon, the shopper's own point can be left out, and about 5 shoppers in 1,000 are outside their uncertainty, where 1 would be without the rule. That's the mean of ten surveys, and the worst had 18. Only about 50 in 1,000 are located there, so it's 9% of those. If each point heard two beacons it's 3 in 1,000, and with three it's 2.
 
 The uncertainty's "19 times in 20" takes an averaged survey and a fairly full scan. This is how many of those who are located are outside it, over five surveys.
 

@@ -165,6 +165,17 @@ test "most shoppers are located though one survey point in twenty heard a single
   expect_trustworthy(total)
 }
 
+// On the first survey alone, 5.3% are outside their uncertainty, and on ten it's 4%.
+test "most are located if that beacon is always the faintest, too" {
+  total = tally(
+    poor: :faintest,
+    stations: 10,
+    (station, at, rng) => Receiver {}.scan(station.beacons, at, edit rng),
+  )
+  expect total.located >= 9500 and total.misled == 0
+  expect_trustworthy(total)
+}
+
 // The beacons are ones that can be heard together, so only their strengths give it away.
 test "strengths that are random are seldom given a position" {
   total = tally((station, at, rng) => {
