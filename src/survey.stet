@@ -89,6 +89,7 @@ pub fn Survey.of(file: SurveyFile) -> Survey {
     proof pattern.beacons_are_kept(readings)
     alongs = stops.get(entry.corridor) else panic("every point's corridor has its stops")
     points.push(Point { place, pattern: heard, reach: reach(place, alongs) })
+    prove is_loaded_from(entry, points[index])  // This keeps the invariant's proof quick.
   }
 
   Survey { walkways, heard_at: index_by_beacon(points), points }
