@@ -12,9 +12,16 @@ None.
    has a limit: if its wrong strength happens to fit another place along with the rest, the readings
    can't show that it's wrong, and I may be placed there. README.md has an example.
 6. With too little evidence I'm told so, and never given a guess.
-7. No exit is a shorter walk from my reported position than the one that I'm given.
+7. No exit is a shorter walk from my reported position than the one that I'm given, without going
+   against a one-way. If I choose an exit or ask for step-free, that's among the routes that I allow.
 8. A far-off survey point that heard only one or two of my beacons doesn't cost me my position, when
    four others that it never heard place me well.
+9. My directions lead from my position to my exit without a gap, never against a one-way, and no
+   allowed route is shorter.
+10. If I ask for step-free, I'm never sent by stairs or an escalator, or to an exit that isn't
+    step-free.
+11. No reply is larger than its request.
+12. The kinds and directions of stairs never change my position, its uncertainty or a "can't tell".
 
 ## Other rules
 - The thresholds below are provisional until there's a survey of a real station to try them on.
@@ -41,7 +48,13 @@ None.
   end. So beside a long stretch that wasn't surveyed, the server can't tell. A point that heard
   nothing counts as not surveyed.
 - Nobody is placed on stairs, or on a corridor that has no survey points.
-- If two exits are equally near, the choice is arbitrary, but always the same for one survey.
+- If two exits are equally near, or two routes equally short, the choice is arbitrary, but always
+  the same for one survey. Directions with no option have the exit and walk that `LOC?` gives.
+- A lift or a ramp may be one-way too, and a step-free route obeys that.
+- A route may pass an exit that the shopper didn't choose, or that isn't step-free.
+- A survey needn't have a step-free route from anywhere, or a route to each exit from everywhere.
+- A survey is refused if a junction's nearest exit, without going against a one-way, is over
+  4,293,967,295 cm away, since `LOC!` might not have room for the walk.
 - A survey with a repeated name or id, an unknown field, or no points is refused at the start. An
   operator may switch off the refusal of unknown fields, as README.md says.
 - Requests aren't logged, signed or encrypted, and anyone who can reach the port may ask.
