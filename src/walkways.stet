@@ -13,10 +13,15 @@ pub type Along = Int where 0 <= it <= max_length
 // A reply has 32 bits for the walk to an exit, which may begin with a whole corridor.
 type WalkFromJunction = Int where 0 <= it <= 0xffff_ffff - max_length
 
+// A reply has 16 bits for the stairs' place in the plan's list, which counts from 1.
+const max_stairs = 0xffff
+
+pub type StairsKind = stairs | escalator | lift | ramp
+
 pub data JunctionEntry { name: Text, floor: Floor }
 pub data CorridorEntry { id: CorridorId, from: Text, to: Text, length_cm: Length }
-pub data StairsEntry { from: Text, to: Text, length_cm: Length }
-pub data ExitEntry { id: ExitId, at: Text }
+pub data StairsEntry { from: Text, to: Text, length_cm: Length, kind: StairsKind = :stairs }
+pub data ExitEntry { id: ExitId, at: Text, step_free: Bool = false }
 
 // The walkways as a survey file gives them, before they've been checked.
 pub data Plan is Json {
@@ -32,6 +37,7 @@ pub type PlanError =
   | repeated_exit(ExitId)
   | unknown_junction(Text)
   | corridor_changes_floor(CorridorId)
+  | too_many_stairs
   | no_way_out(Text)
   | too_far_from_exit(Text)
 
@@ -43,6 +49,7 @@ PlanError is Shown {
       :repeated_exit(id) => "two exits have the id {id}"
       :unknown_junction(name) => "there's no junction named {name}"
       :corridor_changes_floor(id) => "the ends of corridor {id} are on different floors"
+      :too_many_stairs => "there are over {max_stairs} stairs"
       :no_way_out(name) => "no exit can be reached from junction {name}"
       :too_far_from_exit(name) => "junction {name} is too far from an exit for a reply to say"
     }
@@ -69,7 +76,7 @@ fn Place.ends(self) -> [(Size, Along); 2] {
 
 pub data WayOut { exit: ExitId, walk: u32 }
 
-pub data Exit { id: ExitId, junction: Size }
+pub data Exit { id: ExitId, junction: Size, is_step_free: Bool }
 
 pub type Walkways {
   pub readonly corridors: Map<CorridorId, Corridor>,
@@ -133,14 +140,19 @@ spec fn Plan.is_stairs(self, entry: StairsEntry, it: Passage) -> Bool {
 }
 
 spec fn Plan.has_exits(self, exits: [Exit]) -> Bool {
-  exits.size == @exits.size and exits.all_distinct(it => it.id) and every i, it in exits {
-    it.id == @exits[i].id and @is_named(it.junction, @exits[i].at)
-  }
+  exits.size == @exits.size
+    and exits.all_distinct(it => it.id)
+    and every i, it in exits { @is_exit(@exits[i], it) }
+}
+
+spec fn Plan.is_exit(self, entry: ExitEntry, it: Exit) -> Bool {
+  it.id == entry.id and @is_named(it.junction, entry.at) and it.is_step_free == entry.step_free
 }
 
 pub fn Walkways.of(plan: Plan) -> Walkways fails PlanError {
   claim if succeeds { result.is_loaded_from(plan) }
 
+  if plan.stairs.size > max_stairs { fail :too_many_stairs }
   junctions = number_junctions(plan)
   corridors = check_corridors(plan, junctions)
   var all = corridors.values().map(it => Passage { from: it.from, to: it.to, length: it.length })
@@ -213,12 +225,14 @@ fn check_exits(plan: Plan, junctions: JunctionNumbers) -> List<Exit> fails PlanE
   var ids = Set<ExitId>(), exits = List<Exit>()
   for done, entry in plan.exits {
     invariant exits.size == done and exits.all_distinct(it => it.id)
-    invariant every i, it in exits {
-      ids.has(it.id) and it.id == plan.exits[i].id and plan.is_named(it.junction, plan.exits[i].at)
-    }
+    invariant every i, it in exits { ids.has(it.id) and plan.is_exit(plan.exits[i], it) }
 
     if not ids.add(entry.id) { fail :repeated_exit(entry.id) }
-    exits.push(Exit { id: entry.id, junction: junctions.find(entry.at) })
+    exits.push(Exit {
+      id: entry.id,
+      junction: junctions.find(entry.at),
+      is_step_free: entry.step_free,
+    })
   }
 
   exits

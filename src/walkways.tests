@@ -46,6 +46,32 @@ test "a plan that makes no sense is refused" {
   expect changed(`"to": "below"`, `"to": "east"`) fails PlanError.no_way_out("below")
 }
 
+test "stairs have one of four kinds, and are plain stairs if they don't say" {
+  expect json.decode_strict<Plan>(small_plan).stairs[0].kind == :stairs
+  for kind in ["stairs", "escalator", "lift", "ramp"] {
+    plan = json.decode_strict<Plan>(small_plan.replace("1500", "1500, \"kind\": \"{kind}\""))
+    expect plan.stairs[0].kind.name == kind
+  }
+
+  expect changed(
+    "1500",
+    each(`1500, "kind": "slide"`, `1500, "kind": "corridor"`),
+  ) fails json.Error { .. }
+}
+
+test "an exit is step-free only if it says so" {
+  walkways = changed(`"at": "east"`, `"at": "east", "step_free": true`)
+  expect walkways.exits.map(it => it.is_step_free) == [false, true]
+}
+
+test "a plan may have 65,535 stairs, and no more" {
+  var plan = json.decode_strict<Plan>(small_plan)
+  plan.stairs = List.filled(65_535, plan.stairs[0])
+  _ = Walkways.of(plan)
+  plan.stairs.push(plan.stairs[0])
+  expect Walkways.of(plan) fails PlanError.too_many_stairs
+}
+
 test "a walk that wouldn't fit in a reply is refused" {
   plan = Plan {
     junctions: List.filled_by(4296, i => JunctionEntry { name: "{i}", floor: 0 }),
