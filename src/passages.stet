@@ -1,6 +1,8 @@
 // The shortest walks between numbered junctions, and the proof that they are the shortest.
 import graph { ShortestPaths }
 
+pub type Floor = i8
+
 pub const max_length = 1_000_000  // 10 km
 pub type Length = Int where 1 <= it <= max_length
 

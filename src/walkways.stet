@@ -2,12 +2,10 @@
 // Distances are in centimetres, and are always measured along the walkways.
 import graph { ShortestPaths }
 import json { Json }
-import ./passages { Length, Passage, Passages, can_walk, max_length }
+import ./passages { Floor, Length, Passage, Passages, can_walk, max_length }
+import ./signposts { Exit, ExitId }
 
 pub type CorridorId = u16
-pub type ExitId = u16
-pub type Floor = i8
-
 pub type Along = Int where 0 <= it <= max_length
 
 // A reply has 32 bits for the walk to an exit, which may begin with a whole corridor.
@@ -75,8 +73,6 @@ fn Place.ends(self) -> [(Size, Along); 2] {
 }
 
 pub data WayOut { exit: ExitId, walk: u32 }
-
-pub data Exit { id: ExitId, junction: Size, is_step_free: Bool }
 
 pub type Walkways {
   pub readonly corridors: Map<CorridorId, Corridor>,
