@@ -3,7 +3,7 @@ import json
 import ./locate { Answer, Position, locate }
 import ./pattern { BeaconId, Dbm, Pattern, Reading }
 import ./survey { Survey, SurveyFile }
-import ./walkways { Along, CorridorId, ExitEntry }
+import ./walkways { Along, CorridorId, ExitEntry, StairsEntry }
 
 const example: [u8] = embed "../example/survey.json"
 
@@ -177,6 +177,14 @@ test "a point that heard one beacon is a rival at a walk of 25 m, and not at 1 c
 test "a point that heard one beacon is still a rival if it's near by the stairs" {
   survey = Survey.of(with_poor_point(4, 0, [(104, -77)]))
   expect answer(survey, at_35_m) == :cant_tell(:floor_unclear)
+}
+
+test "it's still near by the stairs if nobody can walk down them" {
+  var file = with_poor_point(4, 0, [(104, -77)])
+  file.walkways.stairs = [
+    StairsEntry { from: "landing", to: "crossing", length_cm: 1200, one_way: true },
+  ]
+  expect answer(Survey.of(file), at_35_m) == :cant_tell(:floor_unclear)
 }
 
 test "a point that heard one beacon is no rival if there's no walk to it" {

@@ -6,7 +6,8 @@ pub type Floor = i8
 pub const max_length = 1_000_000  // 10 km
 pub type Length = Int where 1 <= it <= max_length
 
-// A corridor or a flight of stairs, which can be walked both ways.
+// A corridor or a flight of stairs. Here it can be walked both ways, even if it's one-way, since
+// these walks only say how near two places are.
 pub data Passage { from: Size, to: Size, length: Length }
 
 // Whether some route between the junctions, which needn't be a good one, is exactly that long.
@@ -47,7 +48,7 @@ pub fn Passages.new(junction_count: Size, take all: List<Passage>) -> Passages {
 pub fn Passages.search(self, starts: [Int]) -> ShortestPaths {
   claim @is_search_from(starts, result)
 
-  // allow(slow-guard): It checks one junction for a request, or the exits as the server starts.
+  // allow(slow-guard): It checks one junction.
   paths = @network.shortest_paths(starts, @lengths)
   prove every it in @all {
     is_no_shortcut(paths, it.from, it.to, it.length)
@@ -122,49 +123,6 @@ pub fn Passages.search_within(self, start: Size, limit: Int) -> Map<Size, Int> {
   walks
 }
 
-// For each junction, the start that its path leads back to, or none if it has no path. The library
-// has `ShortestPaths.starts`, but claims nothing of it.
-pub fn Passages.nearest_starts(self, starts: [Int], paths: ShortestPaths) -> List<Int?> {
-  proved require @is_search_from(starts, paths)
-  claim @are_starts_of(starts, paths, result)
-
-  var nearest = List<Int?>.filled(@junction_count, none)
-  for done, start in starts {
-    invariant every earlier in starts[..done] { nearest[earlier] is not none }
-
-    nearest[start] = start
-  }
-
-  // In this order, a junction comes after the one before it on its path.
-  junctions = List.filled_by(@junction_count, junction => junction)
-  for junction in junctions.sorted_by(it => paths.cost(it) else 0) {
-    // A route from a start to the junction before is one passage short of a route to this one.
-    invariant @are_starts_of(starts, paths, nearest)
-    invariant every start in starts { nearest[start] is not none }
-
-    if nearest[junction] is not none or paths.cost(junction) is none { continue }
-    (previous, _) = paths.last_step(junction) else panic("only a start has no step before it")
-    prove @has_last_step(paths, junction)
-
-    nearest[junction] = nearest[previous]
-  }
-
-  nearest
-}
-
-pub spec fn Passages.are_starts_of(
-  self,
-  starts: [Int],
-  paths: ShortestPaths,
-  nearest: [Int?],
-) -> Bool {
-  nearest.size == @junction_count and every junction, found in nearest {
-    if found is some(start) {
-      starts.has(start) and can_walk(@all, start, junction, paths.cost_spec(junction))
-    }
-  }
-}
-
 // What the graph library proves of a search, in terms of passages.
 pub spec fn Passages.is_search_from(self, starts: [Int], paths: ShortestPaths) -> Bool {
   paths.node_count == @junction_count
@@ -192,7 +150,7 @@ spec fn Passages.has_last_step(self, paths: ShortestPaths, junction: Size) -> Bo
       or (@all[edge].to == previous and @all[edge].from == junction))
 }
 
-pub proof fn Passages.no_walk_is_shorter(
+proof fn Passages.no_walk_is_shorter(
   self,
   starts: [Int],
   paths: ShortestPaths,

@@ -3,22 +3,37 @@
 import graph { ShortestPaths }
 import json { Json }
 import ./passages { Floor, Length, Passage, Passages, can_walk, max_length }
-import ./signposts { Exit, ExitId }
+import ./signposts {
+  Direction, Exit, ExitId, Leg, LegKind, Move, Moves, Signpost, are_signposts, can_follow,
+}
 
 pub type CorridorId = u16
 pub type Along = Int where 0 <= it <= max_length
 
 // A reply has 32 bits for the walk to an exit, which may begin with a whole corridor.
-type WalkFromJunction = Int where 0 <= it <= 0xffff_ffff - max_length
+const max_walk_from_junction = 0xffff_ffff - max_length
 
 // A reply has 16 bits for the stairs' place in the plan's list, which counts from 1.
 const max_stairs = 0xffff
 
-pub type StairsKind = stairs | escalator | lift | ramp
+pub table StairsKind | leg_kind: LegKind {
+  stairs             | :stairs
+  escalator          | :escalator
+  lift               | :lift
+  ramp               | :ramp
+}
 
 pub data JunctionEntry { name: Text, floor: Floor }
 pub data CorridorEntry { id: CorridorId, from: Text, to: Text, length_cm: Length }
-pub data StairsEntry { from: Text, to: Text, length_cm: Length, kind: StairsKind = :stairs }
+
+pub data StairsEntry {
+  from: Text,
+  to: Text,
+  length_cm: Length,
+  kind: StairsKind = :stairs,
+  one_way: Bool = false,
+}
+
 pub data ExitEntry { id: ExitId, at: Text, step_free: Bool = false }
 
 // The walkways as a survey file gives them, before they've been checked.
@@ -72,35 +87,27 @@ fn Place.ends(self) -> [(Size, Along); 2] {
   [(@corridor.from, @along), (@corridor.to, @corridor.length - @along)]
 }
 
+// The junction at the end of the corridor that's in a direction, and the walk to it.
+pub fn Place.end(self, direction: Direction) -> (Size, Along) {
+  [back, ahead] = @ends()
+  match direction {
+    :towards_to => ahead
+    :towards_from => back
+  }
+}
+
 pub data WayOut { exit: ExitId, walk: u32 }
 
+// Positions are judged by `passages`, which all go both ways. Ways out are found by `moves`.
 pub type Walkways {
   pub readonly corridors: Map<CorridorId, Corridor>,
   pub readonly passages: Passages,  // the corridors, and then the stairs
+  pub readonly moves: Moves,
   pub readonly exits: List<Exit>,
-  ways_out: List<(ExitId, WalkFromJunction)>,  // the nearest exit to each junction
+  pub readonly signposts: List<Signpost?>,  // to the nearest exit, from each junction
 }
   claim every id, corridor in @corridors { corridor.id == id }
-  claim every junction, (exit, walk) in @ways_out {
-    is_nearest_to_junction(@passages.all, @exits, junction, exit, walk)
-  }
-
-spec fn is_nearest_to_junction(
-  passages: [Passage],
-  exits: [Exit],
-  junction: Int,
-  id: ExitId,
-  walk: Int,
-) -> Bool {
-  any exit in exits {
-    exit.id == id and can_walk(passages, exit.junction, junction, walk)
-  }
-    and every exit in exits {
-      every distance: u32 {
-        if can_walk(passages, exit.junction, junction, distance) { walk <= distance }
-      }
-    }
-}
+  claim are_signposts(@moves.all, @exits, @signposts)
 
 // Whether these are the plan's corridors, stairs and exits, with none added, lost or changed.
 pub spec fn Walkways.is_loaded_from(self, plan: Plan) -> Bool {
@@ -112,6 +119,7 @@ pub spec fn Walkways.is_loaded_from(self, plan: Plan) -> Bool {
     }
     and every i, entry in plan.stairs { plan.is_stairs(entry, @passages.all[@corridors.size + i]) }
     and plan.has_exits(@exits)
+    and every move: Move { @moves.all.has(move) == plan.allows(move) }
 }
 
 spec fn Plan.is_named(self, junction: Size, name: Text) -> Bool {
@@ -133,6 +141,38 @@ spec fn Plan.is_corridor(self, entry: CorridorEntry, it: Corridor) -> Bool {
 
 spec fn Plan.is_stairs(self, entry: StairsEntry, it: Passage) -> Bool {
   it.length == entry.length_cm and @is_named(it.from, entry.from) and @is_named(it.to, entry.to)
+}
+
+// Whether a move takes one of the plan's corridors or stairs, and not against a one-way, and its
+// leg describes that truly.
+spec fn Plan.allows(self, move: Move) -> Bool {
+  any entry in @corridors { @takes_corridor(move, entry) }
+    or any i, entry in @stairs { @takes_stairs(move, i + 1, entry) }
+}
+
+spec fn Plan.takes_corridor(self, move: Move, entry: CorridorEntry) -> Bool {
+  move.leg.kind == :corridor
+    and move.leg.number == entry.id
+    and @runs_between(move, entry.from, entry.to, entry.length_cm)
+}
+
+spec fn Plan.takes_stairs(self, move: Move, number: Int, entry: StairsEntry) -> Bool {
+  move.leg.kind == entry.kind.leg_kind
+    and move.leg.number == number
+    and @runs_between(move, entry.from, entry.to, entry.length_cm)
+    and not (entry.one_way and move.leg.direction == :towards_from)
+}
+
+spec fn Plan.runs_between(self, move: Move, from: Text, to: Text, length: Length) -> Bool {
+  (from_end, to_end) = match move.leg.direction {
+    :towards_to => (move.from, move.to)
+    :towards_from => (move.to, move.from)
+  }
+
+  @is_named(from_end, from)
+    and @is_named(to_end, to)
+    and move.leg.floor == @junctions[move.to].floor
+    and move.leg.length == length
 }
 
 spec fn Plan.has_exits(self, exits: [Exit]) -> Bool {
@@ -163,7 +203,14 @@ pub fn Walkways.of(plan: Plan) -> Walkways fails PlanError {
 
   passages = Passages(plan.junctions.size, all)
   exits = check_exits(plan, junctions)
-  Walkways { corridors, ways_out: find_ways_out(plan, passages, exits), passages, exits }
+  moves = Moves(plan.junctions.size, list_moves(plan, junctions))
+  posts = moves.signposts_to(exits)
+  for number, junction in plan.junctions {
+    post = posts[number] else fail :no_way_out(junction.name)
+    if post.walk > max_walk_from_junction { fail :too_far_from_exit(junction.name) }
+  }
+
+  Walkways { corridors, passages, moves, exits, signposts: posts }
 }
 
 type JunctionNumbers { by_name: Map<Text, Size> }
@@ -234,49 +281,94 @@ fn check_exits(plan: Plan, junctions: JunctionNumbers) -> List<Exit> fails PlanE
   exits
 }
 
-fn find_ways_out(plan: Plan, passages: Passages, exits: [Exit]) -> List<(ExitId, WalkFromJunction)>
-    fails PlanError {
+fn list_moves(plan: Plan, junctions: JunctionNumbers) -> List<Move> fails PlanError {
+  proved require junctions.are_of(plan) and plan.junctions.all_distinct(it => it.name)
   claim if succeeds {
-    every junction, (exit, walk) in result {
-      is_nearest_to_junction(passages.all, exits, junction, exit, walk)
-    }
+    every move: Move { result.has(move) == plan.allows(move) }
   }
 
-  var exit_at = Map<Int, ExitId>()
-  for done, exit in exits {
-    invariant every earlier in exits[..done] { exit_at.has(earlier.junction) }
-    invariant every junction, id in exit_at {
-      any it in exits { it.id == id and it.junction == junction }
-    }
-
-    _ = exit_at.get_or_insert(exit.junction, exit.id)
+  var moves = List<Move>()
+  for entry in plan.corridors {
+    (from, to) = (junctions.find(entry.from), junctions.find(entry.to))
+    moves.extend(plan.both_ways(from, to, entry.length_cm, :corridor, entry.id))
   }
 
-  starts = exit_at.keys()
-  paths = passages.search(starts)
-  nearest = passages.nearest_starts(starts, paths)
-  var ways_out = List<(ExitId, WalkFromJunction)>()
-  for number, junction in plan.junctions {
-    cost = paths.cost(number) else fail :no_way_out(junction.name)
-    walk = WalkFromJunction.of(cost) else fail :too_far_from_exit(junction.name)
-    start = nearest[number] else panic("a path has a start")
-    id = exit_at.get(start) else panic("every path starts at an exit")
-    prove every exit in exits {
-      every distance: u32 {
-        if can_walk(passages.all, exit.junction, number, distance) { walk <= distance }
-      }
-    } by {
-      passages.no_walk_is_shorter(starts, paths, exit.junction, number, distance)
-    }
-
-    ways_out.push((id, walk))
+  for index, entry in plan.stairs {
+    (from, to) = (junctions.find(entry.from), junctions.find(entry.to))
+    [ahead, back] = plan.both_ways(from, to, entry.length_cm, entry.kind.leg_kind, u16(index + 1))
+    moves.push(ahead)
+    if not entry.one_way { moves.push(back) }
   }
 
-  ways_out
+  moves
 }
 
-// Whether some route between a junction and a place is exactly that long. It has to come in by one
-// end of the place's corridor.
+fn Plan.both_ways(
+  self,
+  from: Size,
+  to: Size,
+  length: Length,
+  kind: LegKind,
+  number: u16,
+) -> [Move; 2] {
+  ahead = Leg { kind, number, direction: :towards_to, floor: @junctions[to].floor, length }
+  back = Leg { ..ahead, direction: :towards_from, floor: @junctions[from].floor }
+  [Move { from, to, leg: ahead }, Move { from: to, to: from, leg: back }]
+}
+
+// Whether some route by these moves, from a place to a junction, is exactly that long. It has to
+// leave by one end of the place's corridor.
+pub spec fn can_leave(moves: [Move], place: Place, junction: Int, distance: Int) -> Bool {
+  can_follow(moves, place.corridor.from, junction, distance - place.along)
+    or can_follow(
+      moves,
+      place.corridor.to,
+      junction,
+      distance - (place.corridor.length - place.along),
+    )
+}
+
+// Whether these moves lead to the exit by that walk, and to none of the exits by any less.
+pub spec fn is_nearest(moves: [Move], exits: [Exit], place: Place, id: ExitId, walk: Int) -> Bool {
+  any exit in exits {
+    exit.id == id and can_leave(moves, place, exit.junction, walk)
+  }
+    and every exit in exits {
+      every distance in 0..walk { not can_leave(moves, place, exit.junction, distance) }
+    }
+}
+
+pub spec fn Walkways.is_nearest_exit(self, place: Place, id: ExitId, walk: Int) -> Bool {
+  is_nearest(@moves.all, @exits, place, id, walk)
+}
+
+pub fn Walkways.nearest_exit(self, place: Place) -> WayOut {
+  claim @is_nearest_exit(place, result.exit, result.walk)
+
+  (_, way_out) = place.best_way(@signposts) else panic("every place has a way out that fits")
+  way_out
+}
+
+// The direction in which the signposts give the shorter walk, and where that leads. Returns none if
+// they give none that fits in a reply.
+pub fn Place.best_way(self, posts: [Signpost?]) -> (Direction, WayOut)? {
+  ahead = @way_out(:towards_to, posts)
+  back = @way_out(:towards_from, posts) else return (:towards_to, try ahead)
+  if ahead is some(way) and way.walk < back.walk {
+    (:towards_to, way)
+  } else {
+    (:towards_from, back)
+  }
+}
+
+fn Place.way_out(self, direction: Direction, posts: [Signpost?]) -> WayOut? {
+  (junction, walk_there) = @end(direction)
+  post = try posts[junction]
+  WayOut { exit: post.exit, walk: try u32.of(walk_there + post.walk) }
+}
+
+// Whether some route between a junction and a place is exactly that long, ignoring one-ways. It has
+// to come in by one end of the place's corridor.
 pub spec fn Walkways.can_reach(self, junction: Int, place: Place, distance: Int) -> Bool {
   can_walk(@passages.all, junction, place.corridor.from, distance - place.along)
     or can_walk(
@@ -285,28 +377,6 @@ pub spec fn Walkways.can_reach(self, junction: Int, place: Place, distance: Int)
       place.corridor.to,
       distance - (place.corridor.length - place.along),
     )
-}
-
-// Whether the exit really is that walk from the place, and no exit is any less, by any route.
-pub spec fn Walkways.is_nearest_exit(self, place: Place, id: ExitId, walk: Int) -> Bool {
-  any exit in @exits { exit.id == id and @can_reach(exit.junction, place, walk) }
-    and every exit in @exits {
-      every distance in 0..walk { not @can_reach(exit.junction, place, distance) }
-    }
-}
-
-pub fn Walkways.nearest_exit(self, place: Place) -> WayOut {
-  claim @is_nearest_exit(place, result.exit, result.walk)
-
-  [back, ahead] = place.ends()
-  going_back = @way_out_through(back.0, back.1)
-  going_ahead = @way_out_through(ahead.0, ahead.1)
-  if going_ahead.walk < going_back.walk { going_ahead } else { going_back }
-}
-
-fn Walkways.way_out_through(self, junction: Size, walk_there: Along) -> WayOut {
-  (exit, walk_on) = @ways_out[junction]
-  WayOut { exit, walk: u32(walk_there + walk_on) }
 }
 
 // Whether some route between two places is exactly that long.

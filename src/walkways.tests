@@ -46,6 +46,19 @@ test "a plan that makes no sense is refused" {
   expect changed(`"to": "below"`, `"to": "east"`) fails PlanError.no_way_out("below")
 }
 
+test "the nearest exit is never against a one-way" {
+  shortcut = `"stairs": [{"from": "west", "to": "end", "length_cm": 100, "one_way": true}, `
+  down = changed(`"stairs": [`, shortcut)
+  expect down.nearest_exit(down.place(3, 5000)) == WayOut { exit: 2, walk: 9500 }
+
+  up = changed(`"stairs": [`, shortcut.replace(`"west", "to": "end"`, `"end", "to": "west"`))
+  expect up.nearest_exit(up.place(3, 5000)) == WayOut { exit: 1, walk: 100 }
+}
+
+test "a plan is refused if a junction's only way out is against a one-way" {
+  expect changed("1500", `1500, "one_way": true`) fails PlanError.no_way_out("below")
+}
+
 test "stairs have one of four kinds, and are plain stairs if they don't say" {
   expect json.decode_strict<Plan>(small_plan).stairs[0].kind == :stairs
   for kind in ["stairs", "escalator", "lift", "ramp"] {
@@ -88,10 +101,10 @@ test "a walk that wouldn't fit in a reply is refused" {
 const junction_count = 5
 type Junction = Int where 0 <= it < junction_count
 type Short = Int where 1 <= it <= 20
-data Link { from: Junction, to: Junction, length: Short }
+data Link { from: Junction, to: Junction, length: Short, one_way: Bool = false }
 
-// Even junctions are on one floor and odd ones on another, so a passage between them is stairs. An
-// exit's id is its junction's number.
+// Even junctions are on one floor and odd ones on another, so a passage between them is stairs, as
+// is one that's one-way. An exit's id is its junction's number.
 fn plan_of(passages: [Link], exits: Set<Junction>) -> Plan {
   var plan = Plan {
     junctions: List.filled_by(junction_count, i => JunctionEntry { name: "{i}", floor: i8(i % 2) }),
@@ -101,10 +114,10 @@ fn plan_of(passages: [Link], exits: Set<Junction>) -> Plan {
 
   for id, passage in passages {
     (from, to, length_cm) = ("{passage.from}", "{passage.to}", passage.length)
-    if passage.from % 2 == passage.to % 2 {
+    if passage.from % 2 == passage.to % 2 and not passage.one_way {
       plan.corridors.push(CorridorEntry { id: u16(id), from, to, length_cm })
     } else {
-      plan.stairs.push(StairsEntry { from, to, length_cm })
+      plan.stairs.push(StairsEntry { from, to, length_cm, one_way: passage.one_way })
     }
   }
 
@@ -114,13 +127,14 @@ fn plan_of(passages: [Link], exits: Set<Junction>) -> Plan {
 const unreachable = 1_000_000
 
 // The plain version: shortens the walk to each junction by every passage, again and again.
-fn plain_walks(passages: [Link], start: Link, along: Int) -> List<Int> {
+fn plain_walks(passages: [Link], start: Link, along: Int, obeys_one_ways: Bool) -> List<Int> {
   var walks = List.filled(junction_count, unreachable)
   walks[start.from] = along
   walks[start.to] = min(walks[start.to], start.length - along)
   for _ in 0..junction_count {
     for passage in passages {
       walks[passage.to] = min(walks[passage.to], walks[passage.from] + passage.length)
+      if passage.one_way and obeys_one_ways { continue }
       walks[passage.from] = min(walks[passage.from], walks[passage.to] + passage.length)
     }
   }
@@ -144,7 +158,7 @@ test "no exit is a shorter walk than the one given" (
   walkways = Walkways.of(plan_of(passages, exits))
   for id, corridor in walkways.corridors {
     for along in 0..=corridor.length {
-      walks = plain_walks(passages, passages[id], along)
+      walks = plain_walks(passages, passages[id], along, obeys_one_ways: true)
       given = walkways.nearest_exit(walkways.place(id, along))
       expect exits.has(Int(given.exit)) and walks[given.exit] == given.walk
       expect exits.all(other => walks[other] >= given.walk)
@@ -152,7 +166,7 @@ test "no exit is a shorter walk than the one given" (
   }
 }
 
-test "a walk between two places is the shortest there is" (
+test "a walk between two places is the shortest there is, even against a one-way" (
   lengths: [Short; 4],
   more: List<Link>,
   start_along: Short,
@@ -162,7 +176,7 @@ test "a walk between two places is the shortest there is" (
   walkways = Walkways.of(plan_of(passages, Set.of([Junction(0)])))
   for start_id, start_corridor in walkways.corridors {
     start = walkways.place(start_id, start_along % (start_corridor.length + 1))
-    to_junctions = plain_walks(passages, passages[start_id], start.along)
+    to_junctions = plain_walks(passages, passages[start_id], start.along, obeys_one_ways: false)
     ends = walkways.corridors.map((id, it) => walkways.place(id, end_along % (it.length + 1)))
     for index, walk in walkways.walks(start, ends) {
       end = ends[index]
