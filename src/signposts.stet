@@ -6,7 +6,14 @@ import ./passages { Floor, Length }
 pub type ExitId = u16
 pub data Exit { id: ExitId, junction: Size, is_step_free: Bool }
 
-pub type LegKind = corridor | stairs | escalator | lift | ramp
+pub table LegKind | is_step_free: Bool {
+  corridor        | true
+  stairs          | false
+  escalator       | false
+  lift            | true
+  ramp            | true
+}
+
 pub type Direction = towards_to | towards_from
 
 // `number` is a corridor's id, or the stairs' place in the survey's list, from 1. `floor` is the
@@ -118,4 +125,23 @@ pub fn Moves.signposts_to(self, exits: [Exit]) -> List<Signpost?> {
   }
 
   posts
+}
+
+// Whether the legs are those of moves that lead from one junction to the other, without a gap.
+pub spec fn leads(moves: [Move], from: Int, legs: [Leg], to: Int) -> Bool {
+  last = legs.last() else return from == to
+  any move in moves {
+    move.leg == last and move.to == to and leads(moves, from, legs[..legs.size - 1], move.from)
+  }
+}
+
+// The legs that the signposts give, from a junction that has one to its exit.
+pub fn follow(posts: [Signpost?], from: Size) -> List<Leg> {
+  var legs = List<Leg>(), at = from
+  while (posts[at] else panic("a signpost only points to another")).next is some(move) {
+    legs.push(move.leg)
+    at = move.to
+  }
+
+  legs
 }

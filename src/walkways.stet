@@ -103,10 +103,12 @@ pub type Walkways {
   pub readonly corridors: Map<CorridorId, Corridor>,
   pub readonly passages: Passages,  // the corridors, and then the stairs
   pub readonly moves: Moves,
+  pub readonly step_free_moves: Moves,
   pub readonly exits: List<Exit>,
   pub readonly signposts: List<Signpost?>,  // to the nearest exit, from each junction
 }
   claim every id, corridor in @corridors { corridor.id == id }
+  claim @step_free_moves.all == @moves.all.filter(it => it.leg.kind is :corridor | :lift | :ramp)
   claim are_signposts(@moves.all, @exits, @signposts)
 
 // Whether these are the plan's corridors, stairs and exits, with none added, lost or changed.
@@ -210,7 +212,8 @@ pub fn Walkways.of(plan: Plan) -> Walkways fails PlanError {
     if post.walk > max_walk_from_junction { fail :too_far_from_exit(junction.name) }
   }
 
-  Walkways { corridors, passages, moves, exits, signposts: posts }
+  step_free_moves = Moves(plan.junctions.size, moves.all.filter(it => it.leg.kind.is_step_free))
+  Walkways { corridors, passages, moves, step_free_moves, exits, signposts: posts }
 }
 
 type JunctionNumbers { by_name: Map<Text, Size> }
