@@ -59,12 +59,31 @@ test "a phone is told its floor, place, uncertainty and nearest exit" {
   })
 }
 
+fn way_request(id: u32, heard: [(BeaconId, Dbm)], exit: u16, size: Size = 100) -> List<u8> {
+  phone.way_request(id, heard.map(((beacon, dbm)) => Reading { beacon, dbm }), 1, exit, size)
+}
+
+test "a phone that asks the way is told each leg, in a request of up to 1,284 bytes" {
+  with_server(() => {
+    expect phone.describe_way(send(way_request(8, downstairs, exit: 1, size: 1284)))
+      == "8: floor -2, corridor 4, 2000±250, exit 1 in 7200, by 3: "
+        + "(0, 4, 1, -2, 2000) (1, 1, 1, -1, 1200) (0, 1, 1, -1, 4000)"
+    expect send(way_request(8, downstairs, exit: 1, size: 1285)).is_empty()
+  })
+}
+
 test "phones that ask at once each get their own answer" {
   with_server(() => {
-    requests = [request(0, upstairs), request(1, downstairs), request(2, upstairs[..2])]
+    requests = [
+      request(0, upstairs),
+      request(1, downstairs),
+      request(2, upstairs[..2]),
+      way_request(3, upstairs, exit: 2),
+      way_request(4, downstairs, exit: 1),
+    ]
     alone = requests.map(each => send(each))
-    for i in 0..3 { udp_connect_to("phone-{i}", 8090) }
-    together = simulate(only: [], () => tasks.map_index(3, i => send(requests[i], "phone-{i}")))
+    for i in 0..5 { udp_connect_to("phone-{i}", 8090) }
+    together = simulate(only: [], () => tasks.map_index(5, i => send(requests[i], "phone-{i}")))
     expect together == alone
   })
 }
@@ -90,6 +109,7 @@ test "a malformed request is refused under its id" {
 test "a datagram that isn't a request gets no reply, and the server carries on" {
   with_server(() => {
     expect send(phone.refusal(7, status: 2)).is_empty()
+    expect send(phone.refusal(7, status: 2, mark: "WAY!")).is_empty()
     expect send("GET / HTTP/1.1\r\n\r\n").is_empty()
     expect send(phone.request(7, [])[..8]).is_empty()
     expect send(phone.request(7, []) + List.filled(2000, u8(0))).is_empty()

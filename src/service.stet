@@ -1,9 +1,10 @@
 // The whole service, as a function from one datagram to another.
-import ./locate { locate }
+import ./directions { Route, Wishes, route }
+import ./locate { Position, locate }
 import ./pattern { Pattern, has_no_repeats, is_fainter_by }
 import ./survey { Survey }
 import ./walkways { Place }
-import ./wire { is_readable, is_reply_to, is_request, listed }
+import ./wire { asks_the_way, is_readable, is_reply_to, is_request, listed, wished }
 
 // Returns none for a datagram that should get no reply.
 pub fn respond(survey: Survey, datagram: [u8]) -> List<u8>? uses nothing {
@@ -11,32 +12,66 @@ pub fn respond(survey: Survey, datagram: [u8]) -> List<u8>? uses nothing {
   claim if result is some(reply) { is_reply_to(datagram, reply) }
   claim if result is some(reply) { (reply[8] == 1) == not is_well_formed(datagram) }
   claim if result is some(reply) and is_well_formed(datagram) {
+    (reply[8] == 6) == is_exit_unknown(survey, wished(datagram))
+  }
+
+  claim if result is some(reply) and is_well_formed(datagram) and reply[8] != 6 {
     (reply[8] == 2) == (listed(datagram).count(reading => survey.has(reading.beacon)) < 4)
   }
 
   // A sender's address can be forged, so a larger reply could be used to flood someone else.
   claim if result is some(reply) { reply.size <= datagram.size }
   claim if result is some(reply) and reply[8] == 0 { names_a_walkway(reply, survey) }
-  claim if result is some(reply) and reply[8] == 0 { names_the_nearest_exit(reply, survey) }
-
-  // So whatever `locate` claims of its answer is true of the reply's bytes.
-  claim if result is some(reply)
-      and Pattern.of(listed(datagram)) is some(heard)
-      and is_readable(datagram) {
-    wire.tells(reply, locate(survey, heard))
+  claim if result is some(reply) and reply[8] == 0 and wished(datagram) == Wishes {} {
+    names_the_nearest_exit(reply, survey)
   }
 
-  id = try wire.request_id(datagram)
-  readings = wire.readings(datagram) else return wire.bad_request(id)
+  // So whatever `locate` and `route` claim of their answers is true of the reply's bytes.
+  claim if result is some(reply)
+      and Pattern.of(listed(datagram)) is some(heard)
+      and is_readable(datagram)
+      and reply[8] != 6 {
+    if asks_the_way(datagram) and locate(survey, heard) is :located(position) {
+      gives(
+        reply,
+        position,
+        route(survey.walkways, position.place, wished(datagram)),
+        datagram.size,
+      )
+    } else {
+      wire.tells(reply, locate(survey, heard))
+    }
+  }
+
+  to = try wire.heading(datagram)
+  wire.Body { readings, wishes } = wire.body(datagram) else return wire.bad_request(to)
   proof pattern.only_repeats_are_refused(readings)
-  heard = Pattern.of(readings) else return wire.bad_request(id)
+  heard = Pattern.of(readings) else return wire.bad_request(to)
   proof pattern.counts_are_kept(readings, beacon => survey.has(beacon))
   prove heard.signals.count(it => survey.has(it.beacon))
     == listed(datagram).count(it => survey.has(it.beacon))
-  match locate(survey, heard) {
-    :located(position) => wire.located(id, position)
-    :cant_tell(doubt) => wire.cant_tell(id, doubt)
+  if wishes?.exit is some(chosen) and not survey.walkways.exits.any(it => it.id == chosen) {
+    return wire.unknown_exit(to)
   }
+
+  position = match locate(survey, heard) {
+    :located(position) => position
+    :cant_tell(doubt) => return wire.cant_tell(to, doubt)
+  }
+
+  asked = wishes else return wire.located(to, position)
+  found = route(survey.walkways, position.place, asked) else return wire.no_route(to)
+  wire.directions(to, position, found, datagram.size)
+}
+
+spec fn is_exit_unknown(survey: Survey, wishes: Wishes) -> Bool {
+  wishes.exit is some(chosen) and every exit in survey.walkways.exits { exit.id != chosen }
+}
+
+// Whether a reply has the position and the route, or says that there's no route.
+spec fn gives(reply: [u8], position: Position, found: Route?, room: Int) -> Bool {
+  way = found else return reply.size == 9 and reply[8] == 7
+  wire.tells_the_way(reply, position, way, room)
 }
 
 spec fn is_well_formed(request: [u8]) -> Bool {
@@ -45,7 +80,7 @@ spec fn is_well_formed(request: [u8]) -> Bool {
 
 // Whether a reply's corridor exists, is on the reply's floor, and is long enough for its place.
 spec fn names_a_walkway(reply: [u8], survey: Survey) -> Bool {
-  reply.size == 24 and any corridor in survey.walkways.corridors.values() {
+  reply.size >= 24 and any corridor in survey.walkways.corridors.values() {
     i8.wrap(reply[9]) == corridor.floor
       and reply.be16(10) == corridor.id
       and reply.be32(12) is some(along)
@@ -62,24 +97,28 @@ spec fn names_the_nearest_exit(reply: [u8], survey: Survey) -> Bool {
   }
 }
 
+spec fn differ_only_in_readings(a: [u8], b: [u8]) -> Bool {
+  a.size >= 9 and a.size == b.size and a[..8] == b[..8] and wished(a) == wished(b)
+}
+
 pub proof fn reordering_never_changes_the_reply(survey: Survey, a: [u8], b: [u8]) {
-  require is_readable(a), is_readable(b), a[..8] == b[..8]
+  require is_readable(a), is_readable(b), differ_only_in_readings(a, b)
   require is_permutation(listed(a), listed(b))
 
   claim respond(survey, a) == respond(survey, b)
 
-  if wire.readings(a) is some(first) and wire.readings(b) is some(second) {
-    pattern.order_is_ignored(first, second)
+  if wire.body(a) is some(first) and wire.body(b) is some(second) {
+    pattern.order_is_ignored(first.readings, second.readings)
   }
 }
 
 pub proof fn a_fainter_phone_gets_the_same_reply(survey: Survey, a: [u8], b: [u8], loss: Int) {
-  require is_readable(a), is_readable(b), a[..8] == b[..8]
+  require is_readable(a), is_readable(b), differ_only_in_readings(a, b)
   require is_fainter_by(loss, listed(a), listed(b))
 
   claim respond(survey, a) == respond(survey, b)
 
-  if wire.readings(a) is some(faint) and wire.readings(b) is some(loud) {
-    pattern.faintness_is_ignored(loss, faint, loud)
+  if wire.body(a) is some(faint) and wire.body(b) is some(loud) {
+    pattern.faintness_is_ignored(loss, faint.readings, loud.readings)
   }
 }

@@ -3,29 +3,55 @@ import ./phone
 test "readings arrive as they were sent" (id: u32, heard: List<Reading>) {
   sent = heard.first_items(255)
   request = phone.request(id, sent)
-  expect request_id(request) == id
-  expect readings(request) == copy sent
+  expect heading(request) == Heading { question: :location, id }
+  expect body(request) == Body { readings: copy sent, wishes: none }
 }
 
 test "a request has the documented layout" {
   request = concat(["LOC?", [0, 0, 1, 2, 1, 0, 1, 0, 5, 0xc4]])
-  expect request_id(request) == 258
-  expect readings(request) == [Reading { beacon: 65_541, dbm: -60 }]
+  expect heading(request)?.id == 258
+  expect body(request)?.readings == [Reading { beacon: 65_541, dbm: -60 }]
 }
 
 test "a request that's cut short or has bytes left over is malformed" {
   request = phone.request(1, [Reading { beacon: 5, dbm: -60 }, Reading { beacon: 6, dbm: -70 }])
-  expect readings(request[..each(0..request.size)]) is none
-  expect readings(request + [0]) is none
+  expect body(request[..each(0..request.size)]) is none
+  expect body(request + [0]) is none
 }
 
 test "a strength that a phone couldn't have measured is malformed" {
-  expect readings(concat(["LOC?", [0, 0, 0, 1, 1, 0, 0, 0, 5, each(u8(0), 1, 127, 128)]])) is none
+  expect body(concat(["LOC?", [0, 0, 0, 1, 1, 0, 0, 0, 5, each(u8(0), 1, 127, 128)]])) is none
 }
 
 test "each doubt has its documented status" {
-  expect cant_tell(7, :too_few_beacons) == phone.refusal(7, status: 2)
-  expect cant_tell(7, :no_match) == phone.refusal(7, status: 3)
-  expect cant_tell(7, :floor_unclear) == phone.refusal(7, status: 4)
-  expect cant_tell(7, :place_unclear) == phone.refusal(7, status: 5)
+  to = Heading { question: :location, id: 7 }
+  expect cant_tell(to, :too_few_beacons) == phone.refusal(7, status: 2)
+  expect cant_tell(to, :no_match) == phone.refusal(7, status: 3)
+  expect cant_tell(to, :floor_unclear) == phone.refusal(7, status: 4)
+  expect cant_tell(to, :place_unclear) == phone.refusal(7, status: 5)
+}
+
+test "a request for the way has the documented layout" {
+  (options, wishes) = each(
+    (0, Wishes {}),
+    (1, Wishes { exit: 259 }),
+    (2, Wishes { is_step_free: true }),
+    (3, Wishes { exit: 259, is_step_free: true }),
+  )
+
+  request = concat(["WAY?", [0, 0, 1, 2, 1, 0, 1, 0, 5, 0xc4, u8(options), 1, 3]])
+  expect heading(request) == Heading { question: :way, id: 258 }
+  expect body(request + List.filled(each(0, 1, 500), u8(0)))
+    == Body { readings: [Reading { beacon: 65_541, dbm: -60 }], wishes }
+}
+
+test "a request for the way is malformed if it's cut short, or has any padding but zeros" {
+  var request = phone.way_request(1, [Reading { beacon: 5, dbm: -60 }], 0, 0, size: 30)
+  expect body(request[..each(0..17)]) is none
+  request[each(17..30)] = 1
+  expect body(request) is none
+}
+
+test "options over 3 are malformed" {
+  expect body(phone.way_request(1, [], u8(each(4..256)), 0, size: 12)) is none
 }
