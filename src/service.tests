@@ -28,7 +28,7 @@ fn survey_of(length_cm: Length, stops: [Stop]) -> Survey {
       to: "{i}",
       length_cm,
     }),
-    exits: [ExitEntry { id: 0, at: "0" }, ExitEntry { id: 1, at: "1" }],
+    exits: [ExitEntry { id: 0, at: "0", step_free: true }, ExitEntry { id: 1, at: "1" }],
   }
 
   points = stops.map(stop => PointEntry {
@@ -40,7 +40,7 @@ fn survey_of(length_cm: Length, stops: [Stop]) -> Survey {
   Survey.of(SurveyFile { walkways, points })
 }
 
-test "every request is answered under its id" (
+test "every request is answered under its id, in no more bytes than it has" (
   length: Length,
   first: Stop,
   more: List<Stop>,
@@ -53,9 +53,13 @@ test "every request is answered under its id" (
     phone.request(id, readings_of(strengths)),
     phone.request(id, readings_of(first.strengths)),
     phone.request(id, [])[..8] + [u8(junk.size / 5 % 256)] + junk,
+    phone.way_request(id, readings_of(first.strengths), u8(id % 4), u16(id / 4 % 3), junk.size),
+    phone.way_request(id, readings_of(strengths), 0, 0, 0)[..9] + junk,
   ]
   for request in requests {
-    expect respond(survey, request) is some(reply) and reply.be32(4) == id
+    expect respond(survey, request) is some(reply)
+      and reply.be32(4) == id
+      and reply.size <= request.size
   }
 }
 

@@ -1,0 +1,194 @@
+// Requests for the way, from their bytes to the reply's, on the example survey and variants of it.
+import json
+import ./pattern { BeaconId, Dbm, Reading }
+import ./phone
+import ./service { respond }
+import ./survey { Survey, SurveyFile }
+import ./walkways { PlanError, StairsEntry, StairsKind }
+
+const example: [u8] = embed "../example/survey.json"
+
+fn example_file() -> SurveyFile { json.decode<SurveyFile>(example) }
+
+// The example with exit 2 step-free, a one-way escalator, and a lift.
+fn with_lift(escalator_from: Str = "west", escalator_to: Str = "gates") -> Survey {
+  var file = example_file()
+  file.walkways.exits[1].step_free = true
+  file.walkways.stairs.extend([
+    StairsEntry {
+      from: escalator_from,
+      to: escalator_to,
+      length_cm: 1000,
+      kind: :escalator,
+      one_way: true,
+    },
+    StairsEntry { from: "gates", to: "east", length_cm: 2000, kind: :lift },
+  ])
+  Survey.of(file)
+}
+
+const upstairs: List<(BeaconId, Dbm)> = [(101, -78), (102, -61), (103, -74), (104, -83), (107, -84)]
+
+const downstairs: List<(BeaconId, Dbm)> = [
+  (102, -88),
+  (103, -86),
+  (201, -81),
+  (202, -73),
+  (203, -58),
+  (204, -73),
+]
+
+const at_upstairs = "7: floor -1, corridor 1, 1464±714"
+const at_downstairs = "7: floor -2, corridor 4, 2000±250"
+const upstairs_to_exit_1 = "{at_upstairs}, exit 1 in 1464, by 1: (0, 1, 1, -1, 1464)"
+
+const upstairs_to_exit_2 =
+  "{at_upstairs}, exit 2 in 5536, by 2: (0, 1, 0, -1, 2536) (0, 3, 0, -1, 3000)"
+
+// The options.
+const chosen: u8 = 1
+const step_free: u8 = 2
+
+fn readings_of(heard: [(BeaconId, Dbm)]) -> List<Reading> {
+  heard.map(((beacon, dbm)) => Reading { beacon, dbm })
+}
+
+fn request(heard: [(BeaconId, Dbm)], options: u8 = 0, exit: u16 = 0, size: Size = 100) -> List<u8> {
+  phone.way_request(7, readings_of(heard), options, exit, size)
+}
+
+fn reply_to(survey: Survey, datagram: [u8]) -> List<u8> {
+  respond(survey, datagram) else panic("no reply")
+}
+
+fn way(survey: Survey, datagram: [u8]) -> Text { phone.describe_way(reply_to(survey, datagram)) }
+
+fn location(survey: Survey, heard: [(BeaconId, Dbm)]) -> List<u8> {
+  reply_to(survey, phone.request(7, readings_of(heard)))
+}
+
+fn refusal(status: u8) -> List<u8> { phone.refusal(7, status, mark: "WAY!") }
+
+test "with no option the route is to the nearest exit, and the exit field is ignored" {
+  survey = each(Survey.of(example_file()), with_lift())
+  expect way(survey, request(upstairs, exit: each(0, 2, 9))) == upstairs_to_exit_1
+  expect reply_to(survey, request(upstairs)).size == 37
+}
+
+test "there's no step-free route if no exit is step-free" {
+  expect reply_to(Survey.of(example_file()), request(upstairs, step_free)) == refusal(7)
+}
+
+test "a reply counts every leg, and carries the first ones that fit" {
+  survey = Survey.of(example_file())
+  expect way(survey, request(upstairs, chosen, 2, size: each(46, 100))) == upstairs_to_exit_2
+
+  short = reply_to(survey, request(upstairs, chosen, 2, size: each(37, 45)))
+  expect short.size == 37
+  expect phone.describe_way(short) == "{at_upstairs}, exit 2 in 5536, by 2: (0, 1, 0, -1, 2536)"
+}
+
+test "the smallest request that can be located has room for the count, but for no leg" {
+  survey = Survey.of(example_file())
+  smallest = request(upstairs[..4], size: 0)
+  reply = reply_to(survey, smallest)
+  expect smallest.size == 32 and reply[4..] == location(survey, upstairs[..4])[4..] + [0, 0, 0, 1]
+}
+
+test "nobody is sent up a down escalator" {
+  survey = with_lift()
+  up_the_stairs = "(0, 4, 1, -2, 2000) (1, 1, 1, -1, 1200)"
+  expect way(survey, request(downstairs))
+    == "{at_downstairs}, exit 2 in 6200, by 3: {up_the_stairs} (0, 3, 0, -1, 3000)"
+  expect phone.describe(location(survey, downstairs)) == "{at_downstairs}, exit 2 in 6200"
+  expect way(survey, request(downstairs, chosen, 1))
+    == "{at_downstairs}, exit 1 in 7200, by 3: {up_the_stairs} (0, 1, 1, -1, 4000)"
+}
+
+test "an up escalator is taken" {
+  survey = with_lift("gates", "west")
+  expect way(survey, request(downstairs))
+    == "{at_downstairs}, exit 1 in 2000, by 2: (0, 4, 0, -2, 1000) (2, 2, 0, -1, 1000)"
+  expect phone.describe(location(survey, downstairs)) == "{at_downstairs}, exit 1 in 2000"
+}
+
+test "a step-free route takes the lift, and ends at a step-free exit" {
+  survey = each(with_lift(), with_lift("gates", "west"))
+  expect way(survey, request(downstairs, step_free))
+    == "{at_downstairs}, exit 2 in 8000, by 4: "
+      + "(0, 4, 0, -2, 1000) (3, 3, 0, -1, 2000) (0, 2, 1, -1, 2000) (0, 3, 0, -1, 3000)"
+  expect way(survey, request(upstairs, step_free)) == upstairs_to_exit_2
+  expect way(survey, request(upstairs, step_free | chosen, 2)) == upstairs_to_exit_2
+  expect reply_to(survey, request(upstairs, step_free | chosen, 1)) == refusal(7)
+}
+
+test "a step-free route may take a ramp, even the last of 65,535 stairs" {
+  var file = example_file()
+  file.walkways.exits[1].step_free = true
+  file.walkways.stairs = List.filled(65_535, file.walkways.stairs[0])
+  file.walkways.stairs[65_534].kind = :ramp
+  expect way(Survey.of(file), request(downstairs, step_free))
+    == "{at_downstairs}, exit 2 in 6200, by 3: "
+      + "(0, 4, 1, -2, 2000) (4, 65535, 1, -1, 1200) (0, 3, 0, -1, 3000)"
+}
+
+test "the first status that applies is given" {
+  survey = with_lift()
+  expect reply_to(survey, request(upstairs + [upstairs[0]], chosen, 9)) == refusal(1)
+  expect reply_to(survey, request(upstairs[..2], chosen, 9)) == refusal(6)
+  expect reply_to(survey, request(upstairs[..2], chosen, 1)) == refusal(2)
+  expect reply_to(survey, request(upstairs[..2], chosen | step_free, 1)) == refusal(2)
+  expect reply_to(survey, request(upstairs[..3] + [(201, -100)], chosen | step_free, 1))
+    == refusal(3)
+}
+
+test "a malformed request for the way is refused under its id" {
+  survey = with_lift()
+  expect reply_to(survey, request(upstairs, options: 4)) == refusal(1)
+  expect reply_to(survey, request(upstairs)[..99] + [1]) == refusal(1)
+  expect reply_to(survey, request(upstairs)[..each(9, 34, 36)]) == refusal(1)
+}
+
+test "the example is refused if its stairs only go down" {
+  var file = example_file()
+  file.walkways.stairs[0].one_way = true
+  expect Survey.of(file) fails PlanError.no_way_out("landing")
+}
+
+test "a point that nobody can walk down to leaves the floor unclear for both requests" {
+  var file = example_file()
+  file.walkways.stairs = [
+    StairsEntry { from: "landing", to: "crossing", length_cm: 1200, one_way: true },
+  ]
+  edit point = file.points.first_where(it => it.corridor == 4) else panic("the example has one")
+  point.heard = [(104, -77)]
+  survey = Survey.of(file)
+  heard: List<(BeaconId, Dbm)> = [(103, -72), (104, -65), (105, -79), (107, -75), (108, -81)]
+  expect reply_to(survey, request(heard)) == refusal(4)
+  expect location(survey, heard) == phone.refusal(7, status: 4)
+}
+
+type Junction = Int where 0 <= it < 6
+type Short = Int where 1 <= it <= 1500
+data Flight { from: Junction, to: Junction, length: Short, kind: StairsKind, one_way: Bool }
+
+test "kinds and directions never change a position, its uncertainty or a doubt" (
+  flights: List<Flight>,
+  loudest: u8,
+) {
+  var plain = example_file(), marked = example_file()
+  for Flight { from, to, length, kind, one_way } in flights.first_items(6) {
+    names = plain.walkways.junctions.map(it => it.name)
+    stairs = StairsEntry { from: names[from], to: names[to], length_cm: length }
+    marked.walkways.stairs.push(StairsEntry { ..stairs, kind, one_way })
+    plain.walkways.stairs.push(stairs)
+  }
+
+  (before, after) = (Survey.of(plain), Survey.of(marked))
+  for point in plain.points {
+    heard = point.heard.sorted_by(((_, dbm)) => -dbm).first_items(3 + Int(loudest) % 8)
+    located = location(after, heard)
+    expect located.first_items(18) == location(before, heard).first_items(18)
+    expect reply_to(after, request(heard)).first_items(24)[4..] == located[4..]
+  }
+}
