@@ -1,5 +1,5 @@
 # Where Am I Underground
-A stateless UDP server that locates a shopper in underground passages. A phone sends the beacons that it hears and their strengths. The server compares them with a survey, and returns a floor, a place along a corridor, an uncertainty and the nearest exit by walking distance, or says that it can't tell.
+A stateless UDP server that locates a shopper in underground passages. A phone sends the beacons that it hears and their strengths. The server compares them with a survey, and returns a floor, a place along a corridor, an uncertainty and the nearest exit by walking distance, or says that it can't tell. It also gives directions to an exit, step-free if need be.
 
 ## Running it
     stet build
@@ -15,6 +15,29 @@ Then play a phone, from another terminal. The second one hears everything 12 dB 
     floor -1, corridor 1, 14.6 m along, ±7.1 m; exit 1 is 14.6 m away
     $ example/ask.py 127.0.0.1 9000 101=-78 102=-61
     can't tell: too few known beacons
+
+For directions, add `--way`, or either or both of `--exit ID` and `--step-free`. These are from a server that was given `--survey example/with-lift.json`, which is the same station with a down escalator, a lift and a step-free exit. A corridor's start is its `from` end.
+
+    $ example/ask.py 127.0.0.1 9000 --way 102=-88 103=-86 201=-81 202=-73 203=-58 204=-73
+    floor -2, corridor 4, 20.0 m along, ±2.5 m; exit 2 is 62.0 m away
+    1. follow corridor 4 to its start, 20.0 m
+    2. take stairs 1 to floor -1, 12.0 m
+    3. follow corridor 3 to its end, 30.0 m
+    leave by exit 2
+    $ example/ask.py 127.0.0.1 9000 --step-free 102=-88 103=-86 201=-81 202=-73 203=-58 204=-73
+    floor -2, corridor 4, 20.0 m along, ±2.5 m; exit 2 is 80.0 m away
+    1. follow corridor 4 to its end, 10.0 m
+    2. take lift 3 to floor -1, 20.0 m
+    3. follow corridor 2 to its start, 20.0 m
+    4. follow corridor 3 to its end, 30.0 m
+    leave by exit 2
+    $ example/ask.py 127.0.0.1 9000 --exit 2 101=-78 102=-61 103=-74 104=-83 107=-84
+    floor -1, corridor 1, 14.6 m along, ±7.1 m; exit 2 is 55.4 m away
+    1. follow corridor 1 to its end, 25.4 m
+    2. follow corridor 3 to its end, 30.0 m
+    leave by exit 2
+    $ example/ask.py 127.0.0.1 9000 --exit 1 --step-free 101=-78 102=-61 103=-74 104=-83 107=-84
+    there's no route
 
 The server exits with 0 on SIGTERM, 2 if it can't start, and 1 if its socket fails. With 61 km of corridors and 13,680 survey points, it gave over 10,000 positions a second on one core, in 21 MB.
 
@@ -38,7 +61,7 @@ A request is one datagram, and so is its reply. Numbers are big-endian, and dist
 | along | 4 | from the corridor's `from` end |
 | uncertainty | 2 | the shopper should be within this walk of the place, 19 times in 20, given an averaged survey and a fairly full scan |
 | exit | 2 | its id in the survey |
-| walk | 4 | from the place to that exit |
+| walk | 4 | from the place to that exit, which is the nearest without going against a one-way |
 
 | Status | Meaning |
 |-|-|
@@ -49,17 +72,48 @@ A request is one datagram, and so is its reply. Numbers are big-endian, and dist
 | 4 | Can't tell: it could be more than one floor |
 | 5 | Can't tell: the uncertainty would be over 25 m |
 
-A datagram that doesn't begin with `LOC?`, or isn't 9 to 1,284 bytes long, gets no reply.
+A datagram that doesn't begin with `LOC?` or `WAY?`, or isn't 9 to 1,284 bytes long, gets no reply.
+
+### Directions
+A request for directions is laid out like `LOC?`, but is marked `WAY?`. These follow the readings, so there's room for at most 254 of those.
+
+| Request | Bytes | |
+|-|-|-|
+| options | 1 | 1 for a chosen exit, 2 for step-free, 3 for both, or 0 |
+| exit | 2 | ignored unless one is chosen |
+| padding | any | zeros, which make room for the reply |
+
+The route is the shortest allowed one to the chosen exit, or else to any exit. It never goes against a one-way. A step-free route uses only corridors, lifts and ramps, and ends at a step-free exit. With no option, the exit and walk are `LOC?`'s.
+
+The reply is marked `WAY!`, and has the first of these statuses that applies. Only 0 has more than 9 bytes.
+
+| Status | Meaning |
+|-|-|
+| 1 | Bad request: a field is missing, the options are over 3, the padding isn't zeros, or the readings are bad as in `LOC?` |
+| 6 | The chosen exit isn't in the survey |
+| 2 to 5 | Can't tell, as `LOC?` would say for these readings |
+| 7 | There's no allowed route, or its walk doesn't fit in 4 bytes |
+| 0 | `LOC!`'s fields follow, with this route's exit and walk. Then come the number of legs in the whole route, in 4 bytes, and the legs in order |
+
+| Each leg | Bytes | |
+|-|-|-|
+| kind | 1 | 0 corridor, 1 stairs, 2 escalator, 3 lift, 4 ramp |
+| number | 2 | a corridor's id, or the stairs' place in the survey's list, from 1 |
+| direction | 1 | 0 towards `to`, 1 towards `from` |
+| floor | 1 | at the leg's end, signed |
+| length | 4 | |
+
+The first leg runs from the position to an end of its corridor, and is left out if its length is 0. Every other leg is a whole corridor or stairs, and the lengths add up to the walk. The reply carries as many whole legs as fit in the request's size, first ones first. It takes 28 bytes and 9 for each leg, so the largest request gets up to 139.
 
 ## The survey
 It's a JSON file like [example/survey.json](example/survey.json), which is made up. It's read once, at the start.
 - `walkways.junctions` each have a `name` and a `floor`.
 - `walkways.corridors` each have an `id`, and run `from` one junction `to` another on the same floor, for a `length_cm` of up to 10 km.
-- `walkways.stairs` are the same, but have no id and may change floors. List lifts and escalators there too. Everything can be walked both ways.
-- `walkways.exits` each have an `id`, and are `at` a junction. Every junction needs a way to one.
+- `walkways.stairs` are the same, but have no id and may change floors. There may be up to 65,535. Their `kind` is `stairs` (the default), `escalator`, `lift` or `ramp`. Those with `one_way: true` can only be taken from `from` to `to`, and everything else goes both ways. Kinds and directions never change a position, its uncertainty or a "can't tell", since the walks for those go both ways.
+- `walkways.exits` each have an `id`, and are `at` a junction. One is step-free only if it has `step_free: true`. Every junction needs a way to an exit, without going against a one-way.
 - `points` each have a `corridor`, an `along_cm`, and the `[beacon, dBm]` pairs that were `heard` there. Survey every corridor from end to end, about every 5 m, and average several scans at each point. A point that heard nothing counts as not surveyed.
 
-A survey with an unknown field is refused. An operator may switch that off by starting the server with `STET_UNKNOWN_KEYS=warn`, which only logs a warning. The risk is that a misspelled `stairs` is then dropped, and if every junction still has a way to an exit, the server starts with no stairs at all. Shoppers may be sent to an exit that isn't their nearest, and a point that's near by the stairs counts as far off, so they may be given a position when the floor is in doubt.
+A survey with an unknown field is refused. An operator may switch that off by starting the server with `STET_UNKNOWN_KEYS=warn`, which only logs a warning. The risk is that a misspelled `stairs` is then dropped, and if every junction still has a way to an exit, the server starts with no stairs at all. Shoppers may be sent to an exit that isn't their nearest, and a point that's near by the stairs counts as far off, so they may be given a position when the floor is in doubt. A misspelled `one_way` is dropped too, so they may be sent up a down escalator.
 
 Every floor and corridor in earshot of the beacons must be surveyed. There's no limit on how faint a phone may be, so a shopper somewhere that wasn't surveyed can sound like a faint phone somewhere that was. They may be told that the server can't tell, or they may be placed on the wrong corridor or floor, with an uncertainty that doesn't cover where they are and an exit that isn't their nearest.
 

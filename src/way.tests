@@ -7,23 +7,15 @@ import ./survey { Survey, SurveyFile }
 import ./walkways { PlanError, StairsEntry, StairsKind }
 
 const example: [u8] = embed "../example/survey.json"
+const example_with_lift: [u8] = embed "../example/with-lift.json"
 
 fn example_file() -> SurveyFile { json.decode<SurveyFile>(example) }
 
 // The example with exit 2 step-free, a one-way escalator, and a lift.
 fn with_lift(escalator_from: Str = "west", escalator_to: Str = "gates") -> Survey {
-  var file = example_file()
-  file.walkways.exits[1].step_free = true
-  file.walkways.stairs.extend([
-    StairsEntry {
-      from: escalator_from,
-      to: escalator_to,
-      length_cm: 1000,
-      kind: :escalator,
-      one_way: true,
-    },
-    StairsEntry { from: "gates", to: "east", length_cm: 2000, kind: :lift },
-  ])
+  var file = json.decode_strict<SurveyFile>(example_with_lift)
+  file.walkways.stairs[1].from = escalator_from
+  file.walkways.stairs[1].to = escalator_to
   Survey.of(file)
 }
 

@@ -1,9 +1,12 @@
 #!/usr/bin/env python3
 """Runs the built server on real sockets, with a survey far larger than any station's."""
+import contextlib
 import json
 import math
 import os
+import pathlib
 import random
+import re
 import socket
 import struct
 import subprocess
@@ -11,6 +14,7 @@ import time
 
 PROGRAM, PORT = os.environ["PROGRAM"], int(os.environ["PORT"])
 COMMAND = [PROGRAM, "--listen", f"127.0.0.1:{PORT}", "--survey", "survey.json"]
+PROJECT = pathlib.Path(__file__).resolve().parent.parent
 
 # Two floors of 20 by 20 junctions, 40 m apart: 61 km of corridors, with a point every 5 m.
 SIDE, BLOCK, BEACON_GRID = 20, 40, 10
@@ -80,6 +84,19 @@ def save(survey):
         json.dump(survey, file)
 
 
+@contextlib.contextmanager
+def serving(survey):
+    save(survey)
+    server = subprocess.Popen(COMMAND, stdout=subprocess.PIPE, text=True)
+    try:
+        assert server.stdout.readline() == f"listening on 127.0.0.1:{PORT}\n"
+        yield
+        server.terminate()
+        assert server.wait(10) == 0
+    finally:
+        server.kill()
+
+
 def expect_refusal(words):
     ended = subprocess.run(COMMAND, capture_output=True, text=True, timeout=60)
     assert ended.returncode == 2 and words in ended.stderr, ended
@@ -110,6 +127,22 @@ def check_unknown_fields_can_be_allowed():
         assert complaint in log, log
     finally:
         lenient.kill()
+
+
+def run_example_phone(words):
+    return subprocess.run([PROJECT / "example/ask.py", "127.0.0.1", str(PORT), *words], timeout=60,
+                          stdout=subprocess.PIPE, stderr=subprocess.STDOUT, encoding="utf-8").stdout
+
+
+def check_readme_examples():
+    readme = (PROJECT / "README.md").read_text(encoding="utf-8")
+    shown = re.findall(r"^    \$ example/ask.py \S+ \S+ (.*)\n((?:    [^$].*\n)+)", readme, re.M)
+    assert len(shown) == 8
+    for name, examples in (("survey.json", shown[:4]), ("with-lift.json", shown[4:])):
+        with serving(json.loads((PROJECT / "example" / name).read_text())):
+            for words, output in examples:
+                printed = run_example_phone(words.split())
+                assert printed == output.replace("    ", ""), (words, printed)
 
 
 def check_many_phones(rng):
@@ -154,14 +187,8 @@ def check_largest_request_and_flood():
 
 check_bad_surveys()
 check_unknown_fields_can_be_allowed()
-save(large_survey())
-server = subprocess.Popen(COMMAND, stdout=subprocess.PIPE, text=True)
-try:
-    assert server.stdout.readline() == f"listening on 127.0.0.1:{PORT}\n"
+check_readme_examples()
+with serving(large_survey()):
     expect_refusal("in use")
     check_many_phones(random.Random(1))
     check_largest_request_and_flood()
-    server.terminate()
-    assert server.wait(10) == 0
-finally:
-    server.kill()
