@@ -49,14 +49,20 @@ def large_survey():
                     for along in range(0, BLOCK + 1, 5):
                         heard = heard_at(floor, i * BLOCK + di * along, j * BLOCK + dj * along)
                         points.append({"corridor": corridor, "along_cm": 100 * along, "heard": heard})
-    walkways = {"junctions": junctions, "corridors": corridors, "exits": [{"id": 9, "at": "-1,0,0"}],
-                "stairs": [{"from": "-1,0,0", "to": "-2,0,0", "length_cm": 1000}]}
+    walkways = {"junctions": junctions, "corridors": corridors,
+                "exits": [{"id": 9, "at": "-1,0,0", "step_free": True}],
+                "stairs": [{"from": "-1,0,0", "to": "-2,0,0", "length_cm": 1000, "kind": "lift"}]}
     return {"walkways": walkways, "points": points}
 
 
 def request(request_id, heard):
     readings = b"".join(struct.pack(">Ib", *reading) for reading in heard)
     return struct.pack(">4sIB", b"LOC?", request_id, len(heard)) + readings
+
+
+def way_request(request_id, heard, options, exit_id):
+    body = request(request_id, heard)[4:] + struct.pack(">BH", options, exit_id)
+    return (b"WAY?" + body).ljust(1284, b"\0")
 
 
 def new_phone():
@@ -163,6 +169,40 @@ def check_many_phones(rng):
     print(f"{2000 / (time.monotonic() - started):.0f} positions a second")
 
 
+def check_many_routes(rng):
+    """There's one exit and no steps, so every option gets the walk that LOC? does."""
+    started = time.monotonic()
+    for index in range(400):
+        heard = heard_at(rng.choice((-1, -2)), rng.randrange((SIDE - 1) * BLOCK), BLOCK * rng.randrange(SIDE))
+        reply = ask(way_request(index, heard, index % 4, 9))
+        assert reply[:24] == b"WAY!" + ask(request(index, heard))[4:], reply
+        walk, count = struct.unpack(">II", reply[20:28])
+        lengths = [leg[-1] for leg in struct.iter_unpack(">BHBbI", reply[28:])]
+        assert (sum(lengths), len(lengths)) == (walk, count), reply
+    print(f"400 routes in {time.monotonic() - started:.2f} s")
+
+
+def longest_survey():
+    """As many corridors and stairs as there can be, end to end. They're each 1 m, and the stairs are ramps."""
+    links = [{"from": str(i), "to": str(i + 1), "length_cm": 100} for i in range(65_536 + 65_535)]
+    walkways = {"junctions": [{"name": str(i), "floor": 0} for i in range(len(links) + 1)],
+                "corridors": [{**link, "id": i} for i, link in enumerate(links[::2])],
+                "stairs": [{**link, "kind": "ramp", "one_way": True} for link in links[1::2]],
+                "exits": [{"id": i, "at": str(len(links)), "step_free": True} for i in range(65_536)]}
+    return {"walkways": walkways, "points": [{"corridor": 0, "along_cm": 40, "heard": heard_at(-1, 0, 0)}]}
+
+
+def check_longest_route():
+    heard = heard_at(-1, 0, 0) + [(beacon, -127) for beacon in range(229)]
+    legs = [(0, 0, 0, 0, 60)] + [(4 * (i % 2), (i + 1) // 2, 0, 0, 100) for i in range(1, 139)]
+    for options in range(4):
+        started = time.monotonic()
+        reply = ask(way_request(1, heard, options, 65_535))
+        print(f"the longest route, with options of {options}, in {time.monotonic() - started:.3f} s")
+        assert struct.unpack(">HII", reply[18:28]) == (65_535 * (options % 2), 13_107_060, 131_071), reply
+        assert list(struct.iter_unpack(">BHBbI", reply[28:])) == legs
+
+
 def check_largest_request_and_flood():
     heard = heard_at(-1, 100, 0)
     faint = [(beacon_id(-2, column, row), -127) for column in range(23) for row in range(10)]
@@ -191,4 +231,7 @@ check_readme_examples()
 with serving(large_survey()):
     expect_refusal("in use")
     check_many_phones(random.Random(1))
+    check_many_routes(random.Random(2))
     check_largest_request_and_flood()
+with serving(longest_survey()):
+    check_longest_route()
