@@ -39,7 +39,7 @@ For directions, add `--way`, or either or both of `--exit ID` and `--step-free`.
     $ example/ask.py 127.0.0.1 9000 --exit 1 --step-free 101=-78 102=-61 103=-74 104=-83 107=-84
     there's no route
 
-The server exits with 0 on SIGTERM, 2 if it can't start, and 1 if its socket fails. With 61 km of corridors and 13,680 survey points, it gave over 10,000 positions a second on one core, in 21 MB.
+The server exits with 0 on SIGTERM, 2 if it can't start, and 1 if its socket fails. With 61 km of corridors and 13,680 survey points, it gave over 10,000 positions a second on one core, in 21 MB. Directions with an option take a search of the whole station, which adds about 0.1 ms there. With as many corridors and stairs as there can be, and a route along them all, a request takes about 10 ms.
 
 ## The protocol
 A request is one datagram, and so is its reply. Numbers are big-endian, and distances are in centimetres. A phone that gets no reply asks again.
@@ -134,18 +134,25 @@ Call the best of the points where four beacons agree the leader. A far-off point
 These hold for every survey that loads and every datagram. They're about the replies that are made, and don't say that a request can't panic. They rely on the proofs of Stet's own libraries, including its shortest paths.
 
 **Requests**
-- A datagram of up to 1,284 bytes is answered exactly when it has the mark and a whole header. The reply has the request's id, and is sent once, unchanged, to its sender.
-- The status is 1 exactly when the request is malformed, as the table says. Otherwise the readings that are used are those in its bytes.
-- The status is 2 exactly when a well-formed request has fewer than four beacons that any survey point heard.
+- A datagram of up to 1,284 bytes is answered exactly when it has either mark and a whole header. The reply has the matching mark and the request's id, and is sent once, unchanged, to its sender.
+- The status is 1 exactly when the request is malformed, as the tables say. Otherwise the readings, options and exit that are used are those in its bytes.
+- Failing that, it's 6 exactly when an exit is chosen that isn't in the survey. Failing that, it's 2 exactly when the request has fewer than four beacons that any survey point heard.
+- Unless its status is 1 or 6, `WAY?` gets the "can't tell" that `LOC?` would, or else status 7, or the same position and uncertainty.
 - Reordering a well-formed request's readings doesn't change one byte of the reply.
 - Nor does making every reading fainter by the same amount. A phone that loses a beacon altogether may get a different answer.
 - A reply is never larger than its request, so a forged sender can't use the server to multiply traffic.
 
 **Positions, however the points are scored**
-- The loaded corridors, stairs and exits are exactly the survey file's, and so are each point's place and beacons. This starts once the JSON has been read.
+- The loaded corridors, stairs and exits are exactly the survey file's, with their kinds, one-ways and which exits are step-free, and so are each point's place and beacons. There are at most 65,535 stairs, and every junction can reach an exit. This starts once the JSON has been read.
 - The floor, corridor and place in a reply's bytes are on one of those corridors, between its ends.
 - The place is within 10 m of a survey point on the same corridor that heard at least four of the request's beacons.
-- There's a route from that place to the reply's exit that's exactly the reply's walk, and no route to any exit is shorter.
+- For `LOC?`, and for `WAY?` with no option, there's a route from that place to the reply's exit that's exactly the reply's walk, and no route to any exit is shorter. These routes never go against a one-way.
+
+**Directions, for a shopper who's been located**
+- The route's legs lead from the position to the reply's exit without a gap, and never against a one-way. Each has the kind, number, direction, floor and length that the survey gives it, but for the first, which starts at the position. They add up to the walk, and no allowed route is shorter.
+- If an exit is chosen, the route ends there. A step-free route has no stairs or escalator, and ends at a step-free exit.
+- The status is 7 exactly when there's no allowed route whose walk fits. With no option it's never 7, and the exit and walk are `LOC?`'s.
+- The reply's bytes have the whole route's number of legs, and as many of its first legs as fit.
 
 **From the scores to the reply.** These take as given which 20 beacons are used, each point's score, weight and stretch of corridor, and that no point is counted twice. Those are only tested. A point that heard none of the 20, or only ones that seem to have been moved, has no score.
 - Any other point is left out as far off exactly when the four conditions above hold, and one where three beacons agree is never left out. Which beacons agree, and the limit on the score, are taken as given too.
@@ -157,6 +164,8 @@ These hold for every survey that loads and every datagram. They're about the rep
 
 ## What's only tested
 - Reading the survey's JSON, keeping its strengths, and that a sound survey is accepted.
+- That kinds and directions never change a position, its uncertainty or a "can't tell", by comparing generated surveys with and without them. What's proved is that the walks for those use every corridor and stairs, both ways.
+- That the example phone prints what this page shows.
 - That a datagram of over 1,284 bytes gets no reply, and that the socket's datagrams reach the proved code as they were sent.
 - Choosing the 20 loudest beacons, and the stretch that a point stands for, against plain versions on generated inputs.
 - Scoring a point, which includes deciding which beacons agree and discounting the others, and turning scores into weights. Whole answers are tested on both sides of the 20 loudest, of three that agree for each that doesn't, and of the limit on the score.

@@ -1,7 +1,7 @@
 // The shortest route that a shopper allows, from their place to an exit.
 import ./passages { Length }
-import ./signposts { Direction, Exit, ExitId, Leg, Move, Signpost, are_signposts, follow, leads }
-import ./walkways { Place, Walkways, WayOut, can_leave, is_nearest }
+import ./signposts { Direction, Exit, ExitId, Leg, Move, Signposts, leads }
+import ./walkways { Place, Walkways, WayOut, has_no_way_out, is_nearest }
 
 // `exit` is none if any will do.
 pub data Wishes { exit: ExitId? = none, is_step_free: Bool = false }
@@ -25,10 +25,7 @@ pub spec fn is_best_route(walkways: Walkways, place: Place, wishes: Wishes, foun
 }
 
 spec fn is_best_by(moves: [Move], exits: [Exit], place: Place, found: Route?) -> Bool {
-  Route { way_out, legs } = found else return every exit in exits {
-    every distance: u32 { not can_leave(moves, place, exit.junction, distance) }
-  }
-
+  Route { way_out, legs } = found else return has_no_way_out(moves, exits, place)
   is_nearest(moves, exits, place, way_out.exit, way_out.walk)
     and legs.sum(it => it.length) == way_out.walk
     and any exit in exits {
@@ -59,7 +56,9 @@ spec fn sets_off(moves: [Move], place: Place, direction: Direction, legs: [Leg],
 
 pub fn route(walkways: Walkways, place: Place, wishes: Wishes) -> Route? {
   claim is_best_route(walkways, place, wishes, result)
-  claim if wishes == Wishes {} { result?.way_out == walkways.nearest_exit(place) }
+  claim if result is some(found) and wishes == Wishes {} {
+    found.way_out == walkways.nearest_exit(place)
+  }
 
   // Nobody is sent to an exit that they didn't choose, or by steps that they can't take.
   claim if result is some(found) and wishes.exit is some(chosen) { found.way_out.exit == chosen }
@@ -80,10 +79,18 @@ fn Wishes.accepts(self, exit: Exit) -> Bool {
   (@exit else exit.id) == exit.id and (exit.is_step_free or not @is_step_free)
 }
 
-fn route_by(posts: [Signpost?], place: Place) -> Route? {
+fn route_by(posts: Signposts, place: Place) -> Route? {
+  claim is_best_by(posts.moves, posts.exits, place, result)
+  claim result?.way_out == place.best_way(posts)?.1
+  claim if result is some(found) {
+    every leg in found.legs {
+      leg.kind == :corridor or any move in posts.moves { move.leg == leg }
+    }
+  }
+
   (direction, way_out) = try place.best_way(posts)
   (junction, walk_there) = place.end(direction)
-  rest = follow(posts, junction)
+  rest = posts.follow(junction)
   length = Length.of(walk_there) else return Route { way_out, legs: rest }
   first = Leg {
     kind: :corridor,

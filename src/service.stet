@@ -43,6 +43,17 @@ pub fn respond(survey: Survey, datagram: [u8]) -> List<u8>? uses nothing {
     }
   }
 
+  // With no option, a shopper who can be located gets a route, with the exit and walk of `LOC?`.
+  claim if result is some(reply)
+      and Pattern.of(listed(datagram)) is some(heard)
+      and is_readable(datagram)
+      and wished(datagram) == Wishes {}
+      and locate(survey, heard) is :located(position) {
+    reply[8] == 0
+      and reply.be16(18) == position.way_out.exit
+      and reply.be32(20) == position.way_out.walk
+  }
+
   to = try wire.heading(datagram)
   wire.Body { readings, wishes } = wire.body(datagram) else return wire.bad_request(to)
   proof pattern.only_repeats_are_refused(readings)

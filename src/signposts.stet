@@ -55,12 +55,15 @@ pub fn Moves.new(junction_count: Size, take all: List<Move>) -> Moves {
 // A junction's nearest exit, the walk to it, and the first move of that walk, unless it's there.
 pub data Signpost { exit: ExitId, walk: Size, next: Move? }
 
-// Whether each junction has a true signpost to its nearest exit, if it can reach one.
-pub spec fn are_signposts(moves: [Move], exits: [Exit], posts: [Signpost?]) -> Bool {
-  are_true(moves, exits, posts)
-    and every exit in exits { is_within(posts, exit.junction, 0) }
-    and every move in moves { is_no_shortcut(posts, move) }
+// Each junction has a true signpost to the nearest of `exits` by `moves`, if it can reach one.
+pub type Signposts {
+  pub readonly moves: ProofOnly<List<Move>>,
+  pub readonly exits: ProofOnly<List<Exit>>,
+  pub readonly posts: List<Signpost?>,
 }
+  claim are_true(@moves, @exits, @posts)
+  claim every exit in @exits { is_within(@posts, exit.junction, 0) }
+  claim every move in @moves { is_no_shortcut(@posts, move) }
 
 // Whether each signpost is at its exit, or is one move short of another for the same exit.
 spec fn are_true(moves: [Move], exits: [Exit], posts: [Signpost?]) -> Bool {
@@ -88,7 +91,7 @@ spec fn is_true(
     and post.walk == move.leg.length + later.walk
 }
 
-pub spec fn is_within(posts: [Signpost?], junction: Int, limit: Int) -> Bool {
+spec fn is_within(posts: [Signpost?], junction: Int, limit: Int) -> Bool {
   0 <= junction < posts.size and posts[junction] is some(post) and post.walk <= limit
 }
 
@@ -99,36 +102,138 @@ spec fn is_no_shortcut(posts: [Signpost?], move: Move) -> Bool {
   }
 }
 
-// Each junction's signpost, or none if it can't reach any of the exits. Where exits share a
-// junction, the first is taken.
-pub fn Moves.signposts_to(self, exits: [Exit]) -> List<Signpost?> {
-  claim are_signposts(@all, exits, result)
+// Where exits share a junction, the first is taken.
+pub fn Moves.signposts_to(self, exits: [Exit]) -> Signposts {
+  claim result.moves == @all and result.exits == exits
 
   var posts = List<Signpost?>.filled(@network.graph.node_count, none), starts = List<Int>()
-  for exit in exits {
+  for done, exit in exits {
+    invariant posts.size == @network.graph.node_count
+    invariant are_true(@all, exits, posts)
+    invariant every earlier in exits[..done] { is_within(posts, earlier.junction, 0) }
+    invariant every start in starts { is_within(posts, start, 0) }
+    invariant every junction, it in posts { it is none or starts.has(junction) }
+
     if posts[exit.junction] is not none { continue }
     posts[exit.junction] = Signpost { exit: exit.id, walk: 0, next: none }
     starts.push(exit.junction)
   }
 
-  paths = @network.shortest_paths(starts, @lengths)
+  paths = @search(starts)
 
   // In this order, a junction comes after the one that its signpost points to.
   var junctions = List.filled_by(posts.size, junction => junction)
   junctions.sort_by_int(it => paths.cost(it) else 0)
-  for junction in junctions {
+  prove every junction in 0..posts.size { junctions.has(junction) }
+  for done, junction in junctions {
+    invariant posts.size == @network.graph.node_count
+    invariant are_true(@all, exits, posts)
+    invariant every exit in exits { is_within(posts, exit.junction, 0) }
+    invariant every start in starts { is_within(posts, start, 0) }
+    invariant every at, it in posts {
+      if it is some(post) { paths.has_path(at) and post.walk == paths.cost_spec(at) }
+    }
+
+    invariant every at in junctions[..done] { posts[at] is not none or not paths.has_path(at) }
+
     if posts[junction] is not none or paths.cost(junction) is none { continue }
     (_, edge) = paths.last_step(junction) else panic("only a start has no step before it")
+    prove @has_first_move(paths, junction)
     move = @all[edge]
     later = posts[move.to] else panic("a nearer junction has its signpost")
     posts[junction] = Signpost { exit: later.exit, walk: move.leg.length + later.walk, next: move }
   }
 
-  posts
+  prove every at in 0..posts.size { posts[at] is not none or not paths.has_path(at) }
+  Signposts { moves: proof_only(@all), exits: proof_only(exits), posts }
+}
+
+// The shortest walk from each junction to one of `ends`. The claims are what the graph library
+// proves of it, in terms of moves.
+fn Moves.search(self, ends: [Int]) -> ShortestPaths {
+  claim every end in ends { result.cost_spec(end) == 0 }
+  claim every move in @all {
+    move.from < @network.graph.node_count
+      and (not result.has_path(move.to)
+        or result.cost_spec(move.from) <= result.cost_spec(move.to) + move.leg.length)
+  }
+
+  claim every junction in 0..@network.graph.node_count {
+    not result.has_path(junction) or ends.has(junction) or @has_first_move(result, junction)
+  }
+
+  @network.shortest_paths(ends, @lengths)
+}
+
+spec fn Moves.has_first_move(self, paths: ShortestPaths, junction: Size) -> Bool {
+  paths.last_step(junction) is some((_, edge))
+    and edge < @all.size
+    and @all[edge].from == junction
+    and paths.cost_spec(junction) == @all[edge].leg.length + paths.cost_spec(@all[edge].to)
+}
+
+// Returns none if the junction can't reach any of the exits.
+pub fn Signposts.at(self, junction: Size) -> Signpost? {
+  claim junction < @posts.size and result == @posts[junction]
+  claim if result is some(post) {
+    any exit in @exits {
+      exit.id == post.exit and can_follow(@moves, junction, exit.junction, post.walk)
+    }
+  } by {
+    @walk_is_real(junction)
+  }
+
+  claim every exit in @exits {
+    every distance in 0..=0xffff_ffff {
+      if can_follow(@moves, junction, exit.junction, distance) {
+        result is some(post) and post.walk <= distance
+      }
+    }
+  } by {
+    @no_walk_is_shorter(junction, exit, distance)
+  }
+
+  @posts[junction]
+}
+
+proof fn Signposts.walk_is_real(self, junction: Size) {
+  require junction < @posts.size
+  decreases @posts[junction]?.walk else 0
+  claim if @posts[junction] is some(post) {
+    any exit in @exits {
+      exit.id == post.exit and can_follow(@moves, junction, exit.junction, post.walk)
+    }
+  }
+
+  if @posts[junction]?.next is some(move) { @walk_is_real(move.to) }
+}
+
+proof fn Signposts.no_walk_is_shorter(self, from: Size, exit: Exit, distance: Int) {
+  require @exits.has(exit),
+    distance <= 0xffff_ffff,
+    can_follow(@moves, from, exit.junction, distance)
+  decreases max(distance, 0)
+  claim is_within(@posts, from, distance)
+
+  prove every first in @moves {
+    if first.from == from
+        and first.leg.length <= distance
+        and can_follow(@moves, first.to, exit.junction, distance - first.leg.length) {
+      is_within(@posts, from, distance)
+    }
+  } by {
+    @no_walk_is_shorter(first.to, exit, distance - first.leg.length)
+  }
 }
 
 // Whether the legs are those of moves that lead from one junction to the other, without a gap.
 pub spec fn leads(moves: [Move], from: Int, legs: [Leg], to: Int) -> Bool {
+  claim if result {
+    every leg in legs {
+      any move in moves { move.leg == leg }
+    }
+  }
+
   last = legs.last() else return from == to
   any move in moves {
     move.leg == last and move.to == to and leads(moves, from, legs[..legs.size - 1], move.from)
@@ -136,9 +241,28 @@ pub spec fn leads(moves: [Move], from: Int, legs: [Leg], to: Int) -> Bool {
 }
 
 // The legs that the signposts give, from a junction that has one to its exit.
-pub fn follow(posts: [Signpost?], from: Size) -> List<Leg> {
+pub fn Signposts.follow(self, from: Size) -> List<Leg> {
+  claim from < @posts.size
+    and @posts[from] is some(post)
+    and result.sum(it => it.length) == post.walk
+    and any exit in @exits {
+      exit.id == post.exit and leads(@moves, from, result, exit.junction)
+    }
+
   var legs = List<Leg>(), at = from
-  while (posts[at] else panic("a signpost only points to another")).next is some(move) {
+  while (@posts[at] else panic("a signpost only points to another")).next is some(move) {
+    invariant leads(@moves, from, legs, at)
+    invariant at == from
+      or (at < @posts.size
+        and @posts[at] is not none
+        and from < @posts.size
+        and @posts[from] is not none)
+    invariant if at < @posts.size and @posts[at] is some(here) {
+      @posts[from] is some(first)
+        and first.exit == here.exit
+        and first.walk == legs.sum(it => it.length) + here.walk
+    }
+
     legs.push(move.leg)
     at = move.to
   }

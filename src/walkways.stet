@@ -3,9 +3,7 @@
 import graph { ShortestPaths }
 import json { Json }
 import ./passages { Floor, Length, Passage, Passages, can_walk, max_length }
-import ./signposts {
-  Direction, Exit, ExitId, Leg, LegKind, Move, Moves, Signpost, are_signposts, can_follow,
-}
+import ./signposts { Direction, Exit, ExitId, Leg, LegKind, Move, Moves, Signposts, can_follow }
 
 pub type CorridorId = u16
 pub type Along = Int where 0 <= it <= max_length
@@ -105,11 +103,11 @@ pub type Walkways {
   pub readonly moves: Moves,
   pub readonly step_free_moves: Moves,
   pub readonly exits: List<Exit>,
-  pub readonly signposts: List<Signpost?>,  // to the nearest exit, from each junction
+  pub readonly signposts: Signposts,  // to the nearest exit, from each junction
 }
   claim every id, corridor in @corridors { corridor.id == id }
   claim @step_free_moves.all == @moves.all.filter(it => it.leg.kind is :corridor | :lift | :ramp)
-  claim are_signposts(@moves.all, @exits, @signposts)
+  claim @signposts.moves == @moves.all and @signposts.exits == @exits
 
 // Whether these are the plan's corridors, stairs and exits, with none added, lost or changed.
 pub spec fn Walkways.is_loaded_from(self, plan: Plan) -> Bool {
@@ -159,7 +157,14 @@ spec fn Plan.takes_corridor(self, move: Move, entry: CorridorEntry) -> Bool {
 }
 
 spec fn Plan.takes_stairs(self, move: Move, number: Int, entry: StairsEntry) -> Bool {
-  move.leg.kind == entry.kind.leg_kind
+  kind: LegKind = match entry.kind {
+    :stairs => :stairs
+    :escalator => :escalator
+    :lift => :lift
+    :ramp => :ramp
+  }
+
+  move.leg.kind == kind
     and move.leg.number == number
     and @runs_between(move, entry.from, entry.to, entry.length_cm)
     and not (entry.one_way and move.leg.direction == :towards_from)
@@ -187,8 +192,19 @@ spec fn Plan.is_exit(self, entry: ExitEntry, it: Exit) -> Bool {
   it.id == entry.id and @is_named(it.junction, entry.at) and it.is_step_free == entry.step_free
 }
 
+spec fn can_get_out(moves: [Move], exits: [Exit], junction: Int) -> Bool {
+  any exit in exits {
+    any walk: u32 { can_follow(moves, junction, exit.junction, walk) }
+  }
+}
+
 pub fn Walkways.of(plan: Plan) -> Walkways fails PlanError {
-  claim if succeeds { result.is_loaded_from(plan) }
+  claim if succeeds { result.is_loaded_from(plan) and plan.stairs.size <= 65_535 }
+  claim if succeeds {
+    every junction in 0..plan.junctions.size {
+      can_get_out(result.moves.all, result.exits, junction)
+    }
+  }
 
   if plan.stairs.size > max_stairs { fail :too_many_stairs }
   junctions = number_junctions(plan)
@@ -208,7 +224,9 @@ pub fn Walkways.of(plan: Plan) -> Walkways fails PlanError {
   moves = Moves(plan.junctions.size, list_moves(plan, junctions))
   posts = moves.signposts_to(exits)
   for number, junction in plan.junctions {
-    post = posts[number] else fail :no_way_out(junction.name)
+    invariant every earlier in 0..number { can_get_out(moves.all, exits, earlier) }
+
+    post = posts.at(number) else fail :no_way_out(junction.name)
     if post.walk > max_walk_from_junction { fail :too_far_from_exit(junction.name) }
   }
 
@@ -341,6 +359,13 @@ pub spec fn is_nearest(moves: [Move], exits: [Exit], place: Place, id: ExitId, w
     }
 }
 
+// Whether these moves lead to none of the exits, by any walk that fits in a reply.
+pub spec fn has_no_way_out(moves: [Move], exits: [Exit], place: Place) -> Bool {
+  every exit in exits {
+    every distance: u32 { not can_leave(moves, place, exit.junction, distance) }
+  }
+}
+
 pub spec fn Walkways.is_nearest_exit(self, place: Place, id: ExitId, walk: Int) -> Bool {
   is_nearest(@moves.all, @exits, place, id, walk)
 }
@@ -354,7 +379,14 @@ pub fn Walkways.nearest_exit(self, place: Place) -> WayOut {
 
 // The direction in which the signposts give the shorter walk, and where that leads. Returns none if
 // they give none that fits in a reply.
-pub fn Place.best_way(self, posts: [Signpost?]) -> (Direction, WayOut)? {
+pub fn Place.best_way(self, posts: Signposts) -> (Direction, WayOut)? {
+  claim if result is some((direction, WayOut { exit, walk })) {
+    is_nearest(posts.moves, posts.exits, self, exit, walk)
+      and @way_out(direction, posts) == WayOut { exit, walk }
+  }
+
+  claim if result is none { has_no_way_out(posts.moves, posts.exits, self) }
+
   ahead = @way_out(:towards_to, posts)
   back = @way_out(:towards_from, posts) else return (:towards_to, try ahead)
   if ahead is some(way) and way.walk < back.walk {
@@ -364,9 +396,9 @@ pub fn Place.best_way(self, posts: [Signpost?]) -> (Direction, WayOut)? {
   }
 }
 
-fn Place.way_out(self, direction: Direction, posts: [Signpost?]) -> WayOut? {
+fn Place.way_out(self, direction: Direction, posts: Signposts) -> WayOut? {
   (junction, walk_there) = @end(direction)
-  post = try posts[junction]
+  post = try posts.at(junction)
   WayOut { exit: post.exit, walk: try u32.of(walk_there + post.walk) }
 }
 

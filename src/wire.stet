@@ -270,7 +270,11 @@ pub fn directions(to: Heading, position: Position, route: Route, room: Size) -> 
 
   var bytes = located(to, Position { ..position, way_out: route.way_out })
   bytes.put_be32(u32(route.legs.size))
-  for leg in route.legs.first_items((room - legs_start) / leg_size) {
+  spec head = bytes
+  for done, leg in route.legs.first_items((room - legs_start) / leg_size) {
+    invariant bytes.size == 28 + 9 * done and bytes[..28] == head
+    invariant every i in 0..done { has_leg(bytes, 28 + 9 * i, route.legs[i]) }
+
     bytes.push(kind_code(leg.kind))
     bytes.put_be16(leg.number)
     bytes.push(direction_code(leg.direction))
