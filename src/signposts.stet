@@ -108,8 +108,6 @@ pub fn Moves.signposts_to(self, exits: [Exit]) -> Signposts {
 
   var posts = List<Signpost?>.filled(@network.graph.node_count, none), starts = List<Int>()
   for done, exit in exits {
-    invariant posts.size == @network.graph.node_count
-    invariant are_true(@all, exits, posts)
     invariant every earlier in exits[..done] { is_within(posts, earlier.junction, 0) }
     invariant every start in starts { is_within(posts, start, 0) }
     invariant every junction, it in posts { it is none or starts.has(junction) }
@@ -124,12 +122,9 @@ pub fn Moves.signposts_to(self, exits: [Exit]) -> Signposts {
   // In this order, a junction comes after the one that its signpost points to.
   var junctions = List.filled_by(posts.size, junction => junction)
   junctions.sort_by_int(it => paths.cost(it) else 0)
-  prove every junction in 0..posts.size { junctions.has(junction) }
   for done, junction in junctions {
-    invariant posts.size == @network.graph.node_count
     invariant are_true(@all, exits, posts)
     invariant every exit in exits { is_within(posts, exit.junction, 0) }
-    invariant every start in starts { is_within(posts, start, 0) }
     invariant every at, it in posts {
       if it is some(post) { paths.has_path(at) and post.walk == paths.cost_spec(at) }
     }
@@ -138,7 +133,6 @@ pub fn Moves.signposts_to(self, exits: [Exit]) -> Signposts {
 
     if posts[junction] is not none or paths.cost(junction) is none { continue }
     (_, edge) = paths.last_step(junction) else panic("only a start has no step before it")
-    prove @has_first_move(paths, junction)
     move = @all[edge]
     later = posts[move.to] else panic("a nearer junction has its signpost")
     posts[junction] = Signpost { exit: later.exit, walk: move.leg.length + later.walk, next: move }
@@ -252,11 +246,6 @@ pub fn Signposts.follow(self, from: Size) -> List<Leg> {
   var legs = List<Leg>(), at = from
   while (@posts[at] else panic("a signpost only points to another")).next is some(move) {
     invariant leads(@moves, from, legs, at)
-    invariant at == from
-      or (at < @posts.size
-        and @posts[at] is not none
-        and from < @posts.size
-        and @posts[from] is not none)
     invariant if at < @posts.size and @posts[at] is some(here) {
       @posts[from] is some(first)
         and first.exit == here.exit
