@@ -128,7 +128,7 @@ Call the best of the points where four beacons agree the leader. A far-off point
 - It heard only one or two of the phone's beacons, of the 20 that are used.
 - The leader's fit is good enough for a position: at least three agree for each that doesn't, and its score is within the limit.
 - At least four of the beacons that agree at the leader weren't heard at that point.
-- The shortest walk between it and the leader, stairs included, is over 25 m, or there's none. At exactly 25 m it's still a rival.
+- The shortest walk between it and the leader, stairs included and ignoring one-ways, is over 25 m, or there's none. At exactly 25 m it's still a rival.
 
 ## What's proved
 These hold for every survey that loads and every datagram. They're about the replies that are made, and don't say that a request can't panic. They rely on the proofs of Stet's own libraries, including its shortest paths.
@@ -160,7 +160,7 @@ These hold for every survey that loads and every datagram. They're about the rep
 - The status is 3 exactly when the best point has fewer than four beacons that agree, or fewer than three for each that doesn't, or a score over the limit.
 - Failing that, it's 4 exactly when the best point's floor has under 95% of the weight, or a point on another floor has a quarter of the best's.
 - The reply's place is the weighted mean of just those points that are on the best's corridor and within 10 m of it. So it's never a blend of floors.
-- The reply's uncertainty is the shortest walk from that place that covers 95% of the weight and every point with a quarter of the greatest, along with their stretches. If that's over 25 m the status is 5, and otherwise the position is given.
+- The reply's uncertainty is the shortest walk from that place, ignoring one-ways, that covers 95% of the weight and every point with a quarter of the greatest, along with their stretches. If that's over 25 m the status is 5, and otherwise the position is given.
 
 ## What's only tested
 - Reading the survey's JSON, keeping its strengths, and that a sound survey is accepted.

@@ -115,6 +115,11 @@ def check_bad_surveys():
     expect_refusal("the name at column 103 isn't allowed here")
     save({"walkways": walkways, "points": []})
     expect_refusal("no exit can be reached from junction")
+    for change, words in (({"one_way": True}, "landing"), ({"kind": "slide"}, "escalator, lift or ramp")):
+        example = json.loads((PROJECT / "example/survey.json").read_text())
+        example["walkways"]["stairs"][0].update(change)
+        save(example)
+        expect_refusal(words)
 
 
 def check_unknown_fields_can_be_allowed():
