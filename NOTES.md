@@ -1,7 +1,12 @@
 # Notes
 
 ## Open questions
-None.
+- Is it all right that a mean that's exactly halfway sometimes goes to the odd dBm? The ticket on
+  repeated readings says the even one, but that breaks rule 4: -60.5 would go up to -60, and on a
+  phone that's 1 dB fainter, -61.5 would go down to -62. Rule 4 is kept, by counting "even" from
+  another of the phone's beacons, as the rule on halves below says. That's the ticket's rounding
+  when that beacon's strength is even, and otherwise gives the ticket's answer for a phone that's
+  1 dB off. Always going to the even dBm would mean giving up rule 4 for requests with such a mean.
 
 ## Rules that must always hold
 1. I'm always shown on a walkway, never inside a shop or a wall.
@@ -22,11 +27,17 @@ None.
     step-free.
 11. No reply is larger than its request.
 12. The kinds and directions of stairs never change my position, its uncertainty or a "can't tell".
+13. A beacon counts once, however often my phone lists it, and at a strength within half a dB of its
+    mean.
+14. A request that lists no beacon twice gets the reply that it did before repeats were accepted,
+    about as quickly.
 
 ## Other rules
 - The thresholds below are provisional until there's a survey of a real station to try them on.
-- Beacons that aren't in the survey are ignored. Of the others, the 20 loudest are used, and a tie
-  goes to the lower id.
+- Beacons that aren't in the survey are ignored. Each of the others has the mean of its readings, to
+  the nearest dBm. By those strengths, the 20 loudest are used, and a tie goes to the lower id.
+- A mean that's exactly halfway goes to an even number of dB from the loudest known beacon whose
+  mean isn't halfway. If they all are, it's from the loudest, which goes up.
 - A position needs four beacons that agree, at least three that agree for each that doesn't, and a
   fit that's no worse overall than about 7 dB of noise and one moved beacon would explain.
 - A beacon that's far too faint disagrees, as one that's far too loud does. If the survey didn't
