@@ -88,9 +88,10 @@ test "phones that ask at once each get their own answer" {
   })
 }
 
-test "a request that lists a beacon twice is refused" {
+test "a request may list a beacon twice" {
   with_server(() => {
-    expect send(request(7, upstairs + [upstairs[0]])) == phone.refusal(7, status: 1)
+    expect phone.describe(send(request(7, upstairs + [upstairs[0]])))
+      == "7: floor -1, corridor 1, 1484±266, exit 1 in 1484"
   })
 }
 

@@ -1,7 +1,8 @@
 // The whole service, as a function from one datagram to another.
 import ./directions { Route, Wishes, route }
 import ./locate { Position, locate }
-import ./pattern { Pattern, has_no_repeats, is_fainter_by }
+import ./pattern { Pattern, Reading, is_fainter_by }
+import ./scans
 import ./survey { Survey }
 import ./walkways { Place }
 import ./wire { asks_the_way, is_readable, is_reply_to, is_request, listed, wished }
@@ -10,13 +11,13 @@ import ./wire { asks_the_way, is_readable, is_reply_to, is_request, listed, wish
 pub fn respond(survey: Survey, datagram: [u8]) -> List<u8>? uses nothing {
   claim (result is not none) == is_request(datagram)
   claim if result is some(reply) { is_reply_to(datagram, reply) }
-  claim if result is some(reply) { (reply[8] == 1) == not is_well_formed(datagram) }
-  claim if result is some(reply) and is_well_formed(datagram) {
+  claim if result is some(reply) { (reply[8] == 1) == not is_readable(datagram) }
+  claim if result is some(reply) and is_readable(datagram) {
     (reply[8] == 6) == is_exit_unknown(survey, wished(datagram))
   }
 
-  claim if result is some(reply) and is_well_formed(datagram) and reply[8] != 6 {
-    (reply[8] == 2) == (listed(datagram).count(reading => survey.has(reading.beacon)) < 4)
+  claim if result is some(reply) and is_readable(datagram) and reply[8] != 6 {
+    (reply[8] == 2) == (known_beacons(survey, listed(datagram)) < 4)
   }
 
   // A sender's address can be forged, so a larger reply could be used to flood someone else.
@@ -27,10 +28,8 @@ pub fn respond(survey: Survey, datagram: [u8]) -> List<u8>? uses nothing {
   }
 
   // So whatever `locate` and `route` claim of their answers is true of the reply's bytes.
-  claim if result is some(reply)
-      and Pattern.of(listed(datagram)) is some(heard)
-      and is_readable(datagram)
-      and reply[8] != 6 {
+  claim if result is some(reply) and is_readable(datagram) and reply[8] != 6 {
+    heard = heard_in(survey, listed(datagram))
     if asks_the_way(datagram) and locate(survey, heard) is :located(position) {
       gives(
         reply,
@@ -45,10 +44,9 @@ pub fn respond(survey: Survey, datagram: [u8]) -> List<u8>? uses nothing {
 
   // With no option, a shopper who can be located gets a route, with the exit and walk of `LOC?`.
   claim if result is some(reply)
-      and Pattern.of(listed(datagram)) is some(heard)
       and is_readable(datagram)
       and wished(datagram) == Wishes {}
-      and locate(survey, heard) is :located(position) {
+      and locate(survey, heard_in(survey, listed(datagram))) is :located(position) {
     reply[8] == 0
       and reply.be16(18) == position.way_out.exit
       and reply.be32(20) == position.way_out.walk
@@ -56,11 +54,7 @@ pub fn respond(survey: Survey, datagram: [u8]) -> List<u8>? uses nothing {
 
   to = try wire.heading(datagram)
   wire.Body { readings, wishes } = wire.body(datagram) else return wire.bad_request(to)
-  proof pattern.only_repeats_are_refused(readings)
-  heard = Pattern.of(readings) else return wire.bad_request(to)
-  proof pattern.counts_are_kept(readings, beacon => survey.has(beacon))
-  prove heard.signals.count(it => survey.has(it.beacon))
-    == listed(datagram).count(it => survey.has(it.beacon))
+  heard = heard_in(survey, readings)
   if wishes?.exit is some(chosen) and not survey.walkways.exits.any(it => it.id == chosen) {
     return wire.unknown_exit(to)
   }
@@ -75,6 +69,19 @@ pub fn respond(survey: Survey, datagram: [u8]) -> List<u8>? uses nothing {
   wire.directions(to, position, found, datagram.size)
 }
 
+// Readings with no repeats are used as they are, which is quicker. Otherwise the beacons that
+// aren't in the survey are left out first, so that they can't decide which way a half is rounded.
+fn heard_in(survey: Survey, readings: [Reading]) -> Pattern {
+  if Pattern.of(readings) is some(heard) { return heard }
+  known = readings.filter(it => survey.knows(it.beacon))
+  Pattern.of(scans.averaged(known)) else panic("each beacon has one mean")
+}
+
+// How many different beacons of the survey's are listed.
+spec fn known_beacons(survey: Survey, readings: [Reading]) -> Int {
+  Set.of(readings.map(it => it.beacon).filter(beacon => survey.has(beacon))).size
+}
+
 spec fn is_exit_unknown(survey: Survey, wishes: Wishes) -> Bool {
   wishes.exit is some(chosen) and every exit in survey.walkways.exits { exit.id != chosen }
 }
@@ -83,10 +90,6 @@ spec fn is_exit_unknown(survey: Survey, wishes: Wishes) -> Bool {
 spec fn gives(reply: [u8], position: Position, found: Route?, room: Int) -> Bool {
   way = found else return reply.size == 9 and reply[8] == 7
   wire.tells_the_way(reply, position, way, room)
-}
-
-spec fn is_well_formed(request: [u8]) -> Bool {
-  is_readable(request) and has_no_repeats(listed(request))
 }
 
 // Whether a reply's corridor exists, is on the reply's floor, and is long enough for its place.

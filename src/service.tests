@@ -52,6 +52,8 @@ test "every request is answered under its id, in no more bytes than it has" (
   requests = [
     phone.request(id, readings_of(strengths)),
     phone.request(id, readings_of(first.strengths)),
+    phone.request(id, readings_of(first.strengths) + readings_of(strengths)),
+    phone.way_request(id, readings_of(strengths) + readings_of(first.strengths), 0, 0, 0),
     phone.request(id, [])[..8] + [u8(junk.size / 5 % 256)] + junk,
     phone.way_request(id, readings_of(first.strengths), u8(id % 4), u16(id / 4 % 3), junk.size),
     phone.way_request(id, readings_of(strengths), 0, 0, 0)[..9] + junk,

@@ -126,7 +126,8 @@ test "a step-free route may take a ramp, even the last of 65,535 stairs" {
 
 test "the first status that applies is given" {
   survey = with_lift()
-  expect reply_to(survey, request(upstairs + [upstairs[0]], chosen, 9)) == refusal(1)
+  expect reply_to(survey, request(upstairs, chosen, 9)[..99] + [1]) == refusal(1)
+  expect reply_to(survey, request(upstairs + [upstairs[0]], chosen, 9)) == refusal(6)
   expect reply_to(survey, request(upstairs[..2], chosen, 9)) == refusal(6)
   expect reply_to(survey, request(upstairs[..2], chosen, 1)) == refusal(2)
   expect reply_to(survey, request(upstairs[..2], chosen | step_free, 1)) == refusal(2)

@@ -152,7 +152,7 @@ pub fn heading(datagram: [u8]) -> Heading? {
 // `wishes` is none in a request for the location alone.
 pub data Body { readings: List<Reading>, wishes: Wishes? }
 
-// Returns none if the request is malformed, apart from a beacon that's listed twice.
+// Returns none if the request is malformed.
 pub fn body(request: [u8]) -> Body? {
   claim (result is not none) == is_readable(request)
   claim if result is some(Body { readings, wishes }) {
