@@ -16,6 +16,13 @@ Then play a phone, from another terminal. The second one hears everything 12 dB 
     $ example/ask.py 127.0.0.1 9000 101=-78 102=-61
     can't tell: too few known beacons
 
+A single scan is often too poor in a crowd, so a phone may send several at once. Each beacon counts once, at the mean of its readings. Here are three scans that each missed some beacons, and then two that heard only three between them.
+
+    $ example/ask.py 127.0.0.1 9000 101=-76 102=-57 103=-74 102=-63 104=-83 107=-85 101=-80 102=-63 107=-83
+    floor -1, corridor 1, 14.6 m along, ±7.1 m; exit 1 is 14.6 m away
+    $ example/ask.py 127.0.0.1 9000 101=-78 102=-61 103=-74 101=-78 102=-61 103=-74
+    can't tell: too few known beacons
+
 For directions, add `--way`, or either or both of `--exit ID` and `--step-free`. These are from a server that was given `--survey example/with-lift.json`, which is the same station with a down escalator, a lift and a step-free exit. A corridor's start is its `from` end.
 
     $ example/ask.py 127.0.0.1 9000 --way 102=-88 103=-86 201=-81 202=-73 203=-58 204=-73
@@ -48,8 +55,10 @@ A request is one datagram, and so is its reply. Numbers are big-endian, and dist
 |-|-|-|
 | `LOC?` | 4 | |
 | id | 4 | any number, which the reply repeats |
-| count | 1 | how many readings follow, from 0 to 255 |
+| count | 1 | how many readings follow, from 0 to 255, including repeats |
 | each reading | 4 + 1 | a beacon's id, and its strength in dBm, signed, from -127 to -1 |
+
+A beacon may be listed more than once, in any order. It counts as one beacon, and its strength is the mean of its readings, to the nearest dBm. A mean that's exactly halfway goes to an even number of dB from the loudest of the survey's beacons whose mean isn't halfway. That's the even dBm if that beacon's strength is even, and the odd one if it's odd, so that a fainter phone gets the same answer. If every mean is halfway, the loudest goes up, and the others are counted from it.
 
 | Reply | Bytes | |
 |-|-|-|
@@ -66,8 +75,8 @@ A request is one datagram, and so is its reply. Numbers are big-endian, and dist
 | Status | Meaning |
 |-|-|
 | 0 | Located |
-| 1 | Bad request: the size doesn't match the count, a strength is out of range, or a beacon is listed twice |
-| 2 | Can't tell: fewer than four of the beacons are in the survey |
+| 1 | Bad request: the size doesn't match the count, or any reading's strength is out of range |
+| 2 | Can't tell: fewer than four different beacons are in the survey |
 | 3 | Can't tell: nowhere in the survey sounds enough like that |
 | 4 | Can't tell: it could be more than one floor |
 | 5 | Can't tell: the uncertainty would be over 25 m |
@@ -111,7 +120,7 @@ It's a JSON file like [example/survey.json](example/survey.json), which is made 
 - `walkways.corridors` each have an `id`, and run `from` one junction `to` another on the same floor, for a `length_cm` of up to 10 km.
 - `walkways.stairs` are the same, but have no id and may change floors. There may be up to 65,535. Their `kind` is `stairs` (the default), `escalator`, `lift` or `ramp`. Those with `one_way: true` can only be taken from `from` to `to`, and everything else goes both ways. Kinds and directions never change a position, its uncertainty or a "can't tell", since the walks for those go both ways.
 - `walkways.exits` each have an `id`, and are `at` a junction. One is step-free only if it has `step_free: true`. Every junction needs a way to an exit, without going against a one-way.
-- `points` each have a `corridor`, an `along_cm`, and the `[beacon, dBm]` pairs that were `heard` there. Survey every corridor from end to end, about every 5 m, and average several scans at each point. A point that heard nothing counts as not surveyed.
+- `points` each have a `corridor`, an `along_cm`, and the `[beacon, dBm]` pairs that were `heard` there, with no beacon twice. Survey every corridor from end to end, about every 5 m, and average several scans at each point. A point that heard nothing counts as not surveyed.
 
 A survey with an unknown field is refused. An operator may switch that off by starting the server with `STET_UNKNOWN_KEYS=warn`, which only logs a warning. The risk is that a misspelled `stairs` is then dropped, and if every junction still has a way to an exit, the server starts with no stairs at all. Shoppers may be sent to an exit that isn't their nearest, and a point that's near by the stairs counts as far off, so they may be given a position when the floor is in doubt. A misspelled `one_way` is dropped too, so they may be sent up a down escalator.
 
@@ -184,6 +193,8 @@ These hold for every survey that loads and every datagram. They're about the rep
 | One survey point in twenty heard a single beacon, any one of those in earshot | 900 or more | 0 |
 | The same, but it's always the loudest | 800 or more | 0 |
 | The right beacons, with random strengths | at most 20 | |
+
+In a crowd, where each scan is 5 dB fainter, has 6 dB of noise and lacks half of the beacons, 300 to 400 are located from one scan. From two it's 800 or more, and from three 950 or more, with none misled.
 
 With a surveyor who hears only about five beacons at each point, and not 13, 750 or more are located. A beacon that's moved to the shopper's spot leaves at least four in five as many, with at most 2 misled, or 4 if it came from 25 m away. At least 95% are within the uncertainty there too.
 

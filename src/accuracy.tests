@@ -2,6 +2,7 @@
 import random { Rng }
 import ./locate { locate }
 import ./pattern { Dbm, Pattern, Reading }
+import ./scans
 import ./station { Caught, Receiver, Spot, Station, averaging, spot_of, unheard }
 import ./walkways { Place }
 
@@ -62,6 +63,25 @@ test "a noisier phone than the matching expects is still not misled" {
   total = tally((station, at, rng) => Receiver { noise: 6.0 }.scan(station.beacons, at, edit rng))
   expect total.located >= 950 and total.misled == 0
   expect 100 * total.outside_uncertainty <= 8 * total.located
+}
+
+// In a crowd, a scan is fainter and noisier, and lacks half of the beacons.
+fn tally_in_a_crowd(scan_count: Int) -> Tally {
+  crowded = Receiver { loss: 5.0, noise: 6.0, misses: 0.5 }
+  tally((station, at, rng) => {
+    var heard = List<Reading>()
+    for _ in 0..scan_count { heard.append(crowded.scan(station.beacons, at, edit rng)) }
+    scans.averaged(heard)
+  })
+}
+
+test "shoppers in a crowd are located from several scans, where most aren't from one" {
+  expect 300 <= tally_in_a_crowd(1).located <= 400
+  for (scan_count, least_located) in [(2, 800), (3, 950)] {
+    total = tally_in_a_crowd(scan_count)
+    expect total.located >= least_located and total.misled == 0
+    expect_trustworthy(total)
+  }
 }
 
 // These are the figures in README.md, to the nearest percent.

@@ -148,8 +148,8 @@ def run_example_phone(words):
 def check_readme_examples():
     readme = (PROJECT / "README.md").read_text(encoding="utf-8")
     shown = re.findall(r"^    \$ example/ask.py \S+ \S+ (.*)\n((?:    [^$].*\n)+)", readme, re.M)
-    assert len(shown) == 8
-    for name, examples in (("survey.json", shown[:4]), ("with-lift.json", shown[4:])):
+    assert len(shown) == 10
+    for name, examples in (("survey.json", shown[:6]), ("with-lift.json", shown[6:])):
         with serving(json.loads((PROJECT / "example" / name).read_text())):
             for words, output in examples:
                 printed = run_example_phone(words.split())
@@ -208,6 +208,17 @@ def check_longest_route():
         assert list(struct.iter_unpack(">BHBbI", reply[28:])) == legs
 
 
+def check_largest_requests_with_repeats():
+    """Each has as many readings as fit, of few beacons or of as many as there can be."""
+    heard = heard_at(-1, 100, 0)
+    scans = [(beacon, dbm + error) for error in (-9, -4, -2, -1, 0, 0, 1, 3, 5, 7) for beacon, dbm in heard]
+    faint = [(beacon_id(-2, column, row), -127) for column in range(23) for row in range(10)]
+    for repeated in (scans + heard[:5], heard[:1] + heard + faint[:229], heard + faint[:1] * 230):
+        assert len(repeated) == 255
+        assert ask(request(1, repeated)) == ask(request(1, heard))
+        assert ask(way_request(1, repeated[:254], 3, 9)) == ask(way_request(1, heard, 3, 9))
+
+
 def check_largest_request_and_flood():
     heard = heard_at(-1, 100, 0)
     faint = [(beacon_id(-2, column, row), -127) for column in range(23) for row in range(10)]
@@ -237,6 +248,7 @@ with serving(large_survey()):
     expect_refusal("in use")
     check_many_phones(random.Random(1))
     check_many_routes(random.Random(2))
+    check_largest_requests_with_repeats()
     check_largest_request_and_flood()
 with serving(longest_survey()):
     check_longest_route()
