@@ -145,10 +145,12 @@ These hold for every survey that loads and every datagram. They're about the rep
 **Requests**
 - A datagram of up to 1,284 bytes is answered exactly when it has either mark and a whole header. The reply has the matching mark and the request's id, and is sent once, unchanged, to its sender.
 - The status is 1 exactly when the request is malformed, as the tables say. Otherwise the readings, options and exit that are used are those in its bytes.
-- Failing that, it's 6 exactly when an exit is chosen that isn't in the survey. Failing that, it's 2 exactly when the request has fewer than four beacons that any survey point heard.
+- Failing that, it's 6 exactly when an exit is chosen that isn't in the survey. Failing that, it's 2 exactly when the request has fewer than four different beacons that any survey point heard.
+- Each of those beacons counts once, however often it's listed, at a strength within half a dB of the mean of its readings. Which way a mean that's exactly halfway goes is only tested.
+- If no beacon is listed twice, the readings are used just as they are, with no averaging.
 - Unless its status is 1 or 6, `WAY?` gets the "can't tell" that `LOC?` would, or else status 7, or the same position and uncertainty.
 - Reordering a well-formed request's readings doesn't change one byte of the reply.
-- Nor does making every reading fainter by the same amount. A phone that loses a beacon altogether may get a different answer.
+- Nor does making every reading fainter by the same amount, even if a mean is halfway. A phone that loses a beacon altogether may get a different answer.
 - A reply is never larger than its request, so a forged sender can't use the server to multiply traffic.
 
 **Positions, however the points are scored**
@@ -174,6 +176,7 @@ These hold for every survey that loads and every datagram. They're about the rep
 ## What's only tested
 - Reading the survey's JSON, keeping its strengths, and that a sound survey is accepted.
 - That kinds and directions never change a position, its uncertainty or a "can't tell", by comparing generated surveys with and without them. What's proved is that the walks for those use every corridor and stairs, both ways.
+- That a beacon that isn't in the survey doesn't change which way a half is rounded.
 - That the example phone prints what this page shows.
 - That a datagram of over 1,284 bytes gets no reply, and that the socket's datagrams reach the proved code as they were sent.
 - Choosing the 20 loudest beacons, and the stretch that a point stands for, against plain versions on generated inputs.

@@ -1,8 +1,10 @@
 // The whole service, as a function from one datagram to another.
+part proofs/service
+
 import ./directions { Route, Wishes, route }
 import ./locate { Position, locate }
-import ./pattern { Pattern, Reading, is_fainter_by }
-import ./scans
+import ./pattern { BeaconId, Pattern, Reading, Signal, has_no_repeats, is_fainter_by }
+import ./scans { is_near_the_mean, lists }
 import ./survey { Survey }
 import ./walkways { Place }
 import ./wire { asks_the_way, is_readable, is_reply_to, is_request, listed, wished }
@@ -17,7 +19,7 @@ pub fn respond(survey: Survey, datagram: [u8]) -> List<u8>? uses nothing {
   }
 
   claim if result is some(reply) and is_readable(datagram) and reply[8] != 6 {
-    (reply[8] == 2) == (known_beacons(survey, listed(datagram)) < 4)
+    (reply[8] == 2) == (known_beacons(survey, listed(datagram)).size < 4)
   }
 
   // A sender's address can be forged, so a larger reply could be used to flood someone else.
@@ -55,6 +57,7 @@ pub fn respond(survey: Survey, datagram: [u8]) -> List<u8>? uses nothing {
   to = try wire.heading(datagram)
   wire.Body { readings, wishes } = wire.body(datagram) else return wire.bad_request(to)
   heard = heard_in(survey, readings)
+  prove known_beacons(survey, readings).size <= readings.size
   if wishes?.exit is some(chosen) and not survey.walkways.exits.any(it => it.id == chosen) {
     return wire.unknown_exit(to)
   }
@@ -64,6 +67,8 @@ pub fn respond(survey: Survey, datagram: [u8]) -> List<u8>? uses nothing {
     :cant_tell(doubt) => return wire.cant_tell(to, doubt)
   }
 
+  prove heard.signals.count(it => survey.has(it.beacon)) >= 4
+  prove readings.size >= 4
   asked = wishes else return wire.located(to, position)
   found = route(survey.walkways, position.place, asked) else return wire.no_route(to)
   wire.directions(to, position, found, datagram.size)
@@ -72,14 +77,63 @@ pub fn respond(survey: Survey, datagram: [u8]) -> List<u8>? uses nothing {
 // Readings with no repeats are used as they are, which is quicker. Otherwise the beacons that
 // aren't in the survey are left out first, so that they can't decide which way a half is rounded.
 fn heard_in(survey: Survey, readings: [Reading]) -> Pattern {
-  if Pattern.of(readings) is some(heard) { return heard }
-  known = readings.filter(it => survey.knows(it.beacon))
-  Pattern.of(scans.averaged(known)) else panic("each beacon has one mean")
+  claim never panics
+  claim counts_each_beacon_once(result, survey, readings)
+  claim result.signals.count(it => survey.has(it.beacon)) == known_beacons(survey, readings).size
+  claim if has_no_repeats(readings) {
+    Pattern.of(readings) == result
+  } else {
+    Pattern.of(scans.averaged(known_in(survey, readings))) == result
+  }
+
+  proof pattern.only_repeats_are_refused(readings)
+  if Pattern.of(readings) is some(heard) {
+    proof lone_readings_count_once(survey, readings, heard)
+    proof known_beacons_are_counted(survey, readings, heard)
+    return heard
+  }
+
+  means = scans.averaged(known_in(survey, readings))
+  proof scans.each_beacon_has_one_mean(known_in(survey, readings))
+  proof pattern.only_repeats_are_refused(means)
+  heard = Pattern.of(means) else panic("each beacon has one mean")
+  proof means_count_once(survey, readings, means, heard)
+  proof known_beacons_are_counted(survey, readings, heard)
+  heard
 }
 
-// How many different beacons of the survey's are listed.
-spec fn known_beacons(survey: Survey, readings: [Reading]) -> Int {
-  Set.of(readings.map(it => it.beacon).filter(beacon => survey.has(beacon))).size
+fn known_in(survey: Survey, readings: [Reading]) -> List<Reading> {
+  claim result == readings.filter(it => survey.has(it.beacon))
+
+  readings.filter(it => survey.knows(it.beacon))
+}
+
+// Whether the pattern has each known beacon that's listed, has none twice, and has each within half
+// a dB of its mean.
+spec fn counts_each_beacon_once(heard: Pattern, survey: Survey, readings: [Reading]) -> Bool {
+  heard.signals.all_distinct(it => it.beacon)
+    and readings.all(it => not survey.has(it.beacon) or heard.has(it.beacon))
+    and any faintest: Int { has_the_means(heard, faintest, readings) }
+}
+
+spec fn has_the_means(heard: Pattern, faintest: Int, readings: [Reading]) -> Bool {
+  heard.signals.all(it => is_near_the_mean(faintest + it.level, it.beacon, readings))
+}
+
+// The survey's beacons that are listed, each of them once.
+spec fn known_beacons(survey: Survey, readings: [Reading]) -> [BeaconId] {
+  claim result.size <= readings.size and result.all_distinct(it => it)
+  claim every beacon: BeaconId {
+    result.has(beacon) == (survey.has(beacon) and lists(readings, beacon))
+  }
+
+  last = readings.last() else return []
+  before = known_beacons(survey, readings[..readings.size - 1])
+  if survey.has(last.beacon) and not before.has(last.beacon) {
+    before + [last.beacon]
+  } else {
+    before
+  }
 }
 
 spec fn is_exit_unknown(survey: Survey, wishes: Wishes) -> Bool {
@@ -119,20 +173,22 @@ pub proof fn reordering_never_changes_the_reply(survey: Survey, a: [u8], b: [u8]
   require is_readable(a), is_readable(b), differ_only_in_readings(a, b)
   require is_permutation(listed(a), listed(b))
 
-  claim respond(survey, a) == respond(survey, b)
-
-  if wire.body(a) is some(first) and wire.body(b) is some(second) {
-    pattern.order_is_ignored(first.readings, second.readings)
+  claim if respond(survey, a) returns to_a {
+    if respond(survey, b) returns to_b { to_a == to_b }
   }
+
+  hearing_ignores_order(survey, listed(a), listed(b))
+  the_reply_follows_what_is_heard(survey, a, b)
 }
 
 pub proof fn a_fainter_phone_gets_the_same_reply(survey: Survey, a: [u8], b: [u8], loss: Int) {
   require is_readable(a), is_readable(b), differ_only_in_readings(a, b)
   require is_fainter_by(loss, listed(a), listed(b))
 
-  claim respond(survey, a) == respond(survey, b)
-
-  if wire.body(a) is some(faint) and wire.body(b) is some(loud) {
-    pattern.faintness_is_ignored(loss, faint.readings, loud.readings)
+  claim if respond(survey, a) returns to_a {
+    if respond(survey, b) returns to_b { to_a == to_b }
   }
+
+  hearing_ignores_faintness(survey, loss, listed(a), listed(b))
+  the_reply_follows_what_is_heard(survey, a, b)
 }
