@@ -144,19 +144,6 @@ pub proof fn strengths_are_kept(readings: [Reading]) {
   }
 }
 
-pub proof fn counts_are_kept(readings: [Reading], is_counted: fn(BeaconId) -> Bool) {
-  claim if Pattern.of(readings) is some(pattern) {
-    pattern.signals.count(it => is_counted(it.beacon))
-      == readings.count(it => is_counted(it.beacon))
-  }
-
-  beacons_are_kept(readings)
-  if Pattern.of(readings) is some(pattern) {
-    prove pattern.signals.map(it => it.beacon).count(is_counted)
-      == readings.map(it => it.beacon).count(is_counted)
-  }
-}
-
 pub proof fn order_is_ignored(a: [Reading], b: [Reading]) {
   require is_permutation(a, b)
 

@@ -79,16 +79,6 @@ pub proof fn each_beacon_has_one_mean(readings: [Reading]) {
   claim every mean in averaged(readings) { is_near_the_mean(mean.dbm, mean.beacon, readings) }
 }
 
-pub proof fn a_lone_reading_is_its_mean(readings: [Reading], reading: Reading) {
-  require has_no_repeats(readings), readings.has(reading)
-
-  claim is_near_the_mean(reading.dbm, reading.beacon, readings)
-
-  prove every other in readings_of(reading.beacon, readings) { other.dbm == reading.dbm }
-
-  sum_bounds(readings_of(reading.beacon, readings), it => it.dbm, reading.dbm, reading.dbm)
-}
-
 pub proof fn other_beacons_are_ignored(
   readings: [Reading],
   is_kept: fn(BeaconId) -> Bool,

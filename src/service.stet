@@ -98,7 +98,7 @@ fn heard_in(survey: Survey, readings: [Reading]) -> Pattern {
   proof pattern.only_repeats_are_refused(means)
   heard = Pattern.of(means) else panic("each beacon has one mean")
   proof means_count_once(survey, readings, means, heard)
-  proof known_beacons_are_counted(survey, readings, heard)
+  proof known_beacons_are_counted(survey, readings, heard)  // The count follows, as it does above.
   heard
 }
 

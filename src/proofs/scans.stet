@@ -32,13 +32,6 @@ proof fn same_beacons(a: [Reading], b: [Reading], of_a: [Mean], of_b: [Mean]) {
   same_members_sorted(of_a.map(it => it.beacon), of_b.map(it => it.beacon), (x, y) => x < y)
 }
 
-proof fn mean_follows_the_total(loss: Int, a: [Reading], b: [Reading], of_a: Mean, of_b: Mean) {
-  require is_mean_of(a, of_a), is_mean_of(b, of_b)
-  require a.size == b.size, a.sum(it => it.dbm) == b.sum(it => it.dbm) - loss * b.size
-
-  claim of_a.dbm == of_b.dbm - loss and of_a.is_halfway == of_b.is_halfway
-}
-
 proof fn means_ignore_order(a: [Reading], b: [Reading], of_a: [Mean], of_b: [Mean]) {
   require is_permutation(a, b), are_means_of(a, of_a), are_means_of(b, of_b)
 
@@ -49,8 +42,6 @@ proof fn means_ignore_order(a: [Reading], b: [Reading], of_a: [Mean], of_b: [Mea
     spec beacon = of_a[i].beacon
     permutation_filter(a, b, it => it.beacon == beacon)
     permutation_size(readings_of(beacon, a), readings_of(beacon, b))
-    permutation_sum(readings_of(beacon, a), readings_of(beacon, b), it => it.dbm)
-    mean_follows_the_total(0, readings_of(beacon, a), readings_of(beacon, b), of_a[i], of_b[i])
   }
 }
 
@@ -85,13 +76,6 @@ proof fn means_are_fainter(
   } by {
     spec beacon = of_loud[i].beacon
     total_is_fainter(loss, faint, loud, beacon)
-    mean_follows_the_total(
-      loss,
-      readings_of(beacon, faint),
-      readings_of(beacon, loud),
-      of_faint[i],
-      of_loud[i],
-    )
   }
 }
 

@@ -11,7 +11,6 @@ proof fn means_are_kept(means: [Reading], readings: [Reading], heard: Pattern) {
   pattern.only_repeats_are_refused(means)
   pattern.beacons_are_kept(means)
   pattern.strengths_are_kept(means)
-  permutation_distinct(heard.signals.map(it => it.beacon), means.map(it => it.beacon), it => it)
   prove heard.signals.all_distinct(it => it.beacon)
   prove every signal in heard.signals { lists(means, signal.beacon) }
   prove has_the_means(heard, means.map(it => it.dbm).min() else 0, readings)
@@ -21,10 +20,6 @@ proof fn lone_readings_count_once(survey: Survey, readings: [Reading], heard: Pa
   require has_no_repeats(readings), Pattern.of(readings) == heard
 
   claim counts_each_beacon_once(heard, survey, readings)
-
-  prove every reading in readings { is_near_the_mean(reading.dbm, reading.beacon, readings) } by {
-    scans.a_lone_reading_is_its_mean(readings, reading)
-  }
 
   means_are_kept(readings, readings, heard)
 }
@@ -63,10 +58,7 @@ proof fn known_beacons_are_counted(survey: Survey, readings: [Reading], heard: P
   prove every signal in heard.signals { lists(readings, signal.beacon) }
   filter_keeps_distinct(heard.signals, beacon => survey.has(beacon))
   pigeonhole(counted, it => it.beacon, beacons)
-  prove every beacon in beacons { survey.has(beacon) and lists(readings, beacon) }
   prove every beacon in beacons { heard.has(beacon) }
-  prove every beacon in beacons { counted.any(it => it.beacon == beacon) }
-  prove every beacon in beacons { counted.map(it => it.beacon).has(beacon) }
   pigeonhole(beacons, it => it, counted.map(it => it.beacon))
 }
 
@@ -76,7 +68,6 @@ proof fn hearing_ignores_order(survey: Survey, a: [Reading], b: [Reading]) {
   claim heard_in(survey, a) == heard_in(survey, b)
 
   pattern.order_is_ignored(a, b)
-  permutation_filter(a, b, it => survey.has(it.beacon))
   scans.order_is_ignored(known_in(survey, a), known_in(survey, b))
 }
 
@@ -89,7 +80,6 @@ proof fn hearing_ignores_faintness(survey: Survey, loss: Int, faint: [Reading], 
   known_are_fainter(survey, loss, faint, loud)
   (known_faint, known_loud) = (known_in(survey, faint), known_in(survey, loud))
   scans.faintness_is_kept(loss, known_faint, known_loud)
-  pattern.faintness_is_ignored(loss, scans.averaged(known_faint), scans.averaged(known_loud))
 }
 
 proof fn known_are_fainter(survey: Survey, loss: Int, faint: [Reading], loud: [Reading]) {
