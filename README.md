@@ -140,17 +140,16 @@ Call the best of the points where four beacons agree the leader. A far-off point
 - The shortest walk between it and the leader, stairs included and ignoring one-ways, is over 25 m, or there's none. At exactly 25 m it's still a rival.
 
 ## What's proved
-These hold for every survey that loads and every datagram. They're about the replies that are made, and don't say that a request can't panic. They rely on the proofs of Stet's own libraries, including its shortest paths.
+These hold for every survey that loads and every datagram. They're about the replies that are made, and don't say that a request can't panic. Nor do they say that the shopper is really at the reply's place, or within its uncertainty, which is only tested. They rely on the proofs of Stet's own libraries, including its shortest paths.
 
 **Requests**
 - A datagram of up to 1,284 bytes is answered exactly when it has either mark and a whole header. The reply has the matching mark and the request's id, and is sent once, unchanged, to its sender.
 - The status is 1 exactly when the request is malformed, as the tables say. Otherwise the readings, options and exit that are used are those in its bytes.
 - Failing that, it's 6 exactly when an exit is chosen that isn't in the survey. Failing that, it's 2 exactly when the request has fewer than four different beacons that any survey point heard.
-- Each of those beacons counts once, however often it's listed, at a strength within half a dB of the mean of its readings. Which way a mean that's exactly halfway goes is only tested.
-- If no beacon is listed twice, the readings are used just as they are, with no averaging.
+- However often one of those beacons is listed, it's given one strength, within half a dB of the mean of its readings. If no beacon is listed twice, each keeps its own reading. Which way a half is rounded is only tested, and so is how those strengths are then scored.
 - Unless its status is 1 or 6, `WAY?` gets the "can't tell" that `LOC?` would, or else status 7, or the same position and uncertainty.
 - Reordering a well-formed request's readings doesn't change one byte of the reply.
-- Nor does making every reading fainter by the same amount, even if a mean is halfway. A phone that loses a beacon altogether may get a different answer.
+- Nor does making every reading fainter by the same amount, even if a mean is halfway. A fainter phone that misses some readings may get a different answer, even if it still hears every beacon.
 - A reply is never larger than its request, so a forged sender can't use the server to multiply traffic.
 
 **Positions, however the points are scored**
@@ -165,13 +164,21 @@ These hold for every survey that loads and every datagram. They're about the rep
 - The status is 7 exactly when there's no allowed route whose walk fits. With no option it's never 7, and the exit and walk are `LOC?`'s.
 - The reply's bytes have the whole route's number of legs, and as many of its first legs as fit.
 
-**From the scores to the reply.** These take as given which 20 beacons are used, each point's score, weight and stretch of corridor, and that no point is counted twice. Those are only tested. A point that heard none of the 20, or only ones that seem to have been moved, has no score.
-- Any other point is left out as far off exactly when the four conditions above hold, and one where three beacons agree is never left out. Which beacons agree, and the limit on the score, are taken as given too.
-- No point fits better than the one that's taken as the best, no point that's likely enough to have a weight is left out, and every weight comes from its own point's score.
+**From the scores to the reply**
+
+The scoring itself is only tested, so these rules take the following as given:
+- which 20 beacons are used, and which of them agree at each point
+- each point's score, its weight (how likely it is) and the stretch of corridor that it stands for
+- the limit on the score, and that no point is counted twice
+- that a point has no score just when it heard none of the 20, or only ones that seem to have been moved
+
+Given those, for a request that doesn't get status 1, 2 or 6:
+- A point with a score is left out as far off exactly when the four conditions under "How it works" hold. One where three beacons agree is never left out.
+- Of the points that remain, the one with the best score is taken as the best. Each that's likely enough to have a weight is counted, with the weight of its own score.
 - The status is 3 exactly when the best point has fewer than four beacons that agree, or fewer than three for each that doesn't, or a score over the limit.
-- Failing that, it's 4 exactly when the best point's floor has under 95% of the weight, or a point on another floor has a quarter of the best's.
+- Failing that, it's 4 exactly when the best point's floor has under 95% of the weight, or a point on another floor has at least a quarter of the best's.
 - The reply's place is the weighted mean of just those points that are on the best's corridor and within 10 m of it. So it's never a blend of floors.
-- The reply's uncertainty is the shortest walk from that place, ignoring one-ways, that covers 95% of the weight and every point with a quarter of the greatest, along with their stretches. If that's over 25 m the status is 5, and otherwise the position is given.
+- The reply's uncertainty is the shortest walk from that place, ignoring one-ways, that covers 95% of the weight and every point with at least a quarter of the greatest weight, along with their stretches. If that's over 25 m the status is 5, and otherwise the shopper is located.
 
 ## What's only tested
 - Reading the survey's JSON, keeping its strengths, and that a sound survey is accepted.
