@@ -1,7 +1,10 @@
 // These tests run the real main on a simulated network and clock.
+import json
 import server/scenarios { checkpoint, send_sigterm, udp_connect_to, write_bytes }
 import ./pattern { BeaconId, Dbm, Reading }
 import ./phone
+import ./survey { PointEntry }
+import ./walkways { CorridorEntry, ExitEntry, JunctionEntry, StairsEntry }
 
 with scenarios
 
@@ -132,5 +135,49 @@ test "a shutdown is prompt and clean" {
     since = checkpoint()
     send_sigterm()
     expect since.exit_codes() == [0] and checkpoint().at - since.at < 1000
+  })
+}
+
+// What a server has done a second after it was started, and its reply to a phone that's upstairs.
+data Start { exit_codes: List<Int>, log: List<Text>, reply: List<u8> }
+
+fn start_with(file: SurveyFile, check: fn(Start)) {
+  scenarios.run(main, autostart: false, files: [("survey.json", json.encode(file).bytes)], () => {
+    since = checkpoint()
+    scenarios.start(["--listen", "127.0.0.1:8090", "--survey", "survey.json"])
+    udp_connect_to("phone", 8090)
+    reply = send(request(7, upstairs))
+    check(Start { exit_codes: since.exit_codes(), log: since.log_lines(), reply })
+  })
+}
+
+// The example with a floor 0, whose corridor hears corridor 1's beacons 10 dB more faintly. But its
+// first point heard beacon 101 at `dbm`, where corridor 1's heard it at -58.
+fn with_floor_above(dbm: Dbm) -> SurveyFile {
+  var file = json.decode<SurveyFile>(example)
+  file.walkways.junctions.extend(["street", "top"].map(name => JunctionEntry { name, floor: 0 }))
+  file.walkways.corridors.push(CorridorEntry { id: 5, from: "street", to: "top", length_cm: 4000 })
+  file.walkways.stairs.push(StairsEntry { from: "top", to: "crossing", length_cm: 1200 })
+  file.walkways.exits.push(ExitEntry { id: 3, at: "street" })
+  var above = file.points.filter(it => it.corridor == 1).map(below => {
+    heard = below.heard.filter(it => it.1 >= -80).map(it => (it.0, Dbm(it.1 - 10)))
+    PointEntry { corridor: 5, along_cm: below.along_cm, heard }
+  })
+
+  above[0].heard[0] = (101, dbm)
+  file.points.append(above)
+  file
+}
+
+test "the server doesn't start if a floor has no beacons of its own" {
+  start_with(with_floor_above(each(-68, -59)), start => {
+    expect start.exit_codes == [2] and start.reply.is_empty()
+    expect start.log is [line] and line.contains("floor 0 has no beacons of its own")
+  })
+}
+
+test "a beacon that was as loud on two floors belongs to both" {
+  start_with(with_floor_above(-58), start => {
+    expect start.exit_codes == [] and start.reply.starts_with("LOC!")
   })
 }
