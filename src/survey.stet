@@ -1,5 +1,6 @@
 // The walkways, and what a surveyor heard at points along them.
 import json { Json }
+import ./passages { Floor }
 import ./pattern { BeaconId, Dbm, Pattern, Reading }
 import ./walkways { Along, CorridorId, Place, Plan, Walkways }
 
@@ -57,11 +58,33 @@ spec fn is_loaded_from(entry: PointEntry, point: Point) -> Bool {
     and is_permutation(point.pattern.signals.map(it => it.beacon), entry.heard.map(it => it.0))
 }
 
+// Whether something was heard on a floor, but every beacon was heard more loudly on another.
+spec fn lacks_beacons(floor: Floor, walkways: Walkways, entries: [PointEntry]) -> Bool {
+  any entry in entries { entry.is_on(floor, walkways) and entry.heard.size > 0 }
+    and not any entry in entries {
+      entry.is_on(floor, walkways) and any it in entry.heard { is_loudest(it.0, it.1, entries) }
+    }
+}
+
+spec fn PointEntry.is_on(self, floor: Floor, walkways: Walkways) -> Bool {
+  walkways.corridors.get(@corridor) is some(corridor) and corridor.floor == floor
+}
+
+spec fn is_loudest(beacon: BeaconId, dbm: Dbm, entries: [PointEntry]) -> Bool {
+  every entry in entries {
+    every it in entry.heard { it.0 != beacon or it.1 <= dbm }
+  }
+}
+
 pub fn Survey.of(file: SurveyFile) -> Survey {
   claim if succeeds { result.walkways.is_loaded_from(file.walkways) }
   claim if succeeds { result.points.size == file.points.size }
   claim if succeeds {
     every i, entry in file.points { is_loaded_from(entry, result.points[i]) }
+  }
+
+  claim if succeeds {
+    every floor: Floor { not lacks_beacons(floor, result.walkways, file.points) }
   }
 
   walkways = Walkways.of(file.walkways)

@@ -58,3 +58,57 @@ test "a point's reach is the walk to the farthest spot that has no nearer point"
     expect each.reach == farthest.ceil_div(2)
   }
 }
+
+// There are few floors, beacons and strengths, so that they often tie. None means unheard.
+const floors: List<Floor> = [1, -128, 127, -1]
+type Storey = Int where 0 <= it < 4
+type Strength = Int where -72 <= it <= -70
+data Scan { storey: Storey, strengths: [Strength?; 3] }
+
+// Each floor has one corridor, which is a loop from its exit back to it.
+fn file_of(scans: [Scan]) -> SurveyFile {
+  walkways = Plan {
+    junctions: List.filled_by(4, i => JunctionEntry { name: "{i}", floor: floors[i] }),
+    corridors: List.filled_by(4, i => {
+      CorridorEntry { id: u16(i), from: "{i}", to: "{i}", length_cm: 100 }
+    }),
+    exits: List.filled_by(4, i => ExitEntry { id: u16(i), at: "{i}" }),
+  }
+
+  points = scans.map(scan => PointEntry {
+    corridor: u16(scan.storey),
+    along_cm: 0,
+    heard: [u32(0), 1, 2].filter_map(beacon => (beacon, Dbm(try scan.strengths[beacon]))),
+  })
+
+  SurveyFile { walkways, points }
+}
+
+test "a survey is refused just when a floor hears only others' beacons, and names the lowest" (
+  first: Scan,
+  more: List<Scan>,
+) {
+  scans = [first] + more.first_items(7)
+  var lacking = Set.of(
+    scans.filter(it => it.strengths.any(dbm => dbm is not none)).map(it => floors[it.storey])
+  )
+  for beacon in 0..3 {
+    loudest = scans.filter_map(it => it.strengths[beacon]).max() else continue
+    for scan in scans {
+      if scan.strengths[beacon] == loudest { lacking.swap_remove(floors[scan.storey]) }
+    }
+  }
+
+  refusal = {
+    _ = Survey.of(file_of(scans))
+    ""
+  } catch e {
+    "{e}"
+  }
+
+  if lacking.keys().min() is some(lowest) {
+    expect refusal.starts_with("floor {lowest} has no beacons of its own")
+  } else {
+    expect refusal == ""
+  }
+}
