@@ -66,6 +66,7 @@
 - A survey needn't have a step-free route from anywhere, or a route to each exit from everywhere.
 - A survey is refused if a junction's nearest exit, without going against a one-way, is over
   4,293,967,295 cm away, since `LOC!` might not have room for the walk.
+- A floor whose points all heard nothing counts as not surveyed, so it needs no beacon of its own.
 - A survey with a repeated name or id, an unknown field, or no points is refused at the start. An
   operator may switch off the refusal of unknown fields, as README.md says.
 - Requests aren't logged, signed or encrypted, and anyone who can reach the port may ask.

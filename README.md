@@ -124,6 +124,8 @@ It's a JSON file like [example/survey.json](example/survey.json), which is made 
 
 A survey with an unknown field is refused. An operator may switch that off by starting the server with `STET_UNKNOWN_KEYS=warn`, which only logs a warning. The risk is that a misspelled `stairs` is then dropped, and if every junction still has a way to an exit, the server starts with no stairs at all. Shoppers may be sent to an exit that isn't their nearest, and a point that's near by the stairs counts as far off, so they may be given a position when the floor is in doubt. A misspelled `one_way` is dropped too, so they may be sent up a down escalator.
 
+Every floor needs its own beacons throughout. Where a floor hears only another's, a keen phone there sends the same readings as a faint one on the other floor, and may be put on it. A beacon belongs to the floor where the survey heard it loudest, and in a tie to each. If something was heard on a floor, but no beacon belongs to it, the server exits with 2, and names the lowest such floor. That check can't ensure that a floor has beacons throughout, since a single one passes it. Leaving the floor unsurveyed is no cure, as its shoppers still hear the other floor's beacons.
+
 Every floor and corridor in earshot of the beacons must be surveyed. There's no limit on how faint a phone may be, so a shopper somewhere that wasn't surveyed can sound like a faint phone somewhere that was. They may be told that the server can't tell, or they may be placed on the wrong corridor or floor, with an uncertainty that doesn't cover where they are and an exit that isn't their nearest.
 
 A point that heard fewer than four beacons can't be the answer, but it's a rival wherever those beacons are loud, unless they seem to have been moved or the rule below leaves it out. So the server will more often be unable to tell on the corridors nearby, and it's worth surveying such a point again.
@@ -154,6 +156,7 @@ These hold for every survey that loads and every datagram. They're about the rep
 
 **Positions, however the points are scored**
 - The loaded corridors, stairs and exits are exactly the survey file's, with their kinds, one-ways and which exits are step-free, and so are each point's place and beacons. There are at most 65,535 stairs, and every junction can reach an exit. This starts once the JSON has been read.
+- Every floor where anything was heard has a beacon that was heard no louder on any other.
 - The floor, corridor and place in a reply's bytes are on one of those corridors, between its ends.
 - The place is within 10 m of a survey point on the same corridor that heard at least four of the request's beacons.
 - For `LOC?`, and for `WAY?` with no option, there's a route from that place to the reply's exit that's exactly the reply's walk, and no route to any exit is shorter. These routes never go against a one-way.
@@ -181,7 +184,7 @@ Given those, for a request that doesn't get status 1, 2 or 6:
 - The reply's uncertainty is the shortest walk from that place, ignoring one-ways, that covers 95% of the weight and every point with at least a quarter of the greatest weight, along with their stretches. If that's over 25 m the status is 5, and otherwise the shopper is located.
 
 ## What's only tested
-- Reading the survey's JSON, keeping its strengths, and that a sound survey is accepted.
+- Reading the survey's JSON, keeping its strengths, and that a sound survey is accepted. Which floor is named for having no beacons is tested on generated surveys.
 - That kinds and directions never change a position, its uncertainty or a "can't tell", by comparing generated surveys with and without them. What's proved is that the walks for those use every corridor and stairs, both ways.
 - That a beacon that isn't in the survey doesn't change which way a half is rounded.
 - That the example phone prints what this page shows.

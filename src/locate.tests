@@ -30,6 +30,8 @@ fn survey_with(listed: [(CorridorId, Along, List<(BeaconId, Dbm)>)]) -> Survey {
     }
   }
 
+  // Whatever is listed, floor -2 has a beacon of its own, which no phone hears.
+  points.push(PointEntry { corridor: 2, along_cm: 4000, heard: [(999, -60)] })
   Survey.of(SurveyFile { walkways, points })
 }
 

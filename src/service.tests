@@ -31,11 +31,17 @@ fn survey_of(length_cm: Length, stops: [Stop]) -> Survey {
     exits: [ExitEntry { id: 0, at: "0", step_free: true }, ExitEntry { id: 1, at: "1" }],
   }
 
-  points = stops.map(stop => PointEntry {
+  var points = stops.map(stop => PointEntry {
     corridor: if stop.is_upstairs { 1 } else { 0 },
     along_cm: Int(stop.along) % (length_cm + 1),
     heard: readings_of(stop.strengths).map(reading => (reading.beacon, reading.dbm)),
   })
+
+  // So that it loads, a floor that heard anything has a beacon of its own, which no phone hears.
+  for id in [u16(0), 1] {
+    point = points.first_where(it => it.corridor == id and it.heard != []) else continue
+    points.push(PointEntry { ..point, heard: [(100 + u32(id), -60)] })
+  }
 
   Survey.of(SurveyFile { walkways, points })
 }

@@ -7,8 +7,13 @@ import ./walkways { Along, CorridorId, Place, Plan, Walkways }
 pub data PointEntry { corridor: CorridorId, along_cm: Along, heard: List<(BeaconId, Dbm)> }
 pub data SurveyFile is Json { walkways: Plan, points: List<PointEntry> }
 
-// The number in a case is the point's position in the file, from 0.
-pub type PointError = no_points | unknown_corridor(Int) | past_the_end(Int) | repeated_beacon(Int)
+// The Int in a case is the point's position in the file, from 0.
+pub type PointError =
+  | no_points
+  | unknown_corridor(Int)
+  | past_the_end(Int)
+  | repeated_beacon(Int)
+  | floor_without_beacons(Floor)
 
 PointError is Shown {
   fn text(self) -> LogLine {
@@ -17,6 +22,8 @@ PointError is Shown {
       :unknown_corridor(index) => "points[{index}] is on a corridor that doesn't exist"
       :past_the_end(index) => "points[{index}] is past the end of its corridor"
       :repeated_beacon(index) => "points[{index}] lists a beacon twice"
+      :floor_without_beacons(floor) =>
+        "floor {floor} has no beacons of its own: each that it heard was louder on another floor"
     }
   }
 }
@@ -62,12 +69,16 @@ spec fn is_loaded_from(entry: PointEntry, point: Point) -> Bool {
 spec fn lacks_beacons(floor: Floor, walkways: Walkways, entries: [PointEntry]) -> Bool {
   any entry in entries { entry.is_on(floor, walkways) and entry.heard.size > 0 }
     and not any entry in entries {
-      entry.is_on(floor, walkways) and any it in entry.heard { is_loudest(it.0, it.1, entries) }
+      entry.is_on(floor, walkways) and entry.owns_a_beacon(entries)
     }
 }
 
 spec fn PointEntry.is_on(self, floor: Floor, walkways: Walkways) -> Bool {
   walkways.corridors.get(@corridor) is some(corridor) and corridor.floor == floor
+}
+
+spec fn PointEntry.owns_a_beacon(self, entries: [PointEntry]) -> Bool {
+  any it in @heard { is_loudest(it.0, it.1, entries) }
 }
 
 spec fn is_loudest(beacon: BeaconId, dbm: Dbm, entries: [PointEntry]) -> Bool {
@@ -115,7 +126,68 @@ pub fn Survey.of(file: SurveyFile) -> Survey {
     prove is_loaded_from(entry, points[index])  // This keeps the invariant's proof quick.
   }
 
+  if lowest_floor_without_beacons(walkways, file.points) is some(floor) {
+    fail PointError.floor_without_beacons(floor)
+  }
+
   Survey { walkways, heard_at: index_by_beacon(points), points }
+}
+
+// A keen phone on such a floor sounds just like a faint one on the floor that has the beacons, so
+// no request could tell them apart.
+fn lowest_floor_without_beacons(walkways: Walkways, entries: [PointEntry]) -> Floor? {
+  claim if result is some(lowest) { lacks_beacons(lowest, walkways, entries) }
+  claim every floor: Floor {
+    if lacks_beacons(floor, walkways, entries) { result is some(lowest) and lowest <= floor }
+  }
+
+  loudest = loudest_strengths(entries)
+  var hearing = Set<Floor>(), owning = Set<Floor>()
+  for done, entry in entries {
+    invariant every floor: Floor {
+      hearing.has(floor)
+        == entries[..done].any(it => it.is_on(floor, walkways) and it.heard.size > 0)
+    }
+
+    invariant every floor: Floor {
+      owning.has(floor)
+        == entries[..done].any(it => it.is_on(floor, walkways) and it.owns_a_beacon(entries))
+    }
+
+    corridor = walkways.corridors.get(entry.corridor) else panic("every point is on a corridor")
+    if not entry.heard.is_empty() { hearing.add(corridor.floor) }
+    if entry.heard.any(it => loudest.get(it.0) == it.1) { owning.add(corridor.floor) }
+  }
+
+  hearing.keys().filter(floor => not owning.has(floor)).min()
+}
+
+fn loudest_strengths(entries: [PointEntry]) -> Map<BeaconId, Dbm> {
+  claim every entry in entries {
+    every it in entry.heard {
+      (result.get(it.0) == it.1) == is_loudest(it.0, it.1, entries)
+    }
+  }
+
+  var loudest = Map<BeaconId, Dbm>()
+  for done, entry in entries {
+    invariant every beacon, dbm in loudest { entries.any(it => it.heard.has((beacon, dbm))) }
+    invariant every earlier in entries[..done] { are_no_louder(earlier.heard, loudest) }
+
+    for count, (beacon, dbm) in entry.heard {
+      invariant every known, most in loudest { entries.any(it => it.heard.has((known, most))) }
+      invariant every earlier in entries[..done] { are_no_louder(earlier.heard, loudest) }
+      invariant are_no_louder(entry.heard[..count], loudest)
+
+      loudest[beacon] = max(loudest.get(beacon) else dbm, dbm)
+    }
+  }
+
+  loudest
+}
+
+spec fn are_no_louder(heard: [(BeaconId, Dbm)], loudest: Map<BeaconId, Dbm>) -> Bool {
+  every it in heard { loudest.get(it.0) is some(most) and it.1 <= most }
 }
 
 // `stops` are the positions of the points on the place's corridor that heard anything, in order.
