@@ -193,3 +193,36 @@ test "a point that heard one beacon is no rival if there's no walk to it" {
   file.walkways.exits.push(ExitEntry { id: 3, at: "gates" })
   expect_near(3500, answer(Survey.of(file), at_35_m))
 }
+
+// The example survey, but corridor 3's points from `from` on kept only these of their beacons.
+fn with_poor_end(from: Along, kept: [BeaconId]) -> Survey {
+  var file = example_file()
+  for edit point in file.points {
+    if point.corridor == 3 and point.along_cm >= from { point.heard.retain(it => kept.has(it.0)) }
+  }
+
+  Survey.of(file)
+}
+
+// A full scan with no noise, that far along corridor 3.
+fn scan_at(along: Along) -> List<(BeaconId, Dbm)> {
+  example_file().points.first_where(it => it.corridor == 3 and it.along_cm == along)?.heard
+    else panic("the example has that point")
+}
+
+test "points that heard only a faint beacon or three don't make a wrong position look sure" {
+  survey = each(with_poor_end(2000, [101]), with_poor_end(2000, [101, 102, 103]))
+  expect describe(answer(survey, scan_at(2500)))
+    == "floor -1, corridor 3, 1483±1517, exit 2 in 1517"
+}
+
+test "nor do just two such points" {
+  expect describe(answer(with_poor_end(2500, [101]), scan_at(3000)))
+    == "floor -1, corridor 3, 1618±1382, exit 2 in 1382"
+}
+
+// README.md gives this as a limit. The shopper is 25 m along.
+test "points that caught four faint beacons and missed the loud ones can still mislead" {
+  expect describe(answer(with_poor_end(2000, [101, 102, 103, 104]), scan_at(2500)))
+    == "floor -1, corridor 3, 1485±265, exit 2 in 1515"
+}
