@@ -87,6 +87,19 @@ spec fn is_loudest(beacon: BeaconId, dbm: Dbm, entries: [PointEntry]) -> Bool {
   }
 }
 
+// Whether each spot on a point's corridor is within its reach, or else is nearer to a point that
+// heard four beacons.
+spec fn reaches_its_stretch(point: Point, points: [Point]) -> Bool {
+  every spot in 0..=point.place.corridor.length {
+    walk = (spot - point.place.along).abs()
+    walk <= point.reach or any other in points {
+      other.place.corridor == point.place.corridor
+        and other.pattern.signals.size >= 4
+        and (spot - other.place.along).abs() < walk
+    }
+  }
+}
+
 pub fn Survey.of(file: SurveyFile) -> Survey {
   claim if succeeds { result.walkways.is_loaded_from(file.walkways) }
   claim if succeeds { result.points.size == file.points.size }
@@ -96,6 +109,13 @@ pub fn Survey.of(file: SurveyFile) -> Survey {
 
   claim if succeeds {
     every floor: Floor { not lacks_beacons(floor, result.walkways, file.points) }
+  }
+
+  // A poor point never shortens the stretch that a good one stands for.
+  claim if succeeds {
+    every point in result.points {
+      if point.pattern.signals.size >= 4 { reaches_its_stretch(point, result.points) }
+    }
   }
 
   walkways = Walkways.of(file.walkways)

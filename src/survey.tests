@@ -40,22 +40,27 @@ test "points that make no sense are refused" {
   expect survey_of([point(0, [1, 2, 1])]) fails PointError.repeated_beacon(0)
 }
 
-type Stop = Int where 0 <= it <= 3000
+type Spot = Int where 0 <= it <= 3000
+type BeaconCount = Int where 0 <= it <= 5
+data Stop { along: Spot, beacons: BeaconCount }
 
-test "a point's reach is the walk to the farthest spot that has no nearer point" (
+test "a point reaches the farthest spot with no nearer point, and a good one ignores poor ones" (
   first: Stop,
   more: List<Stop>,
 ) {
   stops = (more + [first]).last_items(6)
-  for each in survey_of(stops.map(stop => point(stop))).points {
+  survey = survey_of(stops.map(it => point(it.along, List.filled_by(it.beacons, i => u32(i)))))
+  for index, stop in stops {
+    others = stops.filter(it => it.beacons >= if stop.beacons >= 4 { 4 } else { 1 })
+
     // In half centimetres, since that's where two points' stretches can meet.
     var farthest = 0
     for spot in 0..=6000 {
-      walk = (spot - 2 * each.place.along).abs()
-      if stops.all(stop => (spot - 2 * stop).abs() >= walk) { farthest = max(farthest, walk) }
+      walk = (spot - 2 * stop.along).abs()
+      if others.all(it => (spot - 2 * it.along).abs() >= walk) { farthest = max(farthest, walk) }
     }
 
-    expect each.reach == farthest.ceil_div(2)
+    expect survey.points[index].reach == farthest.ceil_div(2)
   }
 }
 
