@@ -20,7 +20,8 @@
 7. No exit is a shorter walk from my reported position than the one that I'm given, without going
    against a one-way. If I choose an exit or ask for step-free, that's among the routes that I allow.
 8. A far-off survey point that heard only one or two of my beacons doesn't cost me my position, when
-   four others that it never heard place me well.
+   four others that it never heard place me well. This gives way to rule 15: the good points beside
+   it have to stand for its stretch, which may make my uncertainty too large for a position.
 9. My directions lead from my position to my exit without a gap, never against a one-way, and no
    allowed route is shorter.
 10. If I ask for step-free, I'm never sent by stairs or an escalator, or to an exit that isn't
@@ -30,7 +31,9 @@
 13. A beacon counts once, however often my phone lists it, and at a strength within half a dB of its
     mean.
 14. A request that lists no beacon twice gets the reply that it did before repeats were accepted,
-    about as quickly.
+    about as quickly, but for what rule 15 changes.
+15. A poor survey point, which heard fewer than four beacons, never shortens the stretch that a good
+    one stands for.
 
 ## Other rules
 - The thresholds below are provisional until there's a survey of a real station to try them on.
@@ -56,8 +59,8 @@
 - If two points tie for leader, the choice is arbitrary, but always the same for one survey and one
   set of readings. The 25 m is measured from that one.
 - The uncertainty includes half the gap to the next survey point, or all of the way to a corridor's
-  end. So beside a long stretch that wasn't surveyed, the server can't tell. A point that heard
-  nothing counts as not surveyed.
+  end. From a good point, that's the next good one, and from a poor point it's the next that heard
+  anything. So beside a long stretch that has no good point, the server can't tell.
 - Nobody is placed on stairs, or on a corridor that has no survey points.
 - If two exits are equally near, or two routes equally short, the choice is arbitrary, but always
   the same for one survey. Directions with no option have the exit and walk that `LOC?` gives.

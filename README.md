@@ -130,6 +130,8 @@ Every floor and corridor in earshot of the beacons must be surveyed. There's no 
 
 A point that heard fewer than four beacons can't be the answer, but it's a rival wherever those beacons are loud, unless they seem to have been moved or the rule below leaves it out. So the server will more often be unable to tell on the corridors nearby, and it's worth surveying such a point again.
 
+Such a poor point never shortens the stretch that a good one stands for. The stretch of a point that heard four or more beacons is measured as if those that heard fewer weren't there, so the uncertainty is wider beside them. But a point that caught four faint beacons and missed the loud ones counts as good, and can still mislead. If the example's last three points on corridor 3 had caught only 101, 102, 103 and 104, a shopper 25 m along would be told 14.8 m, ±2.6 m.
+
 ## How it works
 Strengths are only compared with each other, so a phone's faintness cancels out. Each survey point is scored on how well it fits, and a beacon that's over 13 dB out of line with the rest costs the same however far out it is, loud or faint. A point also pays for a beacon that only one side heard, if the other should have heard it too. That's judged from the faintest readings on each side, leaving out any strays. A moved beacon always fits its old place, so a point where only one or two beacons agree gets no help from any that disagree at the best point where four do. The best point is averaged with its neighbours on the same corridor. All the other likely points, on any floor, go into the uncertainty or the decision that it can't tell.
 
@@ -157,6 +159,7 @@ These hold for every survey that loads and every datagram. They're about the rep
 **Positions, however the points are scored**
 - The loaded corridors, stairs and exits are exactly the survey file's, with their kinds, one-ways and which exits are step-free, and so are each point's place and beacons. There are at most 65,535 stairs, and every junction can reach an exit. This starts once the JSON has been read.
 - Every floor where anything was heard has a beacon that was heard no louder on any other.
+- The stretch of a point that heard four or more beacons takes in every spot on its corridor that has no nearer such point. That it's no longer than it need be is only tested.
 - The floor, corridor and place in a reply's bytes are on one of those corridors, between its ends.
 - The place is within 10 m of a survey point on the same corridor that heard at least four of the request's beacons.
 - For `LOC?`, and for `WAY?` with no option, there's a route from that place to the reply's exit that's exactly the reply's walk, and no route to any exit is shorter. These routes never go against a one-way.
@@ -171,7 +174,7 @@ These hold for every survey that loads and every datagram. They're about the rep
 
 The scoring itself is only tested, so these rules take the following as given:
 - which 20 beacons are used, and which of them agree at each point
-- each point's score, its weight (how likely it is) and the stretch of corridor that it stands for
+- each point's score, its weight (how likely it is) and, but for the rule above, the stretch of corridor that it stands for
 - the limit on the score, and that no point is counted twice
 - that a point has no score just when it heard none of the 20, or only ones that seem to have been moved
 
@@ -211,7 +214,7 @@ In a crowd, where each scan is 5 dB fainter, has 6 dB of noise and lacks half of
 
 With a surveyor who hears only about five beacons at each point, and not 13, 750 or more are located. A beacon that's moved to the shopper's spot leaves at least four in five as many, with at most 2 misled, or 4 if it came from 25 m away. At least 95% are within the uncertainty there too.
 
-Leaving out far-off points has a cost. Where one point in twenty heard a single beacon, it raises those who are located from 60% to 92%, or from 71% to 81% if that beacon is always the loudest. If it's always the faintest, it's from 60% to 96% over ten surveys, with 4% outside their uncertainty. But on a corridor where every point heard a single beacon, the shopper's own point can be left out, and about 5 shoppers in 1,000 are outside their uncertainty, where 1 would be without the rule. That's the mean of ten surveys, and the worst had 18. Only about 50 in 1,000 are located there, so it's 9% of those. If each point heard two beacons it's 3 in 1,000, and with three it's 2.
+Leaving out far-off points has a cost. Where one point in twenty heard a single beacon, it raises those who are located from 60% to 92%, or from 71% to 81% if that beacon is always the loudest. If it's always the faintest, it's from 60% to 96% over ten surveys, with 2% outside their uncertainty. But on a corridor where every point heard a single beacon, the shopper's own point can be left out, and about 5 shoppers in 1,000 are outside their uncertainty, where 1 would be without the rule. That's the mean of ten surveys, and the worst had 18. Only about 50 in 1,000 are located there, so it's 9% of those. If each point heard two beacons it's 3 in 1,000, and with three it's 2.
 
 The uncertainty's "19 times in 20" takes an averaged survey and a fairly full scan. This is how many of those who are located are outside it, over five surveys.
 

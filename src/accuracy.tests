@@ -185,7 +185,7 @@ test "most shoppers are located though one survey point in twenty heard a single
   expect_trustworthy(total)
 }
 
-// On the first survey alone, 5.3% are outside their uncertainty, and on ten it's 4%.
+// On the first survey alone, 3.5% are outside their uncertainty, and on ten it's 2%.
 test "most are located if that beacon is always the faintest, too" {
   total = tally(
     poor: :faintest,
@@ -193,6 +193,7 @@ test "most are located if that beacon is always the faintest, too" {
     (station, at, rng) => Receiver {}.scan(station.beacons, at, edit rng),
   )
   expect total.located >= 9500 and total.misled == 0
+  expect 1000 * total.outside_uncertainty < 25 * total.located
   expect_trustworthy(total)
 }
 

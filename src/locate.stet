@@ -2,13 +2,10 @@
 import ./estimate { Candidate, Uncertainty, Weight, full_weight }
 import ./matching { Fit }
 import ./pattern { BeaconId, Pattern }
-import ./survey { Point, Survey }
+import ./survey { Point, Survey, min_beacons }
 import ./walkways { Place, Walkways, WayOut }
 
-// One beacon is spent on the phone's gain and one on the place, which leaves two to confirm them.
-const min_beacons = 4
-
-// So a point where fewer than this many agree has none to confirm it.
+// A point where fewer than this many beacons agree has none to confirm it.
 const min_confirmed = 3
 
 // Fainter beacons add little, and leaving them out bounds the work that one request can cause.

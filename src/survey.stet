@@ -28,8 +28,14 @@ PointError is Shown {
   }
 }
 
-// A point stands for the stretch of its corridor that has no nearer point that heard anything, and
-// `reach` is the walk to the farther end of that stretch.
+// One beacon is spent on the phone's gain and one on the place, which leaves two to confirm them.
+pub const min_beacons = 4
+
+// A good point heard enough beacons to be the answer. A poor one can only be a rival.
+fn PointEntry.is_good(self) -> Bool { @heard.size >= min_beacons }
+
+// A good point stands for the stretch of its corridor that has no nearer good point, and a poor one
+// for the stretch with no nearer point that heard anything. `reach` is the walk to its farther end.
 pub data Point { place: Place, pattern: Pattern, reach: Along }
 
 pub type Survey {
@@ -89,13 +95,13 @@ spec fn is_loudest(beacon: BeaconId, dbm: Dbm, entries: [PointEntry]) -> Bool {
 
 // Whether each spot on a point's corridor is within its reach, or else is nearer to a point that
 // heard four beacons.
-spec fn reaches_its_stretch(point: Point, points: [Point]) -> Bool {
+spec fn reaches_its_stretch(point: Point, entries: [PointEntry]) -> Bool {
   every spot in 0..=point.place.corridor.length {
     walk = (spot - point.place.along).abs()
-    walk <= point.reach or any other in points {
-      other.place.corridor == point.place.corridor
-        and other.pattern.signals.size >= 4
-        and (spot - other.place.along).abs() < walk
+    walk <= point.reach or any other in entries {
+      other.corridor == point.place.corridor.id
+        and other.heard.size >= 4
+        and (spot - other.along_cm).abs() < walk
     }
   }
 }
@@ -113,27 +119,26 @@ pub fn Survey.of(file: SurveyFile) -> Survey {
 
   // A poor point never shortens the stretch that a good one stands for.
   claim if succeeds {
-    every point in result.points {
-      if point.pattern.signals.size >= 4 { reaches_its_stretch(point, result.points) }
+    every i, entry in file.points {
+      if entry.heard.size >= 4 { reaches_its_stretch(result.points[i], file.points) }
     }
   }
 
   walkways = Walkways.of(file.walkways)
   if file.points.is_empty() { fail PointError.no_points }
 
-  // A point that heard nothing is never a candidate, so its neighbours have to stand for it.
-  var stops = Map<CorridorId, List<Along>>()
-  for entry in file.points {
-    edit alongs = stops.get_or_insert(entry.corridor, [])
-    if not entry.heard.is_empty() { alongs.push(entry.along_cm) }
-  }
-
-  for _, edit alongs in stops { alongs.sort() }
+  // A shopper beside a poor point can only be placed at a good one, so that has to stand for it. A
+  // point that heard nothing isn't even a rival, so all of its neighbours do.
+  good_stops = stops_that_heard(min_beacons, file.points)
+  all_stops = stops_that_heard(1, file.points)
 
   var points = List<Point>()
   for index, entry in file.points {
     invariant points.size == index
     invariant every i in 0..index { is_loaded_from(file.points[i], points[i]) }
+    invariant every i in 0..index {
+      if file.points[i].heard.size >= 4 { reaches_its_stretch(points[i], file.points) }
+    }
 
     corridor = walkways.corridors.get(entry.corridor) else fail PointError.unknown_corridor(index)
     if entry.along_cm > corridor.length { fail PointError.past_the_end(index) }
@@ -141,6 +146,7 @@ pub fn Survey.of(file: SurveyFile) -> Survey {
     readings = entry.heard.map(((beacon, dbm)) => Reading { beacon, dbm })
     heard = Pattern.of(readings) else fail PointError.repeated_beacon(index)
     proof pattern.beacons_are_kept(readings)
+    stops = if entry.is_good() { good_stops } else { all_stops }
     alongs = stops.get(entry.corridor) else panic("every point's corridor has its stops")
     points.push(Point { place, pattern: heard, reach: reach(place, alongs) })
     prove is_loaded_from(entry, points[index])  // This keeps the invariant's proof quick.
@@ -210,8 +216,37 @@ spec fn are_no_louder(heard: [(BeaconId, Dbm)], loudest: Map<BeaconId, Dbm>) -> 
   every it in heard { loudest.get(it.0) is some(most) and it.1 <= most }
 }
 
-// `stops` are the positions of the points on the place's corridor that heard anything, in order.
+// The positions on each corridor, in order, of the points that heard at least `least` beacons.
+fn stops_that_heard(least: Size, entries: [PointEntry]) -> Map<CorridorId, List<Along>> {
+  claim every id, alongs in result { are_stops(alongs, id, least, entries) }
+
+  var stops = Map<CorridorId, List<Along>>()
+  for entry in entries {
+    invariant every id, alongs in stops { are_stops(alongs, id, least, entries) }
+
+    edit alongs = stops.get_or_insert(entry.corridor, [])
+    if entry.heard.size >= least { alongs.push(entry.along_cm) }
+  }
+
+  for _, edit alongs in stops { alongs.sort() }
+  stops
+}
+
+spec fn are_stops(alongs: [Along], id: CorridorId, least: Size, entries: [PointEntry]) -> Bool {
+  every along in alongs {
+    any it in entries {
+      it.corridor == id and it.along_cm == along and it.heard.size >= least
+    }
+  }
+}
+
+// `stops` are the positions, in order, of the points that the place shares its corridor with.
 fn reach(place: Place, stops: [Along]) -> Along {
+  claim every spot in 0..=place.corridor.length {
+    walk = (spot - place.along).abs()
+    walk <= result or any stop in stops { (spot - stop).abs() < walk }
+  }
+
   here = place.along
   previous = stops[..stops.partition_point(stop => stop < here)].last()
   next = stops[stops.partition_point(stop => stop <= here)..].first()
