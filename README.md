@@ -214,7 +214,9 @@ In a crowd, where each scan is 5 dB fainter, has 6 dB of noise and lacks half of
 
 With a surveyor who hears only about five beacons at each point, and not 13, 750 or more are located. A beacon that's moved to the shopper's spot leaves at least four in five as many, with at most 2 misled, or 4 if it came from 25 m away. At least 95% are within the uncertainty there too.
 
-Leaving out far-off points has a cost. Where one point in twenty heard a single beacon, it raises those who are located from 60% to 92%, or from 71% to 81% if that beacon is always the loudest. If it's always the faintest, it's from 60% to 96% over ten surveys, with 2% outside their uncertainty. But on a corridor where every point heard a single beacon, the shopper's own point can be left out, and about 5 shoppers in 1,000 are outside their uncertainty, where 1 would be without the rule. That's the mean of ten surveys, and the worst had 18. Only about 50 in 1,000 are located there, so it's 9% of those. If each point heard two beacons it's 3 in 1,000, and with three it's 2.
+Leaving out far-off points has a cost. Where one point in twenty heard a single beacon, it raises those who are located from 60% to 92%, or from 71% to 81% if that beacon is always the loudest. If it's always the faintest, it's from 60% to 96% over ten surveys, with 2% outside their uncertainty. But on a corridor where every point kept only its loudest beacon, the shopper's own point can be left out, and about 5 shoppers in 1,000 are outside their uncertainty, where 1 would be without the rule. That's the mean of ten surveys, and the worst had 18. Only about 50 in 1,000 are located there, so it's 9% of those. If each point kept its two loudest it's 3 in 1,000, and with three it's 2.
+
+It's far worse if each point on that corridor kept only its faintest beacon, since such a point is a weak rival to the next corridor's. Then 102 shoppers in 1,000 are outside their uncertainty. With the two faintest it's 66, and with three it's 53.
 
 The uncertainty's "19 times in 20" takes an averaged survey and a fairly full scan. This is how many of those who are located are outside it, over five surveys.
 

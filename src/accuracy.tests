@@ -3,7 +3,7 @@ import random { Rng }
 import ./locate { locate }
 import ./pattern { Dbm, Pattern, Reading }
 import ./scans
-import ./station { Caught, Receiver, Spot, Station, averaging, spot_of, unheard }
+import ./station { Caught, Receiver, Sparse, Spot, Station, averaging, spot_of, unheard }
 import ./walkways { Place }
 
 const shoppers = 1000
@@ -209,7 +209,7 @@ test "strengths that are random are seldom given a position" {
 
 // Shoppers on a corridor where the surveyor heard only `sparse` beacons at each point. Their phones
 // hear enough beacons to match a point on another corridor, but none on their own.
-fn tally_sparse(sparse: Size, stations: Int) -> Tally {
+fn tally_sparse(sparse: Sparse, stations: Int) -> Tally {
   var total = Tally {}
   for seed in 1..=stations {
     var rng = random.new(u64(seed))
@@ -225,14 +225,22 @@ fn tally_sparse(sparse: Size, stations: Int) -> Tally {
 }
 
 test "shoppers where the surveyor heard few beacons aren't placed somewhere else" {
-  total = tally_sparse(each(1, 2, 3), stations: 1)
+  total = tally_sparse(Sparse { count: each(1, 2, 3) }, stations: 1)
   expect 100 * total.outside_uncertainty <= 5 * total.located
 }
 
 // This is the cost of leaving out far-off points. It varies a lot with the survey's noise, so it's
 // measured on ten surveys, and README.md has the figures.
 test "few of those shoppers are outside their uncertainty, on average" {
-  (sparse, most_outside, most_misled) = each((1, 50, 2), (2, 35, 1), (3, 20, 0))
-  total = tally_sparse(sparse, stations: 10)
+  (count, most_outside, most_misled) = each((1, 50, 2), (2, 35, 1), (3, 20, 0))
+  total = tally_sparse(Sparse { count }, stations: 10)
   expect total.outside_uncertainty <= most_outside and total.misled <= most_misled
+}
+
+// Such a point is a weak rival to the next corridor's. These are the figures in README.md.
+test "many more are outside their uncertainty if each point kept its faintest beacons" {
+  set_time_limit(120s)
+  (count, outside_in_1000) = each((1, 102), (2, 66), (3, 53))
+  total = tally_sparse(Sparse { count, are_faintest: true }, stations: 10)
+  expect total.outside_uncertainty.mul_div(1, 10, :half_even) == outside_in_1000
 }

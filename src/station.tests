@@ -85,13 +85,16 @@ fn catch_one(caught: Caught, heard: [Reading], edit rng: Rng) -> Reading {
 // A good surveyor averages many scans.
 pub const averaging = Receiver { noise: 1.5, misses: 0.0 }
 
+// How many of a point's beacons the surveyor heard. They're its loudest, unless `are_faintest`.
+pub data Sparse { count: Size, are_faintest: Bool = false }
+
 // With a `stray`, three survey points in ten have a false reading of that strength. With `sparse`,
-// the surveyor heard only that many beacons at each point of corridor 0. With `poor`, one point in
+// the surveyor heard only those beacons at each point of corridor 0. With `poor`, one point in
 // twenty heard a single beacon.
 pub fn Station.new(
   edit rng: Rng,
   stray: Dbm? = none,
-  sparse: Size? = none,
+  sparse: Sparse? = none,
   surveyor: Receiver = averaging,
   poor: Caught? = none,
 ) -> Station {
@@ -120,7 +123,11 @@ pub fn Station.new(
 
     for along_cm in 0..=corridor_length by survey_spacing {
       var heard = surveyor.scan(beacons, between(from, to, along_cm), edit rng)
-      if id == 0 and sparse is some(count) { heard = copy heard.sorted_by(it => -it.dbm)[..count] }
+      if id == 0 and sparse is some(Sparse { count, are_faintest }) {
+        heard =
+          copy heard.sorted_by(it => if are_faintest { Int(it.dbm) } else { -it.dbm })[..count]
+      }
+
       if poor is some(caught) and rng.chance(0.05) { heard = [catch_one(caught, heard, edit rng)] }
       if stray is some(dbm) and rng.chance(0.3) {
         heard.push(Reading { beacon: unheard(beacons, heard, edit rng), dbm })
