@@ -1,10 +1,11 @@
 // Requests for the way, from their bytes to the reply's, on the example survey and variants of it.
 import json
+import ./passages { Length }
 import ./pattern { BeaconId, Dbm, Reading }
 import ./phone
 import ./service { respond }
 import ./survey { Survey, SurveyFile }
-import ./walkways { PlanError, StairsEntry, StairsKind }
+import ./walkways { JunctionEntry, PlanError, StairsEntry, StairsKind }
 
 const example: [u8] = embed "../example/survey.json"
 const example_with_lift: [u8] = embed "../example/with-lift.json"
@@ -159,6 +160,67 @@ test "a point that nobody can walk down to leaves the floor unclear for both req
   heard: List<(BeaconId, Dbm)> = [(103, -72), (104, -65), (105, -79), (107, -75), (108, -81)]
   expect reply_to(survey, request(heard)) == refusal(4)
   expect location(survey, heard) == phone.refusal(7, status: 4)
+}
+
+// The example with a lift, but exit 1 is step-free too, and corridor 3 starts at the top of 1 m of
+// stairs from the crossing. There may be a ramp beside them.
+fn with_short_flight(ramp: Length? = none) -> Survey {
+  var file = json.decode_strict<SurveyFile>(example_with_lift)
+  file.walkways.exits[0].step_free = true
+  file.walkways.junctions.push(JunctionEntry { name: "top", floor: -1 })
+  file.walkways.corridors[2].from = "top"
+  flight = StairsEntry { from: "crossing", to: "top", length_cm: 100 }
+  file.walkways.stairs.push(flight)
+  if ramp is some(length_cm) {
+    file.walkways.stairs.push(StairsEntry { ..flight, length_cm, kind: :ramp })
+  }
+
+  Survey.of(file)
+}
+
+// A full scan with no noise, that far along corridor 3.
+fn on_corridor_3(along: Int) -> List<(BeaconId, Dbm)> {
+  example_file().points.first_where(it => it.corridor == 3 and it.along_cm == along)?.heard
+    else panic("the example has that point")
+}
+
+test "a shopper beside a short flight gets no step-free route from beyond it" {
+  options = each(step_free, step_free | chosen)
+  expect reply_to(with_short_flight(), request(on_corridor_3(0), options, exit: 1)) == refusal(8)
+}
+
+test "that shopper is still located, and gets directions that needn't be step-free" {
+  (survey, heard) = (with_short_flight(), on_corridor_3(0))
+  located = "7: floor -1, corridor 1, 3983±367, exit 2 in 3117"
+  expect phone.describe(location(survey, heard)) == located
+  expect way(survey, request(heard, each(0, chosen), 2))
+    == "{located}, by 3: (0, 1, 0, -1, 17) (1, 4, 0, -1, 100) (0, 3, 0, -1, 3000)"
+}
+
+test "steps within the uncertainty are too near, unless a ramp is within it too" {
+  heard = on_corridor_3(500)
+  expect reply_to(with_short_flight(each(none, 851)), request(heard, step_free)) == refusal(8)
+  expect way(with_short_flight(ramp: 850), request(heard, step_free))
+    == "7: floor -1, corridor 3, 483±1333, exit 2 in 2517, by 1: (0, 3, 0, -1, 2517)"
+}
+
+test "stairs to another floor are never too near" {
+  expect way(with_lift(), request(on_corridor_3(500), step_free))
+    == "7: floor -1, corridor 3, 483±1233, exit 2 in 2517, by 1: (0, 3, 0, -1, 2517)"
+}
+
+test "steps beyond the uncertainty aren't too near" {
+  expect way(with_short_flight(), request(upstairs, step_free)) == upstairs_to_exit_1
+}
+
+test "being too near steps comes after an unknown exit and a doubt, and before having no route" {
+  (survey, heard) = (with_short_flight(), on_corridor_3(0))
+  expect reply_to(survey, request(heard, step_free | chosen, 9)) == refusal(6)
+  expect reply_to(survey, request(heard[..3], step_free)) == refusal(2)
+
+  // From corridor 1, the only way to exit 2 is up the steps.
+  expect reply_to(survey, request(heard, step_free | chosen, 2)) == refusal(8)
+  expect reply_to(survey, request(upstairs, step_free | chosen, 2)) == refusal(7)
 }
 
 type Junction = Int where 0 <= it < 6
