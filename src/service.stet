@@ -5,6 +5,7 @@ import ./directions { Route, Wishes, route }
 import ./locate { Position, locate }
 import ./pattern { BeaconId, Pattern, Reading, Signal, has_no_repeats, is_fainter_by }
 import ./scans { is_near_the_mean, lists }
+import ./steps { is_near_only_by_steps }
 import ./survey { Survey }
 import ./walkways { Place }
 import ./wire { asks_the_way, is_readable, is_reply_to, is_request, listed, wished }
@@ -27,6 +28,11 @@ pub fn respond(survey: Survey, datagram: [u8]) -> List<u8>? uses nothing {
   claim if result is some(reply) and reply[8] == 0 { names_a_walkway(reply, survey) }
   claim if result is some(reply) and reply[8] == 0 and wished(datagram) == Wishes {} {
     names_the_nearest_exit(reply, survey)
+  }
+
+  // Nobody gets a step-free route if steps may lie between them and its start.
+  claim if result is some(reply) and reply[8] == 0 and wished(datagram).is_step_free {
+    names_a_place_clear_of_steps(reply, survey)
   }
 
   // So whatever `locate` and `route` claim of their answers is true of the reply's bytes.
@@ -162,6 +168,15 @@ spec fn names_the_nearest_exit(reply: [u8], survey: Survey) -> Bool {
     wire.names(reply, place)
       and survey.walkways.contains(place)
       and survey.walkways.is_nearest_exit(place, exit, walk)
+  }
+}
+
+// Whether no corridor on the reply's floor is within the reply's uncertainty only by steps.
+spec fn names_a_place_clear_of_steps(reply: [u8], survey: Survey) -> Bool {
+  reply.be16(16) is some(uncertainty) and any place: Place {
+    wire.names(reply, place)
+      and survey.walkways.contains(place)
+      and not is_near_only_by_steps(survey.walkways, place, uncertainty)
   }
 }
 

@@ -1,0 +1,38 @@
+// Whether a shopper may really be on the other side of some steps from where they were placed. A
+// route that's step-free from that place may not be step-free for them.
+import ./passages { Passage, can_walk }
+import ./walkways { Corridor, Place, Walkways }
+
+// Whether a corridor on the place's floor is within `radius`, but only by stairs or an escalator.
+// A passage goes both ways, so these walks ignore one-ways.
+pub spec fn is_near_only_by_steps(walkways: Walkways, place: Place, radius: Int) -> Bool {
+  step_free = walkways.moves.all
+    .filter(it => it.leg.kind is :corridor | :lift | :ramp)
+    .map(it => Passage { from: it.from, to: it.to, length: it.leg.length })
+
+  any corridor in walkways.corridors.values() {
+    corridor.floor == place.corridor.floor
+      and is_corridor_within(walkways.passages.all, place, radius, corridor)
+      and not is_corridor_within(step_free, place, radius, corridor)
+  }
+}
+
+// A walk to any other corridor than the place's own has to come in by one of its ends.
+spec fn is_corridor_within(
+  passages: [Passage],
+  place: Place,
+  radius: Int,
+  corridor: Corridor,
+) -> Bool {
+  corridor == place.corridor
+    or is_junction_within(passages, place, radius, corridor.from)
+    or is_junction_within(passages, place, radius, corridor.to)
+}
+
+spec fn is_junction_within(passages: [Passage], place: Place, radius: Int, junction: Size) -> Bool {
+  corridor = place.corridor
+  any walk in 0..=radius - place.along { can_walk(passages, corridor.from, junction, walk) }
+    or any walk in 0..=radius - (corridor.length - place.along) {
+      can_walk(passages, corridor.to, junction, walk)
+    }
+}
