@@ -28,12 +28,15 @@
     step-free.
 11. No reply is larger than its request.
 12. The kinds and directions of stairs never change my position, its uncertainty or a "can't tell".
+    "Too near steps" isn't a "can't tell".
 13. A beacon counts once, however often my phone lists it, and at a strength within half a dB of its
     mean.
 14. A request that lists no beacon twice gets the reply that it did before repeats were accepted,
-    about as quickly, but for what rule 15 changes.
+    about as quickly, but for what rules 15 and 16 change.
 15. A poor survey point, which heard fewer than four beacons, never shortens the stretch that a good
     one stands for.
+16. I'm never given a step-free route when a corridor on my floor is within my uncertainty only by
+    steps.
 
 ## Other rules
 - The thresholds below are provisional until there's a survey of a real station to try them on.
@@ -65,6 +68,8 @@
 - If two exits are equally near, or two routes equally short, the choice is arbitrary, but always
   the same for one survey. Directions with no option have the exit and walk that `LOC?` gives.
 - A lift or a ramp may be one-way too, and a step-free route obeys that.
+- A corridor counts for "too near steps" if any part of it is within the uncertainty, even if it has
+  no survey points. The walks to it may go by another floor.
 - A route may pass an exit that the shopper didn't choose, or that isn't step-free.
 - A survey needn't have a step-free route from anywhere, or a route to each exit from everywhere.
 - A survey is refused if a junction's nearest exit, without going against a one-way, is over

@@ -101,8 +101,11 @@ The reply is marked `WAY!`, and has the first of these statuses that applies. On
 | 1 | Bad request: a field is missing, the options are over 3, the padding isn't zeros, or the readings are bad as in `LOC?` |
 | 6 | The chosen exit isn't in the survey |
 | 2 to 5 | Can't tell, as `LOC?` would say for these readings |
+| 8 | Too near steps: the request is for step-free, and the shopper may be on the other side of some |
 | 7 | There's no allowed route, or its walk doesn't fit in 4 bytes |
 | 0 | `LOC!`'s fields follow, with this route's exit and walk. Then come the number of legs in the whole route, in 4 bytes, and the legs in order |
+
+A step-free request gets status 8 if a corridor on the position's floor is within the uncertainty by the shortest walk, but not by any walk without stairs or escalators. Both walks start at the position and ignore one-ways, and exactly the uncertainty counts as within it. The example phone prints `too near steps: move away from them and ask again`. Steps beyond the uncertainty go unnoticed, so a shopper who's placed further out than that may still be sent across them.
 
 | Each leg | Bytes | |
 |-|-|-|
@@ -118,7 +121,7 @@ The first leg runs from the position to an end of its corridor, and is left out 
 It's a JSON file like [example/survey.json](example/survey.json), which is made up. It's read once, at the start.
 - `walkways.junctions` each have a `name` and a `floor`.
 - `walkways.corridors` each have an `id`, and run `from` one junction `to` another on the same floor, for a `length_cm` of up to 10 km.
-- `walkways.stairs` are the same, but have no id and may change floors. There may be up to 65,535. Their `kind` is `stairs` (the default), `escalator`, `lift` or `ramp`. Those with `one_way: true` can only be taken from `from` to `to`, and everything else goes both ways. Kinds and directions never change a position, its uncertainty or a "can't tell", since the walks for those go both ways.
+- `walkways.stairs` are the same, but have no id and may change floors. There may be up to 65,535. Their `kind` is `stairs` (the default), `escalator`, `lift` or `ramp`. Those with `one_way: true` can only be taken from `from` to `to`, and everything else goes both ways. Kinds and directions never change a position, its uncertainty or a "can't tell", since the walks for those go both ways. Status 8 does depend on kinds, and isn't a "can't tell".
 - `walkways.exits` each have an `id`, and are `at` a junction. One is step-free only if it has `step_free: true`. Every junction needs a way to an exit, without going against a one-way.
 - `points` each have a `corridor`, an `along_cm`, and the `[beacon, dBm]` pairs that were `heard` there, with no beacon twice. Survey every corridor from end to end, about every 5 m, and average several scans at each point. A point that heard nothing counts as not surveyed.
 
@@ -151,7 +154,7 @@ These hold for every survey that loads and every datagram. They're about the rep
 - The status is 1 exactly when the request is malformed, as the tables say. Otherwise the readings, options and exit that are used are those in its bytes.
 - Failing that, it's 6 exactly when an exit is chosen that isn't in the survey. Failing that, it's 2 exactly when the request has fewer than four different beacons that any survey point heard.
 - However often one of those beacons is listed, it's given one strength, within half a dB of the mean of its readings. If no beacon is listed twice, each keeps its own reading. Which way a half is rounded is only tested, and so is how those strengths are then scored.
-- Unless its status is 1 or 6, `WAY?` gets the "can't tell" that `LOC?` would, or else status 7, or the same position and uncertainty.
+- Unless its status is 1 or 6, `WAY?` gets the "can't tell" that `LOC?` would, or else status 8 or 7, or the same position and uncertainty.
 - Reordering a well-formed request's readings doesn't change one byte of the reply.
 - Nor does making every reading fainter by the same amount, even if a mean is halfway. A fainter phone that misses some readings may get a different answer, even if it still hears every beacon.
 - A reply is never larger than its request, so a forged sender can't use the server to multiply traffic.
@@ -167,7 +170,8 @@ These hold for every survey that loads and every datagram. They're about the rep
 **Directions, for a shopper who's been located**
 - The route's legs lead from the position to the reply's exit without a gap, and never against a one-way. Each has the kind, number, direction, floor and length that the survey gives it, but for the first, which starts at the position. They add up to the walk, and no allowed route is shorter.
 - If an exit is chosen, the route ends there. A step-free route has no stairs or escalator, and ends at a step-free exit.
-- The status is 7 exactly when there's no allowed route whose walk fits. With no option it's never 7, and the exit and walk are `LOC?`'s.
+- The status is 8 exactly when the request is for step-free, and a corridor on the position's floor is within the uncertainty only by stairs or an escalator. So no step-free route is given there.
+- Failing that, it's 7 exactly when there's no allowed route whose walk fits. With no option it's never 7, and the exit and walk are `LOC?`'s.
 - The reply's bytes have the whole route's number of legs, and as many of its first legs as fit.
 
 **From the scores to the reply**

@@ -14,6 +14,7 @@ REFUSALS = {
     5: "can't tell: it could be places that are far apart",
     6: "there's no such exit",
     7: "there's no route",
+    8: "too near steps: move away from them and ask again",
 }
 KINDS = ["corridor", "stairs", "escalator", "lift", "ramp"]
 MAX_SIZE = 1284

@@ -5,7 +5,7 @@ import ./directions { Route, Wishes, route }
 import ./locate { Position, locate }
 import ./pattern { BeaconId, Pattern, Reading, Signal, has_no_repeats, is_fainter_by }
 import ./scans { is_near_the_mean, lists }
-import ./steps { is_near_only_by_steps }
+import ./steps { is_near_only_by_steps, is_too_near_steps }
 import ./survey { Survey }
 import ./walkways { Place }
 import ./wire { asks_the_way, is_readable, is_reply_to, is_request, listed, wished }
@@ -39,12 +39,17 @@ pub fn respond(survey: Survey, datagram: [u8]) -> List<u8>? uses nothing {
   claim if result is some(reply) and is_readable(datagram) and reply[8] != 6 {
     heard = heard_in(survey, listed(datagram))
     if asks_the_way(datagram) and locate(survey, heard) is :located(position) {
-      gives(
-        reply,
-        position,
-        route(survey.walkways, position.place, wished(datagram)),
-        datagram.size,
-      )
+      if wished(datagram).is_step_free
+          and is_near_only_by_steps(survey.walkways, position.place, position.uncertainty) {
+        reply.size == 9 and reply[8] == 8
+      } else {
+        gives(
+          reply,
+          position,
+          route(survey.walkways, position.place, wished(datagram)),
+          datagram.size,
+        )
+      }
     } else {
       wire.tells(reply, locate(survey, heard))
     }
@@ -76,6 +81,11 @@ pub fn respond(survey: Survey, datagram: [u8]) -> List<u8>? uses nothing {
   prove heard.signals.count(it => survey.has(it.beacon)) >= 4
   prove readings.size >= 4
   asked = wishes else return wire.located(to, position)
+  if asked.is_step_free
+      and is_too_near_steps(survey.walkways, position.place, position.uncertainty) {
+    return wire.too_near_steps(to)
+  }
+
   found = route(survey.walkways, position.place, asked) else return wire.no_route(to)
   wire.directions(to, position, found, datagram.size)
 }

@@ -100,6 +100,7 @@ pub data WayOut { exit: ExitId, walk: u32 }
 pub type Walkways {
   pub readonly corridors: Map<CorridorId, Corridor>,
   pub readonly passages: Passages,  // the corridors, and then the stairs
+  pub readonly step_free_passages: Passages,
   pub readonly moves: Moves,
   pub readonly step_free_moves: Moves,
   pub readonly exits: List<Exit>,
@@ -107,6 +108,7 @@ pub type Walkways {
 }
   claim every id, corridor in @corridors { corridor.id == id }
   claim @step_free_moves.all == @moves.all.filter(it => it.leg.kind is :corridor | :lift | :ramp)
+  claim @step_free_passages.all == @step_free_moves.all.map(it => it.passage())
   claim @signposts.moves == @moves.all and @signposts.exits == @exits
 
 // Whether these are the plan's corridors, stairs and exits, with none added, lost or changed.
@@ -231,7 +233,16 @@ pub fn Walkways.of(plan: Plan) -> Walkways fails PlanError {
   }
 
   step_free_moves = Moves(plan.junctions.size, moves.all.filter(it => it.leg.kind.is_step_free))
-  Walkways { corridors, passages, moves, step_free_moves, exits, signposts: posts }
+  step_free_passages = Passages(plan.junctions.size, step_free_moves.all.map(it => it.passage()))
+  Walkways {
+    corridors,
+    passages,
+    step_free_passages,
+    moves,
+    step_free_moves,
+    exits,
+    signposts: posts,
+  }
 }
 
 type JunctionNumbers { by_name: Map<Text, Size> }

@@ -198,6 +198,7 @@ const located_status: u8 = 0
 const bad_request_status: u8 = 1
 const unknown_exit_status: u8 = 6
 const no_route_status: u8 = 7
+const too_near_steps_status: u8 = 8
 
 table doubt_status(doubt: Doubt) -> u8 {
   :too_few_beacons => 2
@@ -238,6 +239,7 @@ fn header(to: Heading, status: u8) -> List<u8> {
 pub fn bad_request(to: Heading) -> List<u8> { header(to, bad_request_status) }
 pub fn unknown_exit(to: Heading) -> List<u8> { header(to, unknown_exit_status) }
 pub fn no_route(to: Heading) -> List<u8> { header(to, no_route_status) }
+pub fn too_near_steps(to: Heading) -> List<u8> { header(to, too_near_steps_status) }
 
 pub fn cant_tell(to: Heading, doubt: Doubt) -> List<u8> {
   claim tells(result, :cant_tell(doubt)) and is_headed(result, to)

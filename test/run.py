@@ -156,6 +156,19 @@ def check_readme_examples():
                 assert printed == output.replace("    ", ""), (words, printed)
 
 
+def check_too_near_steps():
+    """Corridor 3 starts at the top of 1 m of stairs, and the shopper is there."""
+    survey = json.loads((PROJECT / "example/with-lift.json").read_text())
+    walkways = survey["walkways"]
+    walkways["junctions"].append({"name": "top", "floor": -1})
+    walkways["corridors"][2]["from"] = "top"
+    walkways["stairs"].append({"from": "crossing", "to": "top", "length_cm": 100})
+    heard = "101=-88 102=-84 103=-77 104=-59 105=-75 106=-81 107=-73 108=-81 109=-85 201=-76"
+    with serving(survey):
+        printed = run_example_phone(["--step-free", *heard.split()])
+        assert printed == "too near steps: move away from them and ask again\n", printed
+
+
 def check_many_phones(rng):
     phones = [new_phone() for _ in range(50)]
     started = time.monotonic()
@@ -244,6 +257,7 @@ def check_largest_request_and_flood():
 check_bad_surveys()
 check_unknown_fields_can_be_allowed()
 check_readme_examples()
+check_too_near_steps()
 with serving(large_survey()):
     expect_refusal("in use")
     check_many_phones(random.Random(1))
