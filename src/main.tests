@@ -181,3 +181,20 @@ test "a beacon that was as loud on two floors belongs to both" {
     expect start.exit_codes == [] and start.reply.starts_with("LOC!")
   })
 }
+
+test "the server warns of corridors where no point heard four beacons, and then serves" {
+  var file = json.decode<SurveyFile>(example)
+  file.points.retain(it => it.corridor != 3)
+  for edit point in file.points {
+    if point.corridor == 2 { point.heard = copy point.heard.sorted_by(it => -it.1)[..3] }
+  }
+
+  start_with(file, start => {
+    expect start.log == ["underground: warning: no point heard four beacons on 2 corridors: 2, 3"]
+    expect start.exit_codes == [] and phone.describe(start.reply).contains("corridor 1, 1484±")
+  })
+}
+
+test "the example gets no warning" {
+  start_with(json.decode<SurveyFile>(example), start => { expect start.log == [] })
+}
