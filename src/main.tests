@@ -198,3 +198,37 @@ test "the server warns of corridors where no point heard four beacons, and then 
 test "the example gets no warning" {
   start_with(json.decode<SurveyFile>(example), start => { expect start.log == [] })
 }
+
+// A corridor to add to the example, and how many beacons each of its points heard.
+type BeaconCount = Int where 0 <= it <= 5
+data Extra { id: u16, points: List<BeaconCount> }
+
+fn expect_warning_of(extras: [Extra]) {
+  var file = json.decode<SurveyFile>(example), unsurveyed = List<u16>()
+  for Extra { id, points } in extras {
+    if file.walkways.corridors.any(it => it.id == id) { continue }
+    file.walkways.corridors.push(CorridorEntry { id, from: "west", to: "east", length_cm: 100 })
+    for count in points {
+      heard = List.filled_by(count, i => (u32(i), Dbm(-70)))
+      file.points.push(PointEntry { corridor: id, along_cm: 0, heard })
+    }
+
+    if points.all(count => count < 4) { unsurveyed.push(id) }
+  }
+
+  named = unsurveyed.sorted().first_items(20).map(id => "{id}").join(", ")
+  rest = if unsurveyed.size > 20 { ", ..." } else { "" }
+  ending = " on {unsurveyed.size.with_noun("corridor", "corridors")}: {named}{rest}"
+  start_with(file, start => {
+    expect start.log.size == min(unsurveyed.size, 1) and start.log.all(it => it.ends_with(ending))
+    expect start.exit_codes == [] and start.reply.starts_with("LOC!")
+  })
+}
+
+test "the warning has just the corridors where nobody can be placed" (extras: List<Extra>) {
+  expect_warning_of(extras)
+}
+
+test "it counts them all, and names the lowest 20" {
+  expect_warning_of(List.filled_by(each(20, 21), i => Extra { id: u16(65_535 - i), points: [] }))
+}
