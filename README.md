@@ -129,7 +129,9 @@ A survey with an unknown field is refused. An operator may switch that off by st
 
 Every floor needs its own beacons throughout. Where a floor hears only another's, a keen phone there sends the same readings as a faint one on the other floor, and may be put on it. A beacon belongs to the floor where the survey heard it loudest, and in a tie to each. If something was heard on a floor, but no beacon belongs to it, the server exits with 2, and names the lowest such floor. That check can't ensure that a floor has beacons throughout, since a single one passes it. Leaving the floor unsurveyed is no cure, as its shoppers still hear the other floor's beacons.
 
-Every floor and corridor in earshot of the beacons must be surveyed. There's no limit on how faint a phone may be, so a shopper somewhere that wasn't surveyed can sound like a faint phone somewhere that was. They may be told that the server can't tell, or they may be placed on the wrong corridor or floor, with an uncertainty that doesn't cover where they are and an exit that isn't their nearest.
+Every floor and corridor in earshot of the beacons must be surveyed. There's no limit on how faint a phone may be, so a shopper somewhere that wasn't surveyed can sound like a faint phone somewhere that was. They may be told that the server can't tell, or they may be placed on the wrong corridor or floor, with an uncertainty that doesn't cover where they are and an exit that isn't their nearest. If any corridors have no point that heard four beacons, the server prints one warning on standard error before it listens, and then serves as usual. It gives their number and up to 20 ids, lowest first.
+
+    underground: warning: no point heard four beacons on 2 corridors: 2, 3
 
 A point that heard fewer than four beacons can't be the answer, but it's a rival wherever those beacons are loud, unless they seem to have been moved or the rule below leaves it out. So the server will more often be unable to tell on the corridors nearby, and it's worth surveying such a point again.
 
@@ -194,6 +196,7 @@ Given those, for a request that doesn't get status 1, 2 or 6:
 - Reading the survey's JSON, keeping its strengths, and that a sound survey is accepted. Which floor is named for having no beacons is tested on generated surveys.
 - That kinds and directions never change a position, its uncertainty or a "can't tell", by comparing generated surveys with and without them. What's proved is that the walks for those use every corridor and stairs, both ways.
 - That a beacon that isn't in the survey doesn't change which way a half is rounded.
+- The warning of corridors where no point heard four beacons, on generated surveys.
 - That the example phone prints what this page shows.
 - That a datagram of over 1,284 bytes gets no reply, and that the socket's datagrams reach the proved code as they were sent.
 - Choosing the 20 loudest beacons, and the stretch that a point stands for, against plain versions on generated inputs.

@@ -7,9 +7,11 @@ import io
 import net
 import serving
 import settings
+import system
 import tasks
 import ./service
 import ./survey { Survey, SurveyFile }
+import ./walkways { CorridorId }
 import ./wire
 
 data Options is cli.Cli {
@@ -20,6 +22,18 @@ data Options is cli.Cli {
 data Datagram { sender: net.Peer, bytes: List<u8> }
 
 fn load_survey(file: cli.File) -> Survey { Survey.of(settings.json_file<SurveyFile>(file.path())) }
+
+const max_ids_in_warning = 20
+
+// Shoppers on these corridors can only be placed somewhere else, or not at all.
+fn warn_of_unsurveyed(ids: [CorridorId]) {
+  if ids.is_empty() { return }
+  var named = ids.first_items(max_ids_in_warning).map(id => "{id}")
+  if ids.size > max_ids_in_warning { named.push("...") }
+  noun = if ids.size == 1 { "corridor" } else { "corridors" }
+  list = system.unquoted_line(named.join(", "))
+  Log.line("underground: warning: no point heard four beacons on {ids.size} {noun}: {list}")
+}
 
 fn next_datagram(socket: net.Socket) -> tasks.Next<Datagram> {
   var bytes = List<u8>()
@@ -61,6 +75,7 @@ fn main() -> u8 {
     return io.report(2, "underground: can't use the survey: {e}")
   }
 
+  warn_of_unsurveyed(survey.unsurveyed)
   _serving = serving.begin()
   socket = net.listen_udp(options.listen.host, options.listen.port) catch e {
     return io.report(2, "underground: {e}")

@@ -41,7 +41,8 @@ pub data Point { place: Place, pattern: Pattern, reach: Along }
 pub type Survey {
   pub readonly walkways: Walkways,
   pub readonly points: List<Point>,
-  heard_at: Map<BeaconId, List<Size>>,  // positions in `points`
+  pub readonly unsurveyed: List<CorridorId>,  // the corridors with no good point, in order
+  heard_at: Map<BeaconId, List<Size>>,        // positions in `points`
 }
   claim every point in @points { @walkways.contains(point.place) }
   claim is_index_of(@points, @heard_at)
@@ -156,7 +157,8 @@ pub fn Survey.of(file: SurveyFile) -> Survey {
     fail PointError.floor_without_beacons(floor)
   }
 
-  Survey { walkways, heard_at: index_by_beacon(points), points }
+  unsurveyed = walkways.corridors.keys().filter(id => good_stops.get(id)?.first() is none).sorted()
+  Survey { walkways, unsurveyed, heard_at: index_by_beacon(points), points }
 }
 
 // A keen phone on such a floor sounds just like a faint one on the floor that has the beacons, so

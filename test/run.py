@@ -140,6 +140,19 @@ def check_unknown_fields_can_be_allowed():
         lenient.kill()
 
 
+def check_warning_comes_before_listening():
+    save(longest_survey())
+    server = subprocess.Popen(COMMAND, stdout=subprocess.PIPE, stderr=subprocess.STDOUT, text=True)
+    try:
+        ids = ", ".join(map(str, range(1, 21)))
+        warning = f"underground: warning: no point heard four beacons on 65535 corridors: {ids}, ...\n"
+        lines = [server.stdout.readline(), server.stdout.readline()]
+        assert lines == [warning, f"listening on 127.0.0.1:{PORT}\n"], lines
+    finally:
+        server.kill()
+        server.wait()
+
+
 def run_example_phone(words):
     return subprocess.run([PROJECT / "example/ask.py", "127.0.0.1", str(PORT), *words], timeout=60,
                           stdout=subprocess.PIPE, stderr=subprocess.STDOUT, encoding="utf-8").stdout
@@ -256,6 +269,7 @@ def check_largest_request_and_flood():
 
 check_bad_surveys()
 check_unknown_fields_can_be_allowed()
+check_warning_comes_before_listening()
 check_readme_examples()
 check_too_near_steps()
 with serving(large_survey()):
