@@ -23,6 +23,8 @@ A single scan is often too poor in a crowd, so a phone may send several at once.
     $ example/ask.py 127.0.0.1 9000 101=-78 102=-61 103=-74 101=-78 102=-61 103=-74
     can't tell: too few known beacons
 
+A request's scans must all come from one spot, so a phone that's moving should send only its latest. The server can't know where they were made. In the simulated station, with ten scans 1.4 m apart, 48% of the walkers who were located were outside their uncertainty. Scans from both ends of the stairs can give the floor that the shopper has just left.
+
 For directions, add `--way`, or either or both of `--exit ID` and `--step-free`. These are from a server that was given `--survey example/with-lift.json`, which is the same station with a down escalator, a lift and a step-free exit. A corridor's start is its `from` end.
 
     $ example/ask.py 127.0.0.1 9000 --way 102=-88 103=-86 201=-81 202=-73 203=-58 204=-73
@@ -68,7 +70,7 @@ A beacon may be listed more than once, in any order. It counts as one beacon, an
 | floor | 1 | signed |
 | corridor | 2 | its id in the survey |
 | along | 4 | from the corridor's `from` end |
-| uncertainty | 2 | the shopper should be within this walk of the place, 19 times in 20, given an averaged survey and a fairly full scan |
+| uncertainty | 2 | the shopper should be within this walk of the place, 19 times in 20, given an averaged survey and a fairly full scan from one spot |
 | exit | 2 | its id in the survey |
 | walk | 4 | from the place to that exit, which is the nearest without going against a one-way |
 

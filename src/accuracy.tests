@@ -84,6 +84,21 @@ test "shoppers in a crowd are located from several scans, where most aren't from
   }
 }
 
+// README.md gives this as a limit. The truth is where the last of ten scans was made.
+test "about half of those who walk between scans are outside their uncertainty" {
+  var rng = random.new(1), total = Tally {}
+  station = Station(edit rng)
+  for _ in 0..shoppers {
+    corridor = station.random_place(edit rng).corridor
+    start = rng.between(0, corridor.length - 9 * 140)
+    path = List.filled_by(10, i => Place(corridor, start + 140 * i))
+    heard = path.flat_map(place => Receiver {}.scan(station.beacons, spot_of(place), edit rng))
+    total.add(station, path[9], scans.averaged(heard))
+  }
+
+  expect total.outside_uncertainty.mul_div(100, total.located, :half_even) == 48
+}
+
 // These are the figures in README.md, to the nearest percent.
 test "the uncertainty misses more shoppers if the survey isn't averaged or the scan isn't full" {
   noisy = Receiver { misses: 0.0 }

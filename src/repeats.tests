@@ -111,6 +111,13 @@ test "repeats make room for a reply's legs" {
       + "(0, 4, 0, -2, 1000) (3, 3, 0, -1, 2000)"
 }
 
+// README.md gives this as a limit. The shopper has just gone down to floor -2.
+test "scans from both ends of the stairs can give the floor just left" {
+  points = json.decode<SurveyFile>(example).points
+  ends = points.filter(it => (it.corridor, it.along_cm) is (1, 4000) | (4, 0))
+  expect ends.size == 2 and answer(ends.flat_map(it => it.heard)).starts_with("7: floor -1,")
+}
+
 test "a survey point still can't list a beacon twice, even at the same strength" {
   var file = json.decode<SurveyFile>(example)
   file.points[0].heard.push(file.points[0].heard[0])
