@@ -1,12 +1,7 @@
 # Notes
 
 ## Open questions
-- Is it all right that a mean that's exactly halfway sometimes goes to the odd dBm? The ticket on
-  repeated readings says the even one, but that breaks rule 4: -60.5 would go up to -60, and on a
-  phone that's 1 dB fainter, -61.5 would go down to -62. Rule 4 is kept, by counting "even" from
-  another of the phone's beacons, as the rule on halves below says. That's the ticket's rounding
-  when that beacon's strength is even, and otherwise gives the ticket's answer for a phone that's
-  1 dB off. Always going to the even dBm would mean giving up rule 4 for requests with such a mean.
+None.
 
 ## Rules that must always hold
 1. I'm always shown on a walkway, never inside a shop or a wall.

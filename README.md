@@ -159,7 +159,7 @@ These hold for every survey that loads and every datagram. They're about the rep
 - Failing that, it's 6 exactly when an exit is chosen that isn't in the survey. Failing that, it's 2 exactly when the request has fewer than four different beacons that any survey point heard.
 - However often one of those beacons is listed, it's given one strength, within half a dB of the mean of its readings. If no beacon is listed twice, each keeps its own reading. Which way a half is rounded is only tested, and so is how those strengths are then scored.
 - Unless its status is 1 or 6, `WAY?` gets the "can't tell" that `LOC?` would, or else status 8 or 7, or the same position and uncertainty.
-- Reordering a well-formed request's readings doesn't change one byte of the reply.
+- Reordering a well-formed request's readings doesn't change one byte of the reply, if both are answered.
 - Nor does making every reading fainter by the same amount, even if a mean is halfway. A fainter phone that misses some readings may get a different answer, even if it still hears every beacon.
 - A reply is never larger than its request, so a forged sender can't use the server to multiply traffic.
 
@@ -197,6 +197,7 @@ Given those, for a request that doesn't get status 1, 2 or 6:
 ## What's only tested
 - Reading the survey's JSON, keeping its strengths, and that a sound survey is accepted. Which floor is named for having no beacons is tested on generated surveys.
 - That kinds and directions never change a position, its uncertainty or a "can't tell", by comparing generated surveys with and without them. What's proved is that the walks for those use every corridor and stairs, both ways.
+- That a request is still answered when it's reordered or fainter, by comparing whole replies to generated requests with repeats.
 - That a beacon that isn't in the survey doesn't change which way a half is rounded.
 - The warning of corridors where no point heard four beacons, on generated surveys.
 - That the example phone prints what this page shows.

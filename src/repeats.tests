@@ -1,5 +1,6 @@
 // Requests that list a beacon more than once, from their bytes to the reply's.
 import json
+import random
 import ./pattern { BeaconId, Dbm, Reading }
 import ./phone
 import ./service { respond }
@@ -122,4 +123,47 @@ test "a survey point still can't list a beacon twice, even at the same strength"
   var file = json.decode<SurveyFile>(example)
   file.points[0].heard.push(file.points[0].heard[0])
   expect Survey.of(file) fails PointError.repeated_beacon(0)
+}
+
+// Another reading of one of a point's beacons, and one of any beacon at all.
+type Noise = Int where -9 <= it <= 9
+data Repeat { pick: u8, noise: Noise }
+data Stray { beacon: u8, dbm: Dbm }
+
+// The claims on order and faintness say nothing if one of the requests panics, but this would fail.
+test "a request with repeats is answered, and alike in any order and at any faintness" (
+  first: Repeat,
+  more: List<Repeat>,
+  strays: List<Stray>,
+  is_largest: Bool,
+  seed: u64,
+) {
+  var rng = random.new(seed)
+  points = json.decode<SurveyFile>(example_with_lift).points
+  scan = points[rng.below(points.size)].heard
+  repeats = ([first] + more.first_items(200)).map(it => {
+    (beacon, dbm) = scan[Int(it.pick) % scan.size]
+    (beacon, Dbm(dbm + it.noise))
+  })
+
+  var heard = scan + repeats + strays.first_items(3).map(it => (101 + u32(it.beacon), it.dbm))
+  while is_largest and heard.size < 254 { heard.push(heard[rng.below(heard.size)]) }
+
+  var shuffled = copy heard
+  rng.shuffle(edit shuffled)
+  most_loss = 127 + (heard.map(it => it.1).min() else panic("it heard something"))
+  others = [min(1, most_loss), most_loss, rng.between(0, most_loss)].map(
+    loss => heard.map(((beacon, dbm)) => (beacon, Dbm(dbm - loss)))
+  )
+
+  survey = survey_in(example_with_lift)
+  options = u8(rng.below(4))
+  for other in others + [shuffled] {
+    expect respond(survey, loc_request(heard)) is some(reply)
+      and reply[8] != 1
+      and respond(survey, loc_request(other)) == reply
+    expect respond(survey, phone.way_request(7, readings_of(heard), options, 2, 100)) is some(reply)
+      and reply[8] != 1
+      and respond(survey, phone.way_request(7, readings_of(other), options, 2, 100)) == reply
+  }
 }
