@@ -88,7 +88,7 @@ test "a step-free route is withheld just when the shopper may be across steps" (
   for point in file.points {
     heard = point.heard
       .sorted_by(it => -it.1)
-      .first_items(4 + Int(loudest) % 8)
+      .first_items(3 + Int(loudest) % 9)
       .map(((beacon, dbm)) => Reading { beacon, dbm })
     located = respond(survey, phone.request(7, heard)) else panic("no reply")
     reply = respond(survey, phone.way_request(7, heard, 2, 0, 100)) else panic("no reply")
