@@ -68,7 +68,6 @@ pub fn respond(survey: Survey, datagram: [u8]) -> List<u8>? uses nothing {
   to = try wire.heading(datagram)
   wire.Body { readings, wishes } = wire.body(datagram) else return wire.bad_request(to)
   heard = heard_in(survey, readings)
-  prove known_beacons(survey, readings).size <= readings.size
   if wishes?.exit is some(chosen) and not survey.walkways.exits.any(it => it.id == chosen) {
     return wire.unknown_exit(to)
   }

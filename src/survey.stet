@@ -199,9 +199,6 @@ fn loudest_strengths(entries: [PointEntry]) -> Map<BeaconId, Dbm> {
 
   var loudest = Map<BeaconId, Dbm>()
   for done, entry in entries {
-    invariant every beacon, dbm in loudest { entries.any(it => it.heard.has((beacon, dbm))) }
-    invariant every earlier in entries[..done] { are_no_louder(earlier.heard, loudest) }
-
     for count, (beacon, dbm) in entry.heard {
       invariant every known, most in loudest { entries.any(it => it.heard.has((known, most))) }
       invariant every earlier in entries[..done] { are_no_louder(earlier.heard, loudest) }

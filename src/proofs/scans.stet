@@ -40,7 +40,6 @@ proof fn means_ignore_order(a: [Reading], b: [Reading], of_a: [Mean], of_b: [Mea
   same_beacons(a, b, of_a, of_b)
   prove every i in 0..of_a.size { of_a[i] == of_b[i] } by {
     spec beacon = of_a[i].beacon
-    permutation_filter(a, b, it => it.beacon == beacon)
     permutation_size(readings_of(beacon, a), readings_of(beacon, b))
   }
 }

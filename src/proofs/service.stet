@@ -8,7 +8,6 @@ proof fn means_are_kept(means: [Reading], readings: [Reading], heard: Pattern) {
   claim heard.signals.all_distinct(it => it.beacon) and means.all(it => heard.has(it.beacon))
   claim any faintest: Int { has_the_means(heard, faintest, readings) }
 
-  pattern.only_repeats_are_refused(means)
   pattern.beacons_are_kept(means)
   pattern.strengths_are_kept(means)
   prove heard.signals.all_distinct(it => it.beacon)
