@@ -16,7 +16,8 @@ None.
    against a one-way. If I choose an exit or ask for step-free, that's among the routes that I allow.
 8. A far-off survey point that heard only one or two of my beacons doesn't cost me my position, when
    four others that it never heard place me well. This gives way to rule 15: the good points beside
-   it have to stand for its stretch, which may make my uncertainty too large for a position.
+   it have to stand for its stretch, which may make my uncertainty too large for a position. And
+   if it leaves its floor with no beacon of its own, the survey is refused.
 9. My directions lead from my position to my exit without a gap, never against a one-way, and no
    allowed route is shorter.
 10. If I ask for step-free, I'm never sent by stairs or an escalator, or to an exit that isn't

@@ -128,8 +128,8 @@ pub fn Survey.of(file: SurveyFile) -> Survey {
   walkways = Walkways.of(file.walkways)
   if file.points.is_empty() { fail PointError.no_points }
 
-  // A shopper beside a poor point can only be placed at a good one, so that has to stand for it. A
-  // point that heard nothing isn't even a rival, so all of its neighbours do.
+  // A shopper at a poor point can only be placed at a good one, whose stretch has to reach them. A
+  // point that heard nothing isn't even a rival, so it ends no stretch at all.
   good_stops = stops_that_heard(min_beacons, file.points)
   all_stops = stops_that_heard(1, file.points)
 
@@ -239,7 +239,7 @@ spec fn are_stops(alongs: [Along], id: CorridorId, least: Size, entries: [PointE
   }
 }
 
-// `stops` are the positions, in order, of the points that the place shares its corridor with.
+// `stops` are the positions, in order, of the points on its corridor that can end its stretch.
 fn reach(place: Place, stops: [Along]) -> Along {
   claim every spot in 0..=place.corridor.length {
     walk = (spot - place.along).abs()

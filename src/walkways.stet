@@ -99,8 +99,8 @@ pub data WayOut { exit: ExitId, walk: u32 }
 // Positions are judged by `passages`, which all go both ways. Ways out are found by `moves`.
 pub type Walkways {
   pub readonly corridors: Map<CorridorId, Corridor>,
-  pub readonly passages: Passages,  // the corridors, and then the stairs
-  pub readonly step_free_passages: Passages,
+  pub readonly passages: Passages,            // the corridors, and then the stairs
+  pub readonly step_free_passages: Passages,  // `step_free_moves`, ignoring one-ways
   pub readonly moves: Moves,
   pub readonly step_free_moves: Moves,
   pub readonly exits: List<Exit>,
