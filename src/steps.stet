@@ -43,6 +43,15 @@ pub fn is_too_near_steps(walkways: Walkways, place: Place, radius: Along) -> Boo
   near = junctions_within(walkways.passages, place, radius)
   step_free = junctions_within(walkways.step_free_passages, place, radius)
 
+  // This keeps the claim's proof quick.
+  prove every corridor in walkways.corridors.values() {
+    corridor == place.corridor
+      or (has_an_end(near, corridor)
+          == is_corridor_within(walkways.passages.all, place, radius, corridor)
+        and has_an_end(step_free, corridor)
+          == is_corridor_within(walkways.step_free_passages.all, place, radius, corridor))
+  }
+
   // Most shoppers are near no steps at all, and this saves a pass over every corridor.
   if step_free.has_all(near) { return false }
 
