@@ -12,27 +12,22 @@ None.
    has a limit: if its wrong strength happens to fit another place along with the rest, the readings
    can't show that it's wrong, and I may be placed there. README.md has an example.
 6. With too little evidence I'm told so, and never given a guess.
-7. No exit is a shorter walk from my reported position than the one that I'm given, without going
-   against a one-way. If I choose an exit or ask for step-free, that's among the routes that I allow.
+7. My directions lead from my position to my exit without a gap, and never against a one-way. No
+   exit is a shorter walk than the one that I'm given, with or without directions. If I choose an
+   exit or ask for step-free, that's among the routes that I allow.
 8. A far-off survey point that heard only one or two of my beacons doesn't cost me my position, when
-   four others that it never heard place me well. This gives way to rule 15: the good points beside
-   it have to stand for its stretch, which may make my uncertainty too large for a position. And
-   if it leaves its floor with no beacon of its own, the survey is refused.
-9. My directions lead from my position to my exit without a gap, never against a one-way, and no
-   allowed route is shorter.
-10. If I ask for step-free, I'm never sent by stairs or an escalator, or to an exit that isn't
-    step-free.
-11. No reply is larger than its request.
-12. The kinds and directions of stairs never change my position, its uncertainty or a "can't tell".
+   four others that it never heard place me well. This gives way to rule 13: the good points beside
+   it have to reach over its place, which may make my uncertainty too large for a position. And if
+   it leaves its floor with no beacon of its own, the survey is refused.
+9. If I ask for step-free, I'm never sent by stairs or an escalator, or to an exit that isn't
+   step-free. I'm given no route when a corridor on my floor is within my uncertainty only by steps.
+10. No reply is larger than its request.
+11. The kinds and directions of stairs never change my position, its uncertainty or a "can't tell".
     "Too near steps" isn't a "can't tell".
-13. A beacon counts once, however often my phone lists it, and at a strength within half a dB of its
+12. A beacon counts once, however often my phone lists it, and at a strength within half a dB of its
     mean.
-14. A request that lists no beacon twice gets the reply that it did before repeats were accepted,
-    about as quickly, but for what rules 15 and 16 change.
-15. A poor survey point, which heard fewer than four beacons, never shortens the stretch that a good
-    one stands for.
-16. I'm never given a step-free route when a corridor on my floor is within my uncertainty only by
-    steps.
+13. A poor survey point, which heard fewer than four beacons, never shortens a good one's reach,
+    which is how much of its corridor it stands for.
 
 ## Other rules
 - The thresholds below are provisional until there's a survey of a real station to try them on.
