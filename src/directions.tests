@@ -1,14 +1,7 @@
+import ./helpers { place_in }
 import ./passages { max_length }
 import ./signposts { LegKind }
-import ./walkways {
-  Along, CorridorEntry, CorridorId, ExitEntry, JunctionEntry, Plan, StairsEntry, StairsKind,
-}
-
-fn place_in(walkways: Walkways, id: CorridorId, along: Along) -> Place {
-  corridor = walkways.corridors.get(id) else panic("no such corridor")
-  if along > corridor.length { panic("past the end") }
-  Place(corridor, along)
-}
+import ./walkways { CorridorEntry, ExitEntry, JunctionEntry, Plan, StairsEntry, StairsKind }
 
 // Generated plans are small, so that they often have loops, parallel passages and ties.
 const junction_count = 6

@@ -1,3 +1,4 @@
+import ./helpers { place_in }
 import ./walkways { CorridorEntry, CorridorId, ExitEntry, JunctionEntry, Plan, StairsEntry }
 
 // Corridors 1 and 2 meet at a corner on floor -1, and stairs of 10 m lead from there to corridor 3
@@ -19,9 +20,7 @@ fn corner() -> Walkways {
 }
 
 fn at(id: CorridorId, along: Along, weight: Weight) -> Candidate {
-  corridor = corner().corridors.get(id) else panic("no such corridor")
-  if along > corridor.length { panic("past the end") }
-  Candidate { place: Place(corridor, along), reach: 200, weight }
+  Candidate { place: place_in(corner(), id, along), reach: 200, weight }
 }
 
 test "neighbours on a corridor are averaged by their weights" {

@@ -1,7 +1,8 @@
 // Requests with odd beacons, on the example survey.
 import json
+import ./helpers { pattern_of }
 import ./locate { Answer, Position, locate }
-import ./pattern { BeaconId, Dbm, Pattern, Reading }
+import ./pattern { BeaconId, Dbm }
 import ./survey { Survey, SurveyFile }
 import ./walkways { Along, CorridorId, ExitEntry, StairsEntry }
 
@@ -9,10 +10,7 @@ const example: [u8] = embed "../example/survey.json"
 
 fn example_file() -> SurveyFile { json.decode<SurveyFile>(example) }
 
-fn answer(survey: Survey, heard: [(BeaconId, Dbm)]) -> Answer {
-  readings = heard.map(((beacon, dbm)) => Reading { beacon, dbm })
-  locate(survey, Pattern.of(readings) else panic("a repeated beacon"))
-}
+fn answer(survey: Survey, heard: [(BeaconId, Dbm)]) -> Answer { locate(survey, pattern_of(heard)) }
 
 fn ask(heard: [(BeaconId, Dbm)]) -> Answer { answer(Survey.of(example_file()), heard) }
 

@@ -1,4 +1,5 @@
-import ./pattern { BeaconId, Dbm, Reading }
+import ./helpers { pattern_of }
+import ./pattern { BeaconId, Dbm }
 import ./survey { PointEntry, SurveyFile }
 import ./walkways { Along, CorridorEntry, CorridorId, ExitEntry, JunctionEntry, Plan, StairsEntry }
 
@@ -39,8 +40,7 @@ fn two_floors() -> Survey { survey_with([(1, 1000, west), (2, 3000, east)]) }
 
 // The answer in words, with distances in centimetres.
 fn ask(survey: Survey, heard: [(BeaconId, Dbm)]) -> Text {
-  readings = heard.map(((beacon, dbm)) => Reading { beacon, dbm })
-  match locate(survey, Pattern.of(readings) else panic("a repeated beacon")) {
+  match locate(survey, pattern_of(heard)) {
     :cant_tell(doubt) => doubt.name
     :located(Position { place, uncertainty, way_out }) => {
       where = "floor {place.corridor.floor}, {place.along}±{uncertainty}"

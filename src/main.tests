@@ -1,8 +1,8 @@
 // These tests run the real main on a simulated network and clock.
 import json
 import server/scenarios { checkpoint, send_sigterm, udp_connect_to, write_bytes }
-import ./pattern { BeaconId, Dbm, Reading }
-import ./phone
+import ./pattern { BeaconId, Dbm }
+import ./phone { chosen, request, way_request }
 import ./survey { PointEntry }
 import ./walkways { CorridorEntry, ExitEntry, JunctionEntry, StairsEntry }
 
@@ -24,10 +24,6 @@ fn with_server(scenario: fn()) {
 
 // Sends a datagram, and returns the reply, which is empty if none comes.
 fn send(bytes: [u8], from: Str = "phone") -> List<u8> { write_bytes(from, bytes, 1s).bytes() }
-
-fn request(id: u32, heard: [(BeaconId, Dbm)]) -> List<u8> {
-  phone.request(id, heard.map(((beacon, dbm)) => Reading { beacon, dbm }))
-}
 
 // What the survey has 15 m along corridor 1, and 20 m along corridor 4.
 const upstairs: List<(BeaconId, Dbm)> = [
@@ -55,34 +51,30 @@ const downstairs: List<(BeaconId, Dbm)> = [
 
 test "a phone is told its floor, place, uncertainty and nearest exit" {
   with_server(() => {
-    expect phone.describe(send(request(7, upstairs)))
-      == "7: floor -1, corridor 1, 1484±266, exit 1 in 1484"
-    expect phone.describe(send(request(8, downstairs)))
-      == "8: floor -2, corridor 4, 2000±250, exit 2 in 6200"
+    expect phone.describe(send(request(upstairs)))
+      == "floor -1, corridor 1, 1484±266, exit 1 in 1484"
+    expect phone.describe(send(request(downstairs, id: 8)), id: 8)
+      == "floor -2, corridor 4, 2000±250, exit 2 in 6200"
   })
-}
-
-fn way_request(id: u32, heard: [(BeaconId, Dbm)], exit: u16, size: Size = 100) -> List<u8> {
-  phone.way_request(id, heard.map(((beacon, dbm)) => Reading { beacon, dbm }), 1, exit, size)
 }
 
 test "a phone that asks the way is told each leg, in a request of up to 1,284 bytes" {
   with_server(() => {
-    expect phone.describe_way(send(way_request(8, downstairs, exit: 1, size: 1284)))
-      == "8: floor -2, corridor 4, 2000±250, exit 1 in 7200, by 3: "
+    expect phone.describe_way(send(way_request(downstairs, chosen, 1, size: 1284, id: 8)), id: 8)
+      == "floor -2, corridor 4, 2000±250, exit 1 in 7200, by 3: "
         + "(0, 4, 1, -2, 2000) (1, 1, 1, -1, 1200) (0, 1, 1, -1, 4000)"
-    expect send(way_request(8, downstairs, exit: 1, size: 1285)).is_empty()
+    expect send(way_request(downstairs, chosen, 1, size: 1285)).is_empty()
   })
 }
 
 test "phones that ask at once each get their own answer" {
   with_server(() => {
     requests = [
-      request(0, upstairs),
-      request(1, downstairs),
-      request(2, upstairs[..2]),
-      way_request(3, upstairs, exit: 2),
-      way_request(4, downstairs, exit: 1),
+      request(upstairs, id: 0),
+      request(downstairs, id: 1),
+      request(upstairs[..2], id: 2),
+      way_request(upstairs, chosen, 2, id: 3),
+      way_request(downstairs, chosen, 1, id: 4),
     ]
     alone = requests.map(each => send(each))
     for i in 0..5 { udp_connect_to("phone-{i}", 8090) }
@@ -93,39 +85,35 @@ test "phones that ask at once each get their own answer" {
 
 test "a request may list a beacon twice" {
   with_server(() => {
-    expect phone.describe(send(request(7, upstairs + [upstairs[0]])))
-      == "7: floor -1, corridor 1, 1484±266, exit 1 in 1484"
+    expect phone.describe(send(request(upstairs + [upstairs[0]])))
+      == "floor -1, corridor 1, 1484±266, exit 1 in 1484"
   })
 }
 
 test "a phone that hears nothing is told that there are too few beacons" {
-  with_server(() => {
-    expect send(phone.request(7, [])) == phone.refusal(7, status: 2)
-  })
+  with_server(() => { expect send(request([])) == phone.refusal(2) })
 }
 
 test "a malformed request is refused under its id" {
-  with_server(() => {
-    expect send(phone.request(7, []) + [0]) == phone.refusal(7, status: 1)
-  })
+  with_server(() => { expect send(request([]) + [0]) == phone.refusal(1) })
 }
 
 test "a datagram that isn't a request gets no reply, and the server carries on" {
   with_server(() => {
-    expect send(phone.refusal(7, status: 2)).is_empty()
-    expect send(phone.refusal(7, status: 2, mark: "WAY!")).is_empty()
+    expect send(phone.refusal(2)).is_empty()
+    expect send(phone.way_refusal(2)).is_empty()
     expect send("GET / HTTP/1.1\r\n\r\n").is_empty()
-    expect send(phone.request(7, [])[..8]).is_empty()
-    expect send(phone.request(7, []) + List.filled(2000, u8(0))).is_empty()
-    expect send(phone.request(8, [])) == phone.refusal(8, status: 2)
+    expect send(request([])[..8]).is_empty()
+    expect send(request([]) + List.filled(2000, u8(0))).is_empty()
+    expect send(request([], id: 8)) == phone.refusal(2, id: 8)
   })
 }
 
 test "the largest request is answered, and one that's a byte longer isn't" {
   with_server(() => {
     strangers = List.filled_by(255 - upstairs.size, i => (u32(1000 + i), Dbm(-50)))
-    largest = request(7, strangers + upstairs)
-    expect largest.size == 1284 and send(largest) == send(request(7, upstairs))
+    largest = request(strangers + upstairs)
+    expect largest.size == 1284 and send(largest) == send(request(upstairs))
     expect send(largest + [0]).is_empty()
   })
 }
@@ -146,7 +134,7 @@ fn start_with(file: SurveyFile, check: fn(Start)) {
     since = checkpoint()
     scenarios.start(["--listen", "127.0.0.1:8090", "--survey", "survey.json"])
     udp_connect_to("phone", 8090)
-    reply = send(request(7, upstairs))
+    reply = send(request(upstairs))
     check(Start { exit_codes: since.exit_codes(), log: since.log_lines(), reply })
   })
 }

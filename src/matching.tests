@@ -1,10 +1,7 @@
-import ./pattern { BeaconId, Dbm, Reading }
+import ./helpers { pattern_of }
+import ./pattern { BeaconId, Dbm }
 
 const surveyed: List<(BeaconId, Dbm)> = [(1, -50), (2, -60), (3, -70), (4, -80), (5, -90)]
-
-fn pattern_of(heard: [(BeaconId, Dbm)]) -> Pattern {
-  Pattern.of(heard.map(((beacon, dbm)) => Reading { beacon, dbm })) else panic("a repeated beacon")
-}
 
 fn fit_of(heard: [(BeaconId, Dbm)]) -> Fit? { fit(pattern_of(heard), pattern_of(surveyed)) }
 

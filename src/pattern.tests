@@ -1,5 +1,7 @@
+import ./helpers { pattern_of, readings_of }
+
 fn levels(heard: [(BeaconId, Dbm)]) -> List<(BeaconId, Level)>? {
-  pattern = try Pattern.of(heard.map(((beacon, dbm)) => Reading { beacon, dbm }))
+  pattern = try Pattern.of(readings_of(heard))
   pattern.signals.map(signal => (signal.beacon, signal.level))
 }
 
@@ -15,16 +17,14 @@ test "a beacon can't be listed twice, even with the same strength" {
 
 test "the loudest wanted beacons make a pattern of their own" {
   heard: List<(BeaconId, Dbm)> = [(9, -60), (7, -70), (2, -85), (5, -70), (4, -40)]
-  all = Pattern.of(heard.map(((beacon, dbm)) => Reading { beacon, dbm })) else panic("no repeats")
+  all = pattern_of(heard)
   expect all.loudest(2, beacon => beacon != 4).signals
     == [Signal { beacon: 5, level: 0 }, Signal { beacon: 9, level: 10 }]
   expect all.loudest(5, _ => true) == all
   expect all.loudest(5, _ => false).signals.is_empty()
 }
 
-fn pattern_with(beacons: [BeaconId]) -> Pattern {
-  Pattern.of(beacons.map(beacon => Reading { beacon, dbm: -70 })) else panic("no repeats")
-}
+fn pattern_with(beacons: [BeaconId]) -> Pattern { pattern_of(beacons.map(beacon => (beacon, -70))) }
 
 test "two patterns have in common the beacons that both heard" {
   expect pattern_with([9, 2, 5, 12]).in_common(pattern_with([1, 9, 3, 4, 2])) == [2, 9]

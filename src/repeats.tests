@@ -1,8 +1,9 @@
 // Requests that list a beacon more than once, from their bytes to the reply's.
 import json
 import random
-import ./pattern { BeaconId, Dbm, Reading }
-import ./phone
+import ./helpers { reply_to }
+import ./pattern { BeaconId, Dbm }
+import ./phone { request, step_free, way_request }
 import ./service { respond }
 import ./survey { PointError, Survey, SurveyFile }
 
@@ -11,27 +12,14 @@ const example_with_lift: [u8] = embed "../example/with-lift.json"
 
 fn survey_in(file: [u8]) -> Survey { Survey.of(json.decode<SurveyFile>(file)) }
 
-fn readings_of(heard: [(BeaconId, Dbm)]) -> List<Reading> {
-  heard.map(((beacon, dbm)) => Reading { beacon, dbm })
-}
-
-fn loc_request(heard: [(BeaconId, Dbm)]) -> List<u8> { phone.request(7, readings_of(heard)) }
-
-// It has no padding.
-fn way_request(heard: [(BeaconId, Dbm)], options: u8 = 0) -> List<u8> {
-  phone.way_request(7, readings_of(heard), options, exit: 0, size: 0)
-}
-
-fn reply_to(request: [u8], file: [u8] = example) -> List<u8> {
-  respond(survey_in(file), request) else panic("no reply")
-}
-
 // The answer to `LOC?`, in words.
-fn answer(heard: [(BeaconId, Dbm)]) -> Text { phone.describe(reply_to(loc_request(heard))) }
+fn answer(heard: [(BeaconId, Dbm)]) -> Text {
+  phone.describe(reply_to(survey_in(example), request(heard)))
+}
 
 const one_scan: List<(BeaconId, Dbm)> = [(101, -78), (102, -61), (103, -74), (104, -83), (107, -84)]
-const usual_answer = "7: floor -1, corridor 1, 1464±714, exit 1 in 1464"
-const answer_at_minus_60 = "7: floor -1, corridor 1, 1466±716, exit 1 in 1466"
+const usual_answer = "floor -1, corridor 1, 1464±714, exit 1 in 1464"
+const answer_at_minus_60 = "floor -1, corridor 1, 1466±716, exit 1 in 1466"
 
 // That scan, with these readings of beacon 102 in place of its own.
 fn with_102(strengths: [Dbm]) -> List<(BeaconId, Dbm)> {
@@ -69,8 +57,8 @@ test "a beacon that isn't in the survey doesn't change which way a half goes" {
 
 test "three beacons are too few, however often they're listed" {
   heard = one_scan[..3] + one_scan[..3]
-  expect reply_to(loc_request(heard)) == phone.refusal(7, status: 2)
-  expect reply_to(way_request(heard)) == phone.refusal(7, status: 2, mark: "WAY!")
+  expect reply_to(survey_in(example), request(heard)) == phone.refusal(2)
+  expect reply_to(survey_in(example), way_request(heard, size: 0)) == phone.way_refusal(2)
 }
 
 test "a beacon gains no weight by being listed often" {
@@ -89,26 +77,28 @@ test "the 20 loudest are chosen by their rounded means, and a tie goes to the lo
   moved = fading.map(((beacon, dbm)) => (beacon, Dbm(if beacon <= 5 { dbm + 40 } else { dbm })))
   (strengths, status) = each(([-70, -102, -86], 0), ([-84, -85, -85], 0), ([-84, -84, -85], 3))
   heard = moved + [(30, -85)] + strengths.map(dbm => (u32(31), Dbm(dbm)))[..]
-  expect respond(survey, loc_request(heard)) is some(reply) and reply[8] == status
+  expect respond(survey, request(heard)) is some(reply) and reply[8] == status
 }
 
 test "a strength that's out of range is bad, even if its beacon has other readings" {
   heard = one_scan + [(102, -61)]
-  var (request, mark) = each((loc_request(heard), "LOC!"), (way_request(heard), "WAY!"))
-  request[38] = 0  // the sixth reading's strength
-  expect reply_to(request) == phone.refusal(7, status: 1, mark: mark)
+  var (datagram, refusal) =
+    each((request(heard), phone.refusal(1)), (way_request(heard, size: 0), phone.way_refusal(1)))
+  datagram[38] = 0  // the sixth reading's strength
+  expect reply_to(survey_in(example), datagram) == refusal
 }
 
 test "repeats make room for a reply's legs" {
-  request = way_request(
+  unpadded = way_request(
     [(102, -88), (103, -86), (201, -81), (202, -73), (203, -55), (204, -73), (203, -61)],
-    options: 2,
+    step_free,
+    size: 0,
   )
 
-  reply = reply_to(request, example_with_lift)
-  expect request.size == 47 and reply.size == 46
+  reply = reply_to(survey_in(example_with_lift), unpadded)
+  expect unpadded.size == 47 and reply.size == 46
   expect phone.describe_way(reply)
-    == "7: floor -2, corridor 4, 2000±250, exit 2 in 8000, by 4: "
+    == "floor -2, corridor 4, 2000±250, exit 2 in 8000, by 4: "
       + "(0, 4, 0, -2, 1000) (3, 3, 0, -1, 2000)"
 }
 
@@ -116,7 +106,7 @@ test "repeats make room for a reply's legs" {
 test "scans from both ends of the stairs can give the floor just left" {
   points = json.decode<SurveyFile>(example).points
   ends = points.filter(it => (it.corridor, it.along_cm) is (1, 4000) | (4, 0))
-  expect ends.size == 2 and answer(ends.flat_map(it => it.heard)).starts_with("7: floor -1,")
+  expect ends.size == 2 and answer(ends.flat_map(it => it.heard)).starts_with("floor -1,")
 }
 
 test "a survey point still can't list a beacon twice, even at the same strength" {
@@ -159,11 +149,11 @@ test "a request with repeats is answered, and alike in any order and at any fain
   survey = survey_in(example_with_lift)
   options = u8(rng.below(4))
   for other in others + [shuffled] {
-    expect respond(survey, loc_request(heard)) is some(reply)
+    expect respond(survey, request(heard)) is some(reply)
       and reply[8] != 1
-      and respond(survey, loc_request(other)) == reply
-    expect respond(survey, phone.way_request(7, readings_of(heard), options, 2, 100)) is some(reply)
+      and respond(survey, request(other)) == reply
+    expect respond(survey, way_request(heard, options, 2)) is some(reply)
       and reply[8] != 1
-      and respond(survey, phone.way_request(7, readings_of(other), options, 2, 100)) == reply
+      and respond(survey, way_request(other, options, 2)) == reply
   }
 }

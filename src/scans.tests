@@ -1,6 +1,7 @@
+import ./helpers
+
 fn average(heard: [(BeaconId, Dbm)]) -> List<(BeaconId, Dbm)> {
-  readings = heard.map(((beacon, dbm)) => Reading { beacon, dbm })
-  averaged(readings).map(it => (it.beacon, it.dbm)).sorted()
+  averaged(helpers.readings_of(heard)).map(it => (it.beacon, it.dbm)).sorted()
 }
 
 test "each beacon has the mean of its readings, to the nearest dBm" {

@@ -1,6 +1,7 @@
 // Whatever a stranger sends, and however odd the survey, nothing may panic.
+import ./helpers { reply_to }
 import ./passages { Length }
-import ./pattern { Dbm, Reading }
+import ./pattern { Dbm }
 import ./phone
 import ./survey { PointEntry, SurveyFile }
 import ./walkways { CorridorEntry, ExitEntry, JunctionEntry, Plan }
@@ -9,13 +10,10 @@ import ./walkways { CorridorEntry, ExitEntry, JunctionEntry, Plan }
 type Strengths = [Dbm?; 6]
 data Stop { is_upstairs: Bool, along: u32, strengths: Strengths }
 
-fn readings_of(strengths: Strengths) -> List<Reading> {
-  var readings = List<Reading>()
-  for beacon, strength in strengths {
-    readings.push(Reading { beacon: u32(beacon), dbm: strength else continue })
-  }
-
-  readings
+fn scan_of(strengths: Strengths) -> List<(BeaconId, Dbm)> {
+  var heard = List<(BeaconId, Dbm)>()
+  for beacon, strength in strengths { heard.push((u32(beacon), strength else continue)) }
+  heard
 }
 
 // Each of two floors has one corridor, which is a loop from its exit back to it.
@@ -34,7 +32,7 @@ fn survey_of(length_cm: Length, stops: [Stop]) -> Survey {
   var points = stops.map(stop => PointEntry {
     corridor: if stop.is_upstairs { 1 } else { 0 },
     along_cm: Int(stop.along) % (length_cm + 1),
-    heard: readings_of(stop.strengths).map(reading => (reading.beacon, reading.dbm)),
+    heard: scan_of(stop.strengths),
   })
 
   // So that it loads, a floor that heard anything has a beacon of its own, which no phone hears.
@@ -56,13 +54,13 @@ test "every request is answered under its id, in no more bytes than it has" (
 ) {
   survey = survey_of(length, more + [first])
   requests = [
-    phone.request(id, readings_of(strengths)),
-    phone.request(id, readings_of(first.strengths)),
-    phone.request(id, readings_of(first.strengths) + readings_of(strengths)),
-    phone.way_request(id, readings_of(strengths) + readings_of(first.strengths), 0, 0, 0),
-    phone.request(id, [])[..8] + [u8(junk.size / 5 % 256)] + junk,
-    phone.way_request(id, readings_of(first.strengths), u8(id % 4), u16(id / 4 % 3), junk.size),
-    phone.way_request(id, readings_of(strengths), 0, 0, 0)[..9] + junk,
+    phone.request(scan_of(strengths), id),
+    phone.request(scan_of(first.strengths), id),
+    phone.request(scan_of(first.strengths) + scan_of(strengths), id),
+    phone.way_request(scan_of(strengths) + scan_of(first.strengths), size: 0, id: id),
+    phone.request([], id)[..8] + [u8(junk.size / 5 % 256)] + junk,
+    phone.way_request(scan_of(first.strengths), u8(id % 4), u16(id / 4 % 3), junk.size, id),
+    phone.way_request(scan_of(strengths), size: 0, id: id)[..9] + junk,
   ]
   for request in requests {
     expect respond(survey, request) is some(reply)
@@ -76,14 +74,12 @@ test "the reply to what a point heard is on that point's floor, or is no positio
   first: Stop,
   more: List<Stop>,
 ) {
-  reply = respond(survey_of(length, more + [first]), phone.request(1, readings_of(first.strengths)))
-    else panic("no reply")
+  reply = reply_to(survey_of(length, more + [first]), phone.request(scan_of(first.strengths)))
   expect reply[8] != 0 or i8.wrap(reply[9]) == if first.is_upstairs { 127 } else { -128 }
 }
 
 test "one point upstairs that sounds like nineteen downstairs leaves the floor unclear" {
   upstairs = Stop { is_upstairs: true, along: 0, strengths: [none, none, -1, -1, -1, -1] }
   survey = survey_of(1, List.filled(19, Stop { ..upstairs, is_upstairs: false }) + [upstairs])
-  expect respond(survey, phone.request(1, readings_of(upstairs.strengths)))
-    == phone.refusal(1, status: 4)
+  expect respond(survey, phone.request(scan_of(upstairs.strengths))) == phone.refusal(4)
 }

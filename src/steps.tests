@@ -1,9 +1,8 @@
 // Step-free requests on the example's corridors, when they're joined in other ways.
 import cursor
 import json
-import ./pattern { Reading }
+import ./helpers { reply_to }
 import ./phone
-import ./service { respond }
 import ./survey { Survey, SurveyFile }
 import ./walkways { CorridorEntry, ExitEntry, JunctionEntry, Plan, StairsEntry, StairsKind }
 
@@ -86,14 +85,11 @@ test "a step-free route is withheld just when the shopper may be across steps" (
   floors = plan.corridors.map(it => plan.junctions.first_where(end => end.name == it.from)?.floor)
   step_free = plan.stairs.filter(it => it.kind is :lift | :ramp)
   for point in file.points {
-    heard = point.heard
-      .sorted_by(it => -it.1)
-      .first_items(3 + Int(loudest) % 9)
-      .map(((beacon, dbm)) => Reading { beacon, dbm })
-    located = respond(survey, phone.request(7, heard)) else panic("no reply")
-    reply = respond(survey, phone.way_request(7, heard, 2, 0, 100)) else panic("no reply")
+    heard = point.heard.sorted_by(it => -it.1).first_items(3 + Int(loudest) % 9)
+    located = reply_to(survey, phone.request(heard))
+    reply = reply_to(survey, phone.way_request(heard, phone.step_free))
     if located[8] != 0 {
-      expect reply == phone.refusal(7, located[8], mark: "WAY!")
+      expect reply == phone.way_refusal(located[8])
       continue
     }
 
@@ -104,7 +100,7 @@ test "a step-free route is withheld just when the shopper may be across steps" (
     is_too_near = corridors_within(plan, plan.stairs, start, along, radius)
       .any(other => floors[other - 1] == floors[id - 1] and not without_steps.has(other))
     if is_too_near {
-      expect reply == phone.refusal(7, status: 8, mark: "WAY!")
+      expect reply == phone.way_refusal(8)
     } else {
       expect reply.first_items(18)[4..] == located[4..18]
     }

@@ -1,3 +1,5 @@
+import ./helpers { place_in }
+
 // On floor -1, exit 1 -- 100 m -- middle -- 30 m -- exit 2. Stairs of 15 m go down from the middle
 // to a dead end of 50 m on floor -2.
 const small_plan = """
@@ -21,18 +23,12 @@ fn changed(from: Str, to: Str) -> Walkways {
   Walkways.of(json.decode_strict<Plan>(small_plan.replace(from, to)))
 }
 
-fn Walkways.place(self, id: CorridorId, along: Along) -> Place {
-  corridor = @corridors.get(id) else panic("no such corridor")
-  if along > corridor.length { panic("past the end") }
-  Place(corridor, along)
-}
-
 test "the nearest exit may be behind, ahead or up the stairs" {
   walkways = Walkways.of(json.decode_strict<Plan>(small_plan))
-  expect walkways.nearest_exit(walkways.place(1, 0)) == WayOut { exit: 1, walk: 0 }
-  expect walkways.nearest_exit(walkways.place(1, 6400)) == WayOut { exit: 1, walk: 6400 }
-  expect walkways.nearest_exit(walkways.place(1, 6600)) == WayOut { exit: 2, walk: 6400 }
-  expect walkways.nearest_exit(walkways.place(3, 5000)) == WayOut { exit: 2, walk: 9500 }
+  expect walkways.nearest_exit(place_in(walkways, 1, 0)) == WayOut { exit: 1, walk: 0 }
+  expect walkways.nearest_exit(place_in(walkways, 1, 6400)) == WayOut { exit: 1, walk: 6400 }
+  expect walkways.nearest_exit(place_in(walkways, 1, 6600)) == WayOut { exit: 2, walk: 6400 }
+  expect walkways.nearest_exit(place_in(walkways, 3, 5000)) == WayOut { exit: 2, walk: 9500 }
 }
 
 test "a plan that makes no sense is refused" {
@@ -49,10 +45,10 @@ test "a plan that makes no sense is refused" {
 test "the nearest exit is never against a one-way" {
   shortcut = `"stairs": [{"from": "west", "to": "end", "length_cm": 100, "one_way": true}, `
   down = changed(`"stairs": [`, shortcut)
-  expect down.nearest_exit(down.place(3, 5000)) == WayOut { exit: 2, walk: 9500 }
+  expect down.nearest_exit(place_in(down, 3, 5000)) == WayOut { exit: 2, walk: 9500 }
 
   up = changed(`"stairs": [`, shortcut.replace(`"west", "to": "end"`, `"end", "to": "west"`))
-  expect up.nearest_exit(up.place(3, 5000)) == WayOut { exit: 1, walk: 100 }
+  expect up.nearest_exit(place_in(up, 3, 5000)) == WayOut { exit: 1, walk: 100 }
 }
 
 test "a plan is refused if a junction's only way out is against a one-way" {
@@ -159,7 +155,7 @@ test "no exit is a shorter walk than the one given" (
   for id, corridor in walkways.corridors {
     for along in 0..=corridor.length {
       walks = plain_walks(passages, passages[id], along, obeys_one_ways: true)
-      given = walkways.nearest_exit(walkways.place(id, along))
+      given = walkways.nearest_exit(place_in(walkways, id, along))
       expect exits.has(Int(given.exit)) and walks[given.exit] == given.walk
       expect exits.all(other => walks[other] >= given.walk)
     }
@@ -175,9 +171,9 @@ test "a walk between two places is the shortest there is, even against a one-way
   passages = chain(lengths) + more
   walkways = Walkways.of(plan_of(passages, Set.of([Junction(0)])))
   for start_id, start_corridor in walkways.corridors {
-    start = walkways.place(start_id, start_along % (start_corridor.length + 1))
+    start = place_in(walkways, start_id, start_along % (start_corridor.length + 1))
     to_junctions = plain_walks(passages, passages[start_id], start.along, obeys_one_ways: false)
-    ends = walkways.corridors.map((id, it) => walkways.place(id, end_along % (it.length + 1)))
+    ends = walkways.corridors.map((id, it) => place_in(walkways, id, end_along % (it.length + 1)))
     for index, walk in walkways.walks(start, ends) {
       end = ends[index]
       passage = passages[end.corridor.id]
@@ -205,11 +201,11 @@ test "a vicinity has just the places that are within its radius" (
 ) {
   walkways = Walkways.of(plan_of(chain(lengths) + more, Set.of([Junction(0)])))
   places = walkways.corridors.values().flat_map(it => {
-    List.filled_by(it.length + 1, along => walkways.place(it.id, along))
+    List.filled_by(it.length + 1, along => place_in(walkways, it.id, along))
   })
 
   for id, corridor in walkways.corridors {
-    centre = walkways.place(id, centre_along % (corridor.length + 1))
+    centre = place_in(walkways, id, centre_along % (corridor.length + 1))
     nearby = walkways.vicinity(centre, radius)
     expect places.map(place => nearby.has(place))
       == walkways.walks(centre, places).map(walk => walk is some(length) and length <= radius)
@@ -219,7 +215,9 @@ test "a vicinity has just the places that are within its radius" (
 test "there's no walk between passages that aren't joined" {
   passages = [Link { from: 0, to: 2, length: 9 }, Link { from: 1, to: 3, length: 9 }]
   walkways = Walkways.of(plan_of(passages, Set.of([Junction(0), 1, 4])))
-  expect walkways.walks(walkways.place(0, 1), [walkways.place(1, 1), walkways.place(0, 9)])
-    == [none, 8]
-  expect not walkways.vicinity(walkways.place(0, 1), max_length).has(walkways.place(1, 1))
+  expect walkways.walks(place_in(walkways, 0, 1), [
+    place_in(walkways, 1, 1),
+    place_in(walkways, 0, 9),
+  ]) == [none, 8]
+  expect not walkways.vicinity(place_in(walkways, 0, 1), max_length).has(place_in(walkways, 1, 1))
 }

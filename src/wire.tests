@@ -1,10 +1,12 @@
+import ./helpers { readings_of }
+import ./pattern { BeaconId }
 import ./phone
 
-test "readings arrive as they were sent" (id: u32, heard: List<Reading>) {
+test "readings arrive as they were sent" (id: u32, heard: List<(BeaconId, Dbm)>) {
   sent = heard.first_items(255)
-  request = phone.request(id, sent)
+  request = phone.request(sent, id)
   expect heading(request) == Heading { question: :location, id }
-  expect body(request) == Body { readings: copy sent, wishes: none }
+  expect body(request) == Body { readings: readings_of(sent), wishes: none }
 }
 
 test "a request has the documented layout" {
@@ -14,7 +16,7 @@ test "a request has the documented layout" {
 }
 
 test "a request that's cut short or has bytes left over is malformed" {
-  request = phone.request(1, [Reading { beacon: 5, dbm: -60 }, Reading { beacon: 6, dbm: -70 }])
+  request = phone.request([(5, -60), (6, -70)])
   expect body(request[..each(0..request.size)]) is none
   expect body(request + [0]) is none
 }
@@ -25,10 +27,10 @@ test "a strength that a phone couldn't have measured is malformed" {
 
 test "each doubt has its documented status" {
   to = Heading { question: :location, id: 7 }
-  expect cant_tell(to, :too_few_beacons) == phone.refusal(7, status: 2)
-  expect cant_tell(to, :no_match) == phone.refusal(7, status: 3)
-  expect cant_tell(to, :floor_unclear) == phone.refusal(7, status: 4)
-  expect cant_tell(to, :place_unclear) == phone.refusal(7, status: 5)
+  expect cant_tell(to, :too_few_beacons) == phone.refusal(2)
+  expect cant_tell(to, :no_match) == phone.refusal(3)
+  expect cant_tell(to, :floor_unclear) == phone.refusal(4)
+  expect cant_tell(to, :place_unclear) == phone.refusal(5)
 }
 
 test "a request for the way has the documented layout" {
@@ -46,12 +48,12 @@ test "a request for the way has the documented layout" {
 }
 
 test "a request for the way is malformed if it's cut short, or has any padding but zeros" {
-  var request = phone.way_request(1, [Reading { beacon: 5, dbm: -60 }], 0, 0, size: 30)
+  var request = phone.way_request([(5, -60)], size: 30)
   expect body(request[..each(0..17)]) is none
   request[each(17..30)] = 1
   expect body(request) is none
 }
 
 test "options over 3 are malformed" {
-  expect body(phone.way_request(1, [], u8(each(4..256)), 0, size: 12)) is none
+  expect body(phone.way_request([], u8(each(4..256)), size: 12)) is none
 }

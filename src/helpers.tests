@@ -1,0 +1,23 @@
+// Small helpers that the tests share. They write a scan as pairs of a beacon and its strength.
+import ./pattern { BeaconId, Dbm, Pattern, Reading }
+import ./service { respond }
+import ./survey { Survey }
+import ./walkways { Along, CorridorId, Place, Walkways }
+
+pub fn readings_of(heard: [(BeaconId, Dbm)]) -> List<Reading> {
+  heard.map(((beacon, dbm)) => Reading { beacon, dbm })
+}
+
+pub fn pattern_of(heard: [(BeaconId, Dbm)]) -> Pattern {
+  Pattern.of(readings_of(heard)) else panic("a repeated beacon")
+}
+
+pub fn place_in(walkways: Walkways, id: CorridorId, along: Along) -> Place {
+  corridor = walkways.corridors.get(id) else panic("no such corridor")
+  if along > corridor.length { panic("past the end") }
+  Place(corridor, along)
+}
+
+pub fn reply_to(survey: Survey, datagram: [u8]) -> List<u8> {
+  respond(survey, datagram) else panic("no reply")
+}
