@@ -1,7 +1,7 @@
 // Requests with odd beacons, on the example survey.
 import json
-import ./helpers { pattern_of }
-import ./locate { Answer, Position, locate }
+import ./helpers { answer, ask }
+import ./locate { Answer }
 import ./pattern { BeaconId, Dbm }
 import ./survey { Survey, SurveyFile }
 import ./walkways { Along, CorridorId, ExitEntry, StairsEntry }
@@ -10,9 +10,7 @@ const example: [u8] = embed "../example/survey.json"
 
 fn example_file() -> SurveyFile { json.decode<SurveyFile>(example) }
 
-fn answer(survey: Survey, heard: [(BeaconId, Dbm)]) -> Answer { locate(survey, pattern_of(heard)) }
-
-fn ask(heard: [(BeaconId, Dbm)]) -> Answer { answer(Survey.of(example_file()), heard) }
+fn example_survey() -> Survey { Survey.of(example_file()) }
 
 // Within 3 m of a place on corridor 1, and with an uncertainty that covers it.
 fn expect_near(along: Along, found: Answer) {
@@ -26,17 +24,23 @@ const at_15_m: List<(BeaconId, Dbm)> = [(101, -78), (102, -61), (103, -74), (104
 const at_35_m: List<(BeaconId, Dbm)> = [(103, -72), (104, -65), (105, -79), (107, -75), (108, -81)]
 
 test "a beacon that's far fainter than the survey heard it doesn't move the shopper" {
-  expect_near(3500, ask(at_35_m + [(109, -105)]))
-  expect_near(1500, ask(at_15_m + [(105, -105)]))
+  expect_near(3500, answer(example_survey(), at_35_m + [(109, -105)]))
+  expect_near(1500, answer(example_survey(), at_15_m + [(105, -105)]))
 }
 
 test "a fainter phone gets the same answer, with a beacon that's far too faint" {
-  expect ask([(103, -84), (104, -77), (105, -91), (107, -87), (108, -93), (109, -117)])
-    == ask(at_35_m + [(109, -105)])
+  expect answer(example_survey(), [
+    (103, -84),
+    (104, -77),
+    (105, -91),
+    (107, -87),
+    (108, -93),
+    (109, -117),
+  ]) == answer(example_survey(), at_35_m + [(109, -105)])
 }
 
 test "a beacon that the survey didn't hear there doesn't move the shopper, faint or loud" {
-  found = ask(at_15_m + [(201, each(-100, -127, -45))])
+  found = answer(example_survey(), at_15_m + [(201, each(-100, -127, -45))])
   expect_near(1500, found)
   expect found is :located(position) and position.way_out.exit == 1
 }
@@ -48,18 +52,18 @@ test "a beacon carried from where nothing else was heard doesn't outweigh five t
 }
 
 test "a beacon that's far too faint doesn't make up the four that have to agree" {
-  expect ask(at_15_m[..3] + [(201, -100)]) == :cant_tell(:no_match)
+  expect answer(example_survey(), at_15_m[..3] + [(201, -100)]) == :cant_tell(:no_match)
 }
 
 // README.md gives this as the limit of rule 5. The phone is really 10 m along.
 test "a wrong strength that fits another place along with the rest can't be seen" {
-  expect describe(ask([(104, -74), (105, -61), (107, -76), (106, -48)]))
+  expect ask(example_survey(), [(104, -74), (105, -61), (107, -76), (106, -48)])
     == "floor -1, corridor 2, 1934±684, exit 2 in 4934"
 }
 
 test "two beacons in seven are too many to discount, faint or loud" {
   dbm: Dbm = each(-127, -105, -30)
-  expect ask(at_35_m + [(106, dbm), (109, dbm)]) == :cant_tell(:no_match)
+  expect answer(example_survey(), at_35_m + [(106, dbm), (109, dbm)]) == :cant_tell(:no_match)
 }
 
 test "a shopper where the surveyor heard nothing gets an uncertainty that covers them" {
@@ -126,29 +130,17 @@ fn with_last_point(heard: [(BeaconId, Dbm)]) -> Survey {
   Survey.of(with_poor_point(4, 3000, heard))
 }
 
-// The answer in words, with distances in centimetres.
-fn describe(found: Answer) -> Text {
-  match found {
-    :cant_tell(doubt) => doubt.name
-    :located(Position { place, uncertainty, way_out }) => {
-      where = "floor {place.corridor.floor}, corridor {place.corridor.id}"
-      "{where}, {place.along}±{uncertainty}, exit {way_out.exit} in {way_out.walk}"
-    }
-  }
-}
-
 const usual_answer = "floor -1, corridor 1, 1464±714, exit 1 in 1464"
 
 test "a far-off point that heard one of the beacons doesn't cost a shopper their position" {
   survey = with_last_point([(102, -95)])
   fainter: List<(BeaconId, Dbm)> = [(107, -96), (104, -95), (103, -86), (102, -73), (101, -90)]
-  expect describe(answer(survey, each(at_15_m, fainter, at_15_m + [(201, -45)]))) == usual_answer
+  expect ask(survey, each(at_15_m, fainter, at_15_m + [(201, -45)])) == usual_answer
 }
 
 test "nor does one that heard two of them" {
   survey = with_last_point([(102, -81), (103, -94)])
-  expect describe(answer(survey, at_15_m + [(108, -85)]))
-    == "floor -1, corridor 1, 1473±723, exit 1 in 1473"
+  expect ask(survey, at_15_m + [(108, -85)]) == "floor -1, corridor 1, 1473±723, exit 1 in 1473"
 }
 
 test "a far-off point is still a rival if there are only three beacons that it didn't hear" {
@@ -169,7 +161,7 @@ test "a point that heard one beacon is a rival at a walk of 25 m, and not at 1 c
     if point.corridor == 2 and point.along_cm == 0 { point.along_cm = 1 }
   }
 
-  expect describe(answer(Survey.of(file), at_15_m)) == usual_answer
+  expect ask(Survey.of(file), at_15_m) == usual_answer
 }
 
 test "a point that heard one beacon is still a rival if it's near by the stairs" {
@@ -210,17 +202,16 @@ fn scan_at(along: Along) -> List<(BeaconId, Dbm)> {
 
 test "points that heard only a faint beacon or three don't make a wrong position look sure" {
   survey = each(with_poor_end(2000, [101]), with_poor_end(2000, [101, 102, 103]))
-  expect describe(answer(survey, scan_at(2500)))
-    == "floor -1, corridor 3, 1483±1517, exit 2 in 1517"
+  expect ask(survey, scan_at(2500)) == "floor -1, corridor 3, 1483±1517, exit 2 in 1517"
 }
 
 test "nor do just two such points" {
-  expect describe(answer(with_poor_end(2500, [101]), scan_at(3000)))
+  expect ask(with_poor_end(2500, [101]), scan_at(3000))
     == "floor -1, corridor 3, 1618±1382, exit 2 in 1382"
 }
 
 // README.md gives this as a limit. The shopper is 25 m along.
 test "points that caught four faint beacons and missed the loud ones can still mislead" {
-  expect describe(answer(with_poor_end(2000, [101, 102, 103, 104]), scan_at(2500)))
+  expect ask(with_poor_end(2000, [101, 102, 103, 104]), scan_at(2500))
     == "floor -1, corridor 3, 1485±265, exit 2 in 1515"
 }

@@ -1,8 +1,11 @@
 // Small helpers that the tests share. They write a scan as pairs of a beacon and its strength.
+import ./locate { Answer, locate }
 import ./pattern { BeaconId, Dbm, Pattern, Reading }
+import ./phone
 import ./service { respond }
 import ./survey { Survey }
 import ./walkways { Along, CorridorId, Place, Walkways }
+import ./wire
 
 pub fn readings_of(heard: [(BeaconId, Dbm)]) -> List<Reading> {
   heard.map(((beacon, dbm)) => Reading { beacon, dbm })
@@ -20,4 +23,17 @@ pub fn place_in(walkways: Walkways, id: CorridorId, along: Along) -> Place {
 
 pub fn reply_to(survey: Survey, datagram: [u8]) -> List<u8> {
   respond(survey, datagram) else panic("no reply")
+}
+
+pub fn answer(survey: Survey, heard: [(BeaconId, Dbm)]) -> Answer {
+  locate(survey, pattern_of(heard))
+}
+
+// The answer in words: the name of its doubt, or the position as the phone describes it.
+pub fn ask(survey: Survey, heard: [(BeaconId, Dbm)]) -> Text {
+  match answer(survey, heard) {
+    :cant_tell(doubt) => doubt.name
+    :located(position) =>
+      phone.describe(wire.located(wire.Heading { question: :location, id: 0 }, position), id: 0)
+  }
 }

@@ -1,4 +1,4 @@
-import ./helpers { pattern_of }
+import ./helpers { ask }
 import ./pattern { BeaconId, Dbm }
 import ./survey { PointEntry, SurveyFile }
 import ./walkways { Along, CorridorEntry, CorridorId, ExitEntry, JunctionEntry, Plan, StairsEntry }
@@ -38,25 +38,14 @@ fn survey_with(listed: [(CorridorId, Along, List<(BeaconId, Dbm)>)]) -> Survey {
 
 fn two_floors() -> Survey { survey_with([(1, 1000, west), (2, 3000, east)]) }
 
-// The answer in words, with distances in centimetres.
-fn ask(survey: Survey, heard: [(BeaconId, Dbm)]) -> Text {
-  match locate(survey, pattern_of(heard)) {
-    :cant_tell(doubt) => doubt.name
-    :located(Position { place, uncertainty, way_out }) => {
-      where = "floor {place.corridor.floor}, {place.along}±{uncertainty}"
-      "{where}, exit {way_out.exit} in {way_out.walk}"
-    }
-  }
-}
-
 test "a phone is placed where the survey heard the same" {
-  expect ask(two_floors(), west) == "floor -1, 1000±500, exit 7 in 1000"
-  expect ask(two_floors(), east) == "floor -2, 3000±500, exit 7 in 8000"
+  expect ask(two_floors(), west) == "floor -1, corridor 1, 1000±500, exit 7 in 1000"
+  expect ask(two_floors(), east) == "floor -2, corridor 2, 3000±500, exit 7 in 8000"
 }
 
 test "a phone is placed between two neighbours that fit equally" {
   expect ask(survey_with([(1, 1000, west), (1, 2000, west)]), west)
-    == "floor -1, 1500±1000, exit 7 in 1500"
+    == "floor -1, corridor 1, 1500±1000, exit 7 in 1500"
 }
 
 test "beacons that aren't in the survey are ignored" {
@@ -161,7 +150,7 @@ test "a beacon that has been moved closer is discounted" {
 
 test "a stray faint reading in the survey doesn't count against its point" {
   heard = west + [(6, -88), (7, -89)]
-  expect ask(two_floors(), heard) == "floor -1, 1000±500, exit 7 in 1000"
+  expect ask(two_floors(), heard) == "floor -1, corridor 1, 1000±500, exit 7 in 1000"
   expect ask(survey_with([(1, 1000, west + [(9, -110)])]), heard) == ask(two_floors(), heard)
 }
 
@@ -194,7 +183,7 @@ fn with_moved(moved: Size, heard: [(BeaconId, Dbm)]) -> List<(BeaconId, Dbm)> {
   heard[..moved].map(((beacon, _)) => (beacon, Dbm(-20))) + heard[moved..]
 }
 
-const at_10_m = "floor -1, 1000±500, exit 7 in 1000"
+const at_10_m = "floor -1, corridor 1, 1000±500, exit 7 in 1000"
 
 test "three beacons have to agree for each that doesn't" {
   (agreeing, moved) = each((4, 1), (6, 2), (9, 3), (12, 4), (15, 5))
@@ -296,7 +285,7 @@ fn west_off_by(error: Int) -> List<(BeaconId, Dbm)> {
 
 test "a neighbour draws the place toward it by how likely it is" {
   expect ask(survey_with([(1, 1000, west), (1, 2000, west_off_by(5))]), west)
-    == "floor -1, 1268±1232, exit 7 in 1268"
+    == "floor -1, corridor 1, 1268±1232, exit 7 in 1268"
 }
 
 test "a rival matters if it has 7% of the likelihood, and not if it has 4%" {
