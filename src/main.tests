@@ -1,6 +1,7 @@
 // These tests run the real main on a simulated network and clock.
 import json
 import server/scenarios { checkpoint, send_sigterm, udp_connect_to, write_bytes }
+import ./example { downstairs, example_file, example_json, scan_at }
 import ./pattern { BeaconId, Dbm }
 import ./phone { chosen, request, way_request }
 import ./survey { PointEntry }
@@ -8,13 +9,11 @@ import ./walkways { CorridorEntry, ExitEntry, JunctionEntry, StairsEntry }
 
 with scenarios
 
-const example: [u8] = embed "../example/survey.json"
-
 fn with_server(scenario: fn()) {
   scenarios.run(
     main,
     settings: ["--listen", "127.0.0.1:8090", "--survey", "survey.json"],
-    files: [("survey.json", example)],
+    files: [("survey.json", example_json)],
     () => {
       udp_connect_to("phone", 8090)
       scenario()
@@ -25,33 +24,11 @@ fn with_server(scenario: fn()) {
 // Sends a datagram, and returns the reply, which is empty if none comes.
 fn send(bytes: [u8], from: Str = "phone") -> List<u8> { write_bytes(from, bytes, 1s).bytes() }
 
-// What the survey has 15 m along corridor 1, and 20 m along corridor 4.
-const upstairs: List<(BeaconId, Dbm)> = [
-  (101, -78),
-  (102, -61),
-  (103, -74),
-  (104, -83),
-  (105, -87),
-  (106, -89),
-  (107, -84),
-  (108, -85),
-  (109, -88),
-  (203, -85),
-  (204, -85),
-]
-
-const downstairs: List<(BeaconId, Dbm)> = [
-  (102, -88),
-  (103, -86),
-  (201, -81),
-  (202, -73),
-  (203, -58),
-  (204, -73),
-]
+fn full_at_15_m() -> List<(BeaconId, Dbm)> { scan_at(1, 1500) }
 
 test "a phone is told its floor, place, uncertainty and nearest exit" {
   with_server(() => {
-    expect phone.describe(send(request(upstairs)))
+    expect phone.describe(send(request(full_at_15_m())))
       == "floor -1, corridor 1, 1484±266, exit 1 in 1484"
     expect phone.describe(send(request(downstairs, id: 8)), id: 8)
       == "floor -2, corridor 4, 2000±250, exit 2 in 6200"
@@ -70,10 +47,10 @@ test "a phone that asks the way is told each leg, in a request of up to 1,284 by
 test "phones that ask at once each get their own answer" {
   with_server(() => {
     requests = [
-      request(upstairs, id: 0),
+      request(full_at_15_m(), id: 0),
       request(downstairs, id: 1),
-      request(upstairs[..2], id: 2),
-      way_request(upstairs, chosen, 2, id: 3),
+      request(full_at_15_m()[..2], id: 2),
+      way_request(full_at_15_m(), chosen, 2, id: 3),
       way_request(downstairs, chosen, 1, id: 4),
     ]
     alone = requests.map(each => send(each))
@@ -85,7 +62,7 @@ test "phones that ask at once each get their own answer" {
 
 test "a request may list a beacon twice" {
   with_server(() => {
-    expect phone.describe(send(request(upstairs + [upstairs[0]])))
+    expect phone.describe(send(request(full_at_15_m() + [full_at_15_m()[0]])))
       == "floor -1, corridor 1, 1484±266, exit 1 in 1484"
   })
 }
@@ -111,9 +88,9 @@ test "a datagram that isn't a request gets no reply, and the server carries on" 
 
 test "the largest request is answered, and one that's a byte longer isn't" {
   with_server(() => {
-    strangers = List.filled_by(255 - upstairs.size, i => (u32(1000 + i), Dbm(-50)))
-    largest = request(strangers + upstairs)
-    expect largest.size == 1284 and send(largest) == send(request(upstairs))
+    strangers = List.filled_by(255 - full_at_15_m().size, i => (u32(1000 + i), Dbm(-50)))
+    largest = request(strangers + full_at_15_m())
+    expect largest.size == 1284 and send(largest) == send(request(full_at_15_m()))
     expect send(largest + [0]).is_empty()
   })
 }
@@ -126,7 +103,7 @@ test "a shutdown is prompt and clean" {
   })
 }
 
-// What a server has done a second after it was started, and its reply to a phone that's upstairs.
+// What a server has done a second after it was started, and its reply to a phone that's at 15 m.
 data Start { exit_codes: List<Int>, log: List<Text>, reply: List<u8> }
 
 fn start_with(file: SurveyFile, check: fn(Start)) {
@@ -134,7 +111,7 @@ fn start_with(file: SurveyFile, check: fn(Start)) {
     since = checkpoint()
     scenarios.start(["--listen", "127.0.0.1:8090", "--survey", "survey.json"])
     udp_connect_to("phone", 8090)
-    reply = send(request(upstairs))
+    reply = send(request(full_at_15_m()))
     check(Start { exit_codes: since.exit_codes(), log: since.log_lines(), reply })
   })
 }
@@ -142,7 +119,7 @@ fn start_with(file: SurveyFile, check: fn(Start)) {
 // The example with a floor 0, whose corridor hears corridor 1's beacons 10 dB more faintly. But its
 // first point heard beacon 101 at `dbm`, where corridor 1's heard it at -58.
 fn with_floor_above(dbm: Dbm) -> SurveyFile {
-  var file = json.decode<SurveyFile>(example)
+  var file = example_file()
   file.walkways.junctions.extend(["street", "top"].map(name => JunctionEntry { name, floor: 0 }))
   file.walkways.corridors.push(CorridorEntry { id: 5, from: "street", to: "top", length_cm: 4000 })
   file.walkways.stairs.push(StairsEntry { from: "top", to: "crossing", length_cm: 1200 })
@@ -171,7 +148,7 @@ test "a beacon that was as loud on two floors belongs to both" {
 }
 
 test "the server warns of corridors where no point heard four beacons, and then serves" {
-  var file = json.decode<SurveyFile>(example)
+  var file = example_file()
   file.points.retain(it => it.corridor != 3)
   for edit point in file.points {
     if point.corridor == 2 { point.heard = copy point.heard.sorted_by(it => -it.1)[..3] }
@@ -184,7 +161,7 @@ test "the server warns of corridors where no point heard four beacons, and then 
 }
 
 test "the example gets no warning" {
-  start_with(json.decode<SurveyFile>(example), start => { expect start.log == [] })
+  start_with(example_file(), start => { expect start.log == [] })
 }
 
 // A corridor to add to the example, and how many beacons each of its points heard.
@@ -192,7 +169,7 @@ type BeaconCount = Int where 0 <= it <= 5
 data Extra { id: u16, points: List<BeaconCount> }
 
 fn expect_warning_of(extras: [Extra]) {
-  var file = json.decode<SurveyFile>(example), unsurveyed = List<u16>()
+  var file = example_file(), unsurveyed = List<u16>()
   for Extra { id, points } in extras {
     if file.walkways.corridors.any(it => it.id == id) { continue }
     file.walkways.corridors.push(CorridorEntry { id, from: "west", to: "east", length_cm: 100 })

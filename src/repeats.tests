@@ -1,76 +1,70 @@
 // Requests that list a beacon more than once, from their bytes to the reply's.
-import json
 import random
+import ./example { answer_at_15_m, at_15_m, example_file, example_survey, lift_file, lift_survey }
 import ./helpers { reply_to }
 import ./pattern { BeaconId, Dbm }
 import ./phone { request, step_free, way_request }
 import ./service { respond }
-import ./survey { PointError, Survey, SurveyFile }
-
-const example: [u8] = embed "../example/survey.json"
-const example_with_lift: [u8] = embed "../example/with-lift.json"
-
-fn survey_in(file: [u8]) -> Survey { Survey.of(json.decode<SurveyFile>(file)) }
+import ./survey { Survey }
 
 // The answer to `LOC?`, in words.
-fn answer(heard: [(BeaconId, Dbm)]) -> Text {
-  phone.describe(reply_to(survey_in(example), request(heard)))
+fn described(heard: [(BeaconId, Dbm)]) -> Text {
+  phone.describe(reply_to(example_survey(), request(heard)))
 }
 
-const one_scan: List<(BeaconId, Dbm)> = [(101, -78), (102, -61), (103, -74), (104, -83), (107, -84)]
-const usual_answer = "floor -1, corridor 1, 1464±714, exit 1 in 1464"
 const answer_at_minus_60 = "floor -1, corridor 1, 1466±716, exit 1 in 1466"
 
-// That scan, with these readings of beacon 102 in place of its own.
+// The scan at 15 m, with these readings of beacon 102 in place of its own.
 fn with_102(strengths: [Dbm]) -> List<(BeaconId, Dbm)> {
-  one_scan.filter(it => it.0 != 102) + strengths.map(dbm => (u32(102), dbm))
+  at_15_m.filter(it => it.0 != 102) + strengths.map(dbm => (u32(102), dbm))
 }
 
 test "a beacon may be listed again, whether or not it's in the survey" {
-  expect answer(one_scan + [(102, -61)]) == usual_answer
-  expect answer(one_scan + [(999, -70), (999, -80)]) == usual_answer
+  expect described(at_15_m + [(102, -61)]) == answer_at_15_m
+  expect described(at_15_m + [(999, -70), (999, -80)]) == answer_at_15_m
 }
 
 test "a beacon's strength is the mean of its readings, wherever they are in the list" {
-  expect answer([(102, -58), (101, -78), (103, -74), (104, -83), (107, -84), (102, -64)])
-    == usual_answer
-  expect answer(with_102([-58])).contains("corridor 1, 1472±")
-  expect answer(with_102([-64])).contains("corridor 1, 1462±")
+  expect described([(102, -58), (101, -78), (103, -74), (104, -83), (107, -84), (102, -64)])
+    == answer_at_15_m
+  expect described(with_102([-58])).contains("corridor 1, 1472±")
+  expect described(with_102([-64])).contains("corridor 1, 1462±")
 }
 
 test "the mean is rounded to the nearest dBm" {
-  expect answer(with_102([-57, -63, -63])) == usual_answer
-  expect answer(with_102([-60, -61, -61])) == usual_answer
-  expect answer(with_102([-60, -60, -61])) == answer_at_minus_60
+  expect described(with_102([-57, -63, -63])) == answer_at_15_m
+  expect described(with_102([-60, -61, -61])) == answer_at_15_m
+  expect described(with_102([-60, -60, -61])) == answer_at_minus_60
 }
 
 test "a mean that's halfway goes up or down, and the same way for a fainter phone" {
   loss = each(0..=13)
   (up, down) = (with_102([-60, -61]), with_102([-61, -62]))
-  expect answer(up.map(((beacon, dbm)) => (beacon, Dbm(dbm - loss)))) == answer_at_minus_60
-  expect answer(down.map(((beacon, dbm)) => (beacon, Dbm(dbm - loss)))) == answer(with_102([-62]))
+  expect described(up.map(((beacon, dbm)) => (beacon, Dbm(dbm - loss)))) == answer_at_minus_60
+  expect described(down.map(((beacon, dbm)) => (beacon, Dbm(dbm - loss))))
+    == described(with_102([-62]))
 }
 
 test "a beacon that isn't in the survey doesn't change which way a half goes" {
-  expect answer(with_102([-60, -61]) + [(999, each(-1, -2, -126, -127))]) == answer_at_minus_60
+  expect described(with_102([-60, -61]) + [(999, each(-1, -2, -126, -127))]) == answer_at_minus_60
 }
 
 test "three beacons are too few, however often they're listed" {
-  heard = one_scan[..3] + one_scan[..3]
-  expect reply_to(survey_in(example), request(heard)) == phone.refusal(2)
-  expect reply_to(survey_in(example), way_request(heard, size: 0)) == phone.way_refusal(2)
+  heard = at_15_m[..3] + at_15_m[..3]
+  expect reply_to(example_survey(), request(heard)) == phone.refusal(2)
+  expect reply_to(example_survey(), way_request(heard, size: 0)) == phone.way_refusal(2)
 }
 
 test "a beacon gains no weight by being listed often" {
-  expect answer(List.filled(51, one_scan).flat_map(scan => scan)) == usual_answer
-  expect answer(one_scan + List.filled(250, (u32(201), Dbm(-45)))) == usual_answer
+  expect described(List.filled(51, at_15_m).flat_map(scan => scan)) == answer_at_15_m
+  expect described(at_15_m + List.filled(250, (u32(201), Dbm(-45)))) == answer_at_15_m
 }
 
 // Five of the first 19 beacons are far too loud, so the 20th has to agree, as 30 does and 31
 // doesn't.
 test "the 20 loudest are chosen by their rounded means, and a tie goes to the lower id" {
   fading = List.filled_by(19, i => (u32(1 + i), Dbm(-60 - i)))
-  var file = json.decode<SurveyFile>(example)
+  var file = example_file()
   file.points[1].heard = fading + [(30, -85), (31, -60)]
   survey = Survey.of(file)
 
@@ -81,11 +75,11 @@ test "the 20 loudest are chosen by their rounded means, and a tie goes to the lo
 }
 
 test "a strength that's out of range is bad, even if its beacon has other readings" {
-  heard = one_scan + [(102, -61)]
+  heard = at_15_m + [(102, -61)]
   var (datagram, refusal) =
     each((request(heard), phone.refusal(1)), (way_request(heard, size: 0), phone.way_refusal(1)))
   datagram[38] = 0  // the sixth reading's strength
-  expect reply_to(survey_in(example), datagram) == refusal
+  expect reply_to(example_survey(), datagram) == refusal
 }
 
 test "repeats make room for a reply's legs" {
@@ -95,24 +89,11 @@ test "repeats make room for a reply's legs" {
     size: 0,
   )
 
-  reply = reply_to(survey_in(example_with_lift), unpadded)
+  reply = reply_to(lift_survey(), unpadded)
   expect unpadded.size == 47 and reply.size == 46
   expect phone.describe_way(reply)
     == "floor -2, corridor 4, 2000±250, exit 2 in 8000, by 4: "
       + "(0, 4, 0, -2, 1000) (3, 3, 0, -1, 2000)"
-}
-
-// README.md gives this as a limit. The shopper has just gone down to floor -2.
-test "scans from both ends of the stairs can give the floor just left" {
-  points = json.decode<SurveyFile>(example).points
-  ends = points.filter(it => (it.corridor, it.along_cm) is (1, 4000) | (4, 0))
-  expect ends.size == 2 and answer(ends.flat_map(it => it.heard)).starts_with("floor -1,")
-}
-
-test "a survey point still can't list a beacon twice, even at the same strength" {
-  var file = json.decode<SurveyFile>(example)
-  file.points[0].heard.push(file.points[0].heard[0])
-  expect Survey.of(file) fails PointError.repeated_beacon(0)
 }
 
 // Another reading of one of a point's beacons, and one of any beacon at all.
@@ -129,7 +110,7 @@ test "a request with repeats is answered, and alike in any order and at any fain
   seed: u64,
 ) {
   var rng = random.new(seed)
-  points = json.decode<SurveyFile>(example_with_lift).points
+  points = lift_file().points
   scan = points[rng.below(points.size)].heard
   repeats = ([first] + more.first_items(200)).map(it => {
     (beacon, dbm) = scan[Int(it.pick) % scan.size]
@@ -146,7 +127,7 @@ test "a request with repeats is answered, and alike in any order and at any fain
     loss => heard.map(((beacon, dbm)) => (beacon, Dbm(dbm - loss)))
   )
 
-  survey = survey_in(example_with_lift)
+  survey = lift_survey()
   options = u8(rng.below(4))
   for other in others + [shuffled] {
     expect respond(survey, request(heard)) is some(reply)

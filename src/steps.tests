@@ -1,12 +1,10 @@
 // Step-free requests on the example's corridors, when they're joined in other ways.
 import cursor
-import json
+import ./example { example_file }
 import ./helpers { reply_to }
 import ./phone
 import ./survey { Survey, SurveyFile }
 import ./walkways { CorridorEntry, ExitEntry, JunctionEntry, Plan, StairsEntry, StairsKind }
-
-const example: [u8] = embed "../example/survey.json"
 
 // Corridor 1's ends are junctions 0 and 1, corridor 2's are 2 and 3, and so on.
 const junction_count = 8
@@ -17,7 +15,7 @@ data Flight { from: Junction, to: Junction, length: Short, kind: StairsKind, one
 // No two corridors share a junction, and flights of 1 m join the three that met at the crossing.
 // Every junction is a step-free exit, so there's always a route.
 fn file_with(crossing: [StairsKind; 2], flights: [Flight]) -> SurveyFile {
-  var file = json.decode<SurveyFile>(example)
+  var file = example_file()
   for index, edit corridor in file.walkways.corridors {
     corridor.from = "{2 * index}"
     corridor.to = "{2 * index + 1}"

@@ -1,3 +1,4 @@
+import ./example { example_file }
 import ./walkways { CorridorEntry, ExitEntry, JunctionEntry }
 
 // Corridors 1 and 3 are side by side, and each is 30 m long.
@@ -38,6 +39,12 @@ test "points that make no sense are refused" {
   expect survey_of([point(0), point(0, corridor: 2)]) fails PointError.unknown_corridor(1)
   expect survey_of([point(3000), point(3001)]) fails PointError.past_the_end(1)
   expect survey_of([point(0, [1, 2, 1])]) fails PointError.repeated_beacon(0)
+}
+
+test "a survey point can't list a beacon twice, even at the same strength" {
+  var file = example_file()
+  file.points[0].heard.push(file.points[0].heard[0])
+  expect Survey.of(file) fails PointError.repeated_beacon(0)
 }
 
 type Spot = Int where 0 <= it <= 3000
