@@ -15,6 +15,11 @@ pub fn pattern_of(heard: [(BeaconId, Dbm)]) -> Pattern {
   Pattern.of(readings_of(heard)) else panic("a repeated beacon")
 }
 
+// How a surveyor heard a beacon, and how far from that a phone heard it, for generated tests.
+pub type Usual = Int where -85 <= it <= -50
+pub type Noise = Int where -4 <= it <= 4
+pub data Heard { dbm: Usual, noise: Noise }
+
 pub fn place_in(walkways: Walkways, id: CorridorId, along: Along) -> Place {
   corridor = walkways.corridors.get(id) else panic("no such corridor")
   if along > corridor.length { panic("past the end") }

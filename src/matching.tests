@@ -1,4 +1,4 @@
-import ./helpers { pattern_of }
+import ./helpers { Heard, Usual, pattern_of }
 import ./pattern { BeaconId, Dbm }
 
 const surveyed: List<(BeaconId, Dbm)> = [(1, -50), (2, -60), (3, -70), (4, -80), (5, -90)]
@@ -60,10 +60,7 @@ test "patterns with nothing in common don't fit at all" {
   expect fit_of([(6, -50)]) is none and fit_of([]) is none
 }
 
-type Usual = Int where -85 <= it <= -50
-type Noise = Int where -4 <= it <= 4
 type FarTooFaint = Int where -127 <= it <= -107
-data Heard { dbm: Usual, noise: Noise }
 type HeardAtPoint = List<Heard> where 4 <= it.size <= 19
 
 // The phone hears some of a point's beacons and misses others. Beacon 0 is the odd one, which the

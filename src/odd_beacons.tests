@@ -1,8 +1,10 @@
 // A beacon that has been moved, or is far too loud or too faint, is discounted.
 import ./example { at_15_m, at_35_m, example_file, example_survey, expect_near }
-import ./helpers { answer }
-import ./pattern { Dbm }
+import ./helpers { Heard, answer, ask }
+import ./pattern { BeaconId, Dbm }
 import ./survey { Survey }
+import ./two_floors { at_10_m, steady, survey_with, two_floors, west }
+import ./walkways { Along, CorridorId }
 
 test "a beacon that's far fainter than the survey heard it doesn't move the shopper" {
   expect_near(3500, answer(example_survey(), at_35_m + [(109, -105)]))
@@ -63,4 +65,65 @@ test "no beacon at any strength outweighs a point's five loudest" {
       }
     }
   }
+}
+
+test "a beacon that has been carried here from another floor is discounted" {
+  expect ask(two_floors(), west + [(6, -30)]) == ask(two_floors(), west)
+}
+
+test "a beacon that has been carried here doesn't make its old place a rival" {
+  survey = survey_with([(1, 1000, steady)])
+  heard: List<(BeaconId, Dbm)> = [(1, -65), (2, -79), (3, -78), (4, -82), (5, -86)]
+  expect ask(survey, heard) == at_10_m
+  expect ask(survey, heard + [(6, -45)]) == at_10_m
+}
+
+test "a point where only one or two agree is a rival as if a moved beacon hadn't been heard" {
+  heard = steady + [(10, -45)]
+  unlikely = survey_with([(1, 1000, steady), (2, 0, [(1, -70), (10, -45), (11, -60)])])
+  expect ask(unlikely, steady) == at_10_m and ask(unlikely, heard) == at_10_m
+
+  likely = survey_with([(1, 1000, steady), (2, 0, copy steady[..2]), (2, 1000, [(10, -50)])])
+  expect ask(likely, steady) == "floor_unclear" and ask(likely, heard) == "floor_unclear"
+}
+
+test "a beacon that disagrees at the best point still speaks for one where three agree" {
+  survey = survey_with([(1, 1000, steady), (2, 0, [(1, -70), (2, -74), (10, -45), (11, -60)])])
+  expect ask(survey, steady) == at_10_m
+  expect ask(survey, steady + [(10, -45)]) == "floor_unclear"
+}
+
+type HeardHere = List<Heard> where 4 <= it.size <= 19
+
+// What a point near the moved beacon's old place heard, of it and of beacons that are still there.
+data OldPoint { moved: Dbm, others: List<Dbm> }
+type OldPlace = List<OldPoint> where 1 <= it.size <= 5
+
+test "a moved beacon changes nothing, whatever the survey heard at its old place" (
+  here: HeardHere,
+  old_place: OldPlace,
+) {
+  moved: BeaconId = 99
+  var points: List<(CorridorId, Along, List<(BeaconId, Dbm)>)> = [
+    (1, 1000, List.filled_by(here.size, i => (u32(10 + i), Dbm(here[i].dbm)))),
+  ]
+  for index, point in old_place {
+    others = List.filled_by(point.others.size, i => (u32(100 + i), point.others[i]))
+    points.push((2, 1000 * index, others + [(moved, point.moved)]))
+  }
+
+  survey = survey_with(points)
+  heard = List.filled_by(here.size, i => (u32(10 + i), Dbm(here[i].dbm + here[i].noise)))
+  expect ask(survey, heard) == at_10_m
+  for dbm in [-127, -110, -30, -1] { expect ask(survey, heard + [(moved, Dbm(dbm))]) == at_10_m }
+}
+
+test "a beacon that has been moved closer is discounted" {
+  expect ask(two_floors(), west[..4] + [(5, -40)]) == ask(two_floors(), west)
+}
+
+test "a stray faint reading in the survey doesn't count against its point" {
+  heard = west + [(6, -88), (7, -89)]
+  expect ask(two_floors(), heard) == "floor -1, corridor 1, 1000±500, exit 7 in 1000"
+  expect ask(survey_with([(1, 1000, west + [(9, -110)])]), heard) == ask(two_floors(), heard)
 }

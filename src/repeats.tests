@@ -6,6 +6,7 @@ import ./pattern { BeaconId, Dbm }
 import ./phone { request, step_free, way_request }
 import ./service { respond }
 import ./survey { Survey }
+import ./two_floors { fading }
 
 // The answer to `LOC?`, in words.
 fn described(heard: [(BeaconId, Dbm)]) -> Text {
@@ -63,12 +64,11 @@ test "a beacon gains no weight by being listed often" {
 // Five of the first 19 beacons are far too loud, so the 20th has to agree, as 30 does and 31
 // doesn't.
 test "the 20 loudest are chosen by their rounded means, and a tie goes to the lower id" {
-  fading = List.filled_by(19, i => (u32(1 + i), Dbm(-60 - i)))
   var file = example_file()
-  file.points[1].heard = fading + [(30, -85), (31, -60)]
+  file.points[1].heard = fading(19) + [(30, -85), (31, -60)]
   survey = Survey.of(file)
 
-  moved = fading.map(((beacon, dbm)) => (beacon, Dbm(if beacon <= 5 { dbm + 40 } else { dbm })))
+  moved = fading(19).map(((beacon, dbm)) => (beacon, Dbm(if beacon <= 5 { dbm + 40 } else { dbm })))
   (strengths, status) = each(([-70, -102, -86], 0), ([-84, -85, -85], 0), ([-84, -84, -85], 3))
   heard = moved + [(30, -85)] + strengths.map(dbm => (u32(31), Dbm(dbm)))[..]
   expect respond(survey, request(heard)) is some(reply) and reply[8] == status
