@@ -30,6 +30,16 @@ pub fn reply_to(survey: Survey, datagram: [u8]) -> List<u8> {
   respond(survey, datagram) else panic("no reply")
 }
 
+// The reply to a request for the way, in words.
+pub fn way(survey: Survey, datagram: [u8]) -> Text {
+  phone.describe_way(reply_to(survey, datagram))
+}
+
+// The reply to `LOC?`.
+pub fn location(survey: Survey, heard: [(BeaconId, Dbm)]) -> List<u8> {
+  reply_to(survey, phone.request(heard))
+}
+
 pub fn answer(survey: Survey, heard: [(BeaconId, Dbm)]) -> Answer {
   locate(survey, pattern_of(heard))
 }

@@ -1,6 +1,6 @@
 // The wrong answers that README.md owns up to under "Limits". If one changes, so must that page.
 import ./example { example_survey, scan_at, with_poor_end }
-import ./helpers { ask, reply_to }
+import ./helpers { ask, location }
 import ./phone
 
 // The phone is really 10 m along.
@@ -17,6 +17,6 @@ test "points that caught four faint beacons and missed the loud ones can still m
 
 // The shopper has just gone down to floor -2.
 test "scans from both ends of the stairs can give the floor just left" {
-  reply = reply_to(example_survey(), phone.request(scan_at(1, 4000) + scan_at(4, 0)))
+  reply = location(example_survey(), scan_at(1, 4000) + scan_at(4, 0))
   expect phone.describe(reply).starts_with("floor -1,")
 }

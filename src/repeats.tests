@@ -1,7 +1,7 @@
 // Requests that list a beacon more than once, from their bytes to the reply's.
 import random
 import ./example { answer_at_15_m, at_15_m, example_file, example_survey, lift_file, lift_survey }
-import ./helpers { reply_to }
+import ./helpers { location, reply_to }
 import ./pattern { BeaconId, Dbm }
 import ./phone { request, step_free, way_request }
 import ./service { respond }
@@ -9,9 +9,7 @@ import ./survey { Survey }
 import ./two_floors { fading }
 
 // The answer to `LOC?`, in words.
-fn described(heard: [(BeaconId, Dbm)]) -> Text {
-  phone.describe(reply_to(example_survey(), request(heard)))
-}
+fn described(heard: [(BeaconId, Dbm)]) -> Text { phone.describe(location(example_survey(), heard)) }
 
 const answer_at_minus_60 = "floor -1, corridor 1, 1466±716, exit 1 in 1466"
 
@@ -52,7 +50,7 @@ test "a beacon that isn't in the survey doesn't change which way a half goes" {
 
 test "three beacons are too few, however often they're listed" {
   heard = at_15_m[..3] + at_15_m[..3]
-  expect reply_to(example_survey(), request(heard)) == phone.refusal(2)
+  expect location(example_survey(), heard) == phone.refusal(2)
   expect reply_to(example_survey(), way_request(heard, size: 0)) == phone.way_refusal(2)
 }
 

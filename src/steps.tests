@@ -1,10 +1,69 @@
-// Step-free requests on the example's corridors, when they're joined in other ways.
+// Status 8, for a step-free request from too near steps, on variants of the example survey.
 import cursor
-import ./example { example_file }
-import ./helpers { reply_to }
-import ./phone
+import ./example { answer_at_15_m, at_15_m, example_file, lift_file, lift_survey, scan_at }
+import ./helpers { location, reply_to, way }
+import ./passages { Length }
+import ./phone { chosen, step_free, way_refusal, way_request }
 import ./survey { Survey, SurveyFile }
 import ./walkways { CorridorEntry, ExitEntry, JunctionEntry, Plan, StairsEntry, StairsKind }
+
+// The example with a lift, but exit 1 is step-free too, and corridor 3 starts at the top of 1 m of
+// stairs from the crossing. There may be a ramp beside them.
+fn with_short_flight(ramp: Length? = none) -> Survey {
+  var file = lift_file()
+  file.walkways.exits[0].step_free = true
+  file.walkways.junctions.push(JunctionEntry { name: "top", floor: -1 })
+  file.walkways.corridors[2].from = "top"
+  flight = StairsEntry { from: "crossing", to: "top", length_cm: 100 }
+  file.walkways.stairs.push(flight)
+  if ramp is some(length_cm) {
+    file.walkways.stairs.push(StairsEntry { ..flight, length_cm, kind: :ramp })
+  }
+
+  Survey.of(file)
+}
+
+test "a shopper beside a short flight gets no step-free route from beyond it" {
+  options = each(step_free, step_free | chosen)
+  expect reply_to(with_short_flight(), way_request(scan_at(3, 0), options, exit: 1))
+    == way_refusal(8)
+}
+
+test "that shopper is still located, and gets directions that needn't be step-free" {
+  (survey, heard) = (with_short_flight(), scan_at(3, 0))
+  located = "floor -1, corridor 1, 3983±367, exit 2 in 3117"
+  expect phone.describe(location(survey, heard)) == located
+  expect way(survey, way_request(heard, each(0, chosen), 2))
+    == "{located}, by 3: (0, 1, 0, -1, 17) (1, 4, 0, -1, 100) (0, 3, 0, -1, 3000)"
+}
+
+test "steps within the uncertainty are too near, unless a ramp is within it too" {
+  heard = scan_at(3, 500)
+  expect reply_to(with_short_flight(each(none, 851)), way_request(heard, step_free))
+    == way_refusal(8)
+  expect way(with_short_flight(ramp: 850), way_request(heard, step_free))
+    == "floor -1, corridor 3, 483±1333, exit 2 in 2517, by 1: (0, 3, 0, -1, 2517)"
+}
+
+test "stairs to another floor are never too near" {
+  expect way(lift_survey(), way_request(scan_at(3, 500), step_free))
+    == "floor -1, corridor 3, 483±1233, exit 2 in 2517, by 1: (0, 3, 0, -1, 2517)"
+}
+
+test "steps beyond the uncertainty aren't too near" {
+  expect way(with_short_flight(), way_request(at_15_m, step_free))
+    == "{answer_at_15_m}, by 1: (0, 1, 1, -1, 1464)"
+}
+
+test "being too near steps comes after an unknown exit and a doubt, and before having no route" {
+  (survey, heard) = (with_short_flight(), scan_at(3, 0))
+  expect reply_to(survey, way_request(heard, step_free | chosen, 9)) == way_refusal(6)
+  expect reply_to(survey, way_request(heard[..3], step_free)) == way_refusal(2)
+
+  // From corridor 1, the only way to exit 2 is up the steps.
+  expect reply_to(survey, way_request(heard, step_free | chosen, 2)) == way_refusal(8)
+  expect reply_to(survey, way_request(at_15_m, step_free | chosen, 2)) == way_refusal(7)
+}
 
 // Corridor 1's ends are junctions 0 and 1, corridor 2's are 2 and 3, and so on.
 const junction_count = 8
@@ -81,24 +140,24 @@ test "a step-free route is withheld just when the shopper may be across steps" (
   file = file_with(crossing, flights.first_items(6))
   (plan, survey) = (file.walkways, Survey.of(file))
   floors = plan.corridors.map(it => plan.junctions.first_where(end => end.name == it.from)?.floor)
-  step_free = plan.stairs.filter(it => it.kind is :lift | :ramp)
+  lifts_and_ramps = plan.stairs.filter(it => it.kind is :lift | :ramp)
   for point in file.points {
     heard = point.heard.sorted_by(it => -it.1).first_items(3 + Int(loudest) % 9)
-    located = reply_to(survey, phone.request(heard))
-    reply = reply_to(survey, phone.way_request(heard, phone.step_free))
+    located = location(survey, heard)
+    reply = reply_to(survey, way_request(heard, step_free))
     if located[8] != 0 {
-      expect reply == phone.way_refusal(located[8])
+      expect reply == way_refusal(located[8])
       continue
     }
 
     var fields = cursor.new(located[10..])
     (id, along, radius) = (fields.be16(), fields.be32(), fields.be16())
     start = plan.corridors[id - 1]
-    without_steps = corridors_within(plan, step_free, start, along, radius)
+    without_steps = corridors_within(plan, lifts_and_ramps, start, along, radius)
     is_too_near = corridors_within(plan, plan.stairs, start, along, radius)
       .any(other => floors[other - 1] == floors[id - 1] and not without_steps.has(other))
     if is_too_near {
-      expect reply == phone.way_refusal(8)
+      expect reply == way_refusal(8)
     } else {
       expect reply.first_items(18)[4..] == located[4..18]
     }

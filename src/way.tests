@@ -1,14 +1,12 @@
 // Requests for the way, from their bytes to the reply's, on the example survey and variants of it.
 import ./example {
-  at_15_m, at_35_m, downstairs, example_file, example_survey, lift_file, lift_survey, scan_at,
+  at_15_m, at_35_m, downstairs, example_file, example_survey, lift_file, lift_survey,
   with_poor_point_below_up_stairs,
 }
-import ./helpers { reply_to }
-import ./passages { Length }
-import ./pattern { BeaconId, Dbm }
+import ./helpers { location, reply_to, way }
 import ./phone { chosen, step_free, way_refusal, way_request }
 import ./survey { Survey }
-import ./walkways { JunctionEntry, PlanError, StairsEntry, StairsKind }
+import ./walkways { PlanError, StairsEntry, StairsKind }
 
 // The example with a lift, but its escalator goes up.
 fn with_up_escalator() -> Survey {
@@ -24,12 +22,6 @@ const from_15_m_to_exit_1 = "{place_at_15_m}, exit 1 in 1464, by 1: (0, 1, 1, -1
 
 const from_15_m_to_exit_2 =
   "{place_at_15_m}, exit 2 in 5536, by 2: (0, 1, 0, -1, 2536) (0, 3, 0, -1, 3000)"
-
-fn way(survey: Survey, datagram: [u8]) -> Text { phone.describe_way(reply_to(survey, datagram)) }
-
-fn location(survey: Survey, heard: [(BeaconId, Dbm)]) -> List<u8> {
-  reply_to(survey, phone.request(heard))
-}
 
 test "with no option the route is to the nearest exit, and the exit field is ignored" {
   survey = each(example_survey(), lift_survey())
@@ -122,63 +114,6 @@ test "a point that nobody can walk down to leaves the floor unclear for both req
   survey = with_poor_point_below_up_stairs()
   expect reply_to(survey, way_request(at_35_m)) == way_refusal(4)
   expect location(survey, at_35_m) == phone.refusal(4)
-}
-
-// The example with a lift, but exit 1 is step-free too, and corridor 3 starts at the top of 1 m of
-// stairs from the crossing. There may be a ramp beside them.
-fn with_short_flight(ramp: Length? = none) -> Survey {
-  var file = lift_file()
-  file.walkways.exits[0].step_free = true
-  file.walkways.junctions.push(JunctionEntry { name: "top", floor: -1 })
-  file.walkways.corridors[2].from = "top"
-  flight = StairsEntry { from: "crossing", to: "top", length_cm: 100 }
-  file.walkways.stairs.push(flight)
-  if ramp is some(length_cm) {
-    file.walkways.stairs.push(StairsEntry { ..flight, length_cm, kind: :ramp })
-  }
-
-  Survey.of(file)
-}
-
-test "a shopper beside a short flight gets no step-free route from beyond it" {
-  options = each(step_free, step_free | chosen)
-  expect reply_to(with_short_flight(), way_request(scan_at(3, 0), options, exit: 1))
-    == way_refusal(8)
-}
-
-test "that shopper is still located, and gets directions that needn't be step-free" {
-  (survey, heard) = (with_short_flight(), scan_at(3, 0))
-  located = "floor -1, corridor 1, 3983±367, exit 2 in 3117"
-  expect phone.describe(location(survey, heard)) == located
-  expect way(survey, way_request(heard, each(0, chosen), 2))
-    == "{located}, by 3: (0, 1, 0, -1, 17) (1, 4, 0, -1, 100) (0, 3, 0, -1, 3000)"
-}
-
-test "steps within the uncertainty are too near, unless a ramp is within it too" {
-  heard = scan_at(3, 500)
-  expect reply_to(with_short_flight(each(none, 851)), way_request(heard, step_free))
-    == way_refusal(8)
-  expect way(with_short_flight(ramp: 850), way_request(heard, step_free))
-    == "floor -1, corridor 3, 483±1333, exit 2 in 2517, by 1: (0, 3, 0, -1, 2517)"
-}
-
-test "stairs to another floor are never too near" {
-  expect way(lift_survey(), way_request(scan_at(3, 500), step_free))
-    == "floor -1, corridor 3, 483±1233, exit 2 in 2517, by 1: (0, 3, 0, -1, 2517)"
-}
-
-test "steps beyond the uncertainty aren't too near" {
-  expect way(with_short_flight(), way_request(at_15_m, step_free)) == from_15_m_to_exit_1
-}
-
-test "being too near steps comes after an unknown exit and a doubt, and before having no route" {
-  (survey, heard) = (with_short_flight(), scan_at(3, 0))
-  expect reply_to(survey, way_request(heard, step_free | chosen, 9)) == way_refusal(6)
-  expect reply_to(survey, way_request(heard[..3], step_free)) == way_refusal(2)
-
-  // From corridor 1, the only way to exit 2 is up the steps.
-  expect reply_to(survey, way_request(heard, step_free | chosen, 2)) == way_refusal(8)
-  expect reply_to(survey, way_request(at_15_m, step_free | chosen, 2)) == way_refusal(7)
 }
 
 type Junction = Int where 0 <= it < 6
