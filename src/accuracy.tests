@@ -151,7 +151,7 @@ test "a beacon that has been moved since the survey is discounted" {
 }
 
 // A fainter surveyor hears fewer beacons at each point: about five at a loss of 10 dB, and not 13.
-test "a beacon that has been moved here is discounted in a thin survey too" {
+test "a beacon that has been moved to the shopper is discounted in a thin survey" {
   (loss, move, least_percent, most_misled) = each(
     (5.0, Move.any_brought_here, 97, 2),
     (10.0, Move.any_brought_here, 85, 2),
@@ -201,7 +201,7 @@ test "most shoppers are located though one survey point in twenty heard a single
 }
 
 // On the first survey alone, 3.5% are outside their uncertainty, and on ten it's 2%.
-test "most are located if that beacon is always the faintest, too" {
+test "most shoppers are located though one point in twenty heard only its faintest beacon" {
   total = tally(
     poor: :faintest,
     stations: 10,
@@ -246,14 +246,14 @@ test "shoppers where the surveyor heard few beacons aren't placed somewhere else
 
 // This is the cost of leaving out far-off points. It varies a lot with the survey's noise, so it's
 // measured on ten surveys, and README.md has the figures.
-test "few of those shoppers are outside their uncertainty, on average" {
+test "few are outside their uncertainty where each point kept only its loudest beacons" {
   (count, most_outside, most_misled) = each((1, 50, 2), (2, 35, 1), (3, 20, 0))
   total = tally_sparse(Sparse { count }, stations: 10)
   expect total.outside_uncertainty <= most_outside and total.misled <= most_misled
 }
 
 // Such a point is a weak rival to the next corridor's. These are the figures in README.md.
-test "many more are outside their uncertainty if each point kept its faintest beacons" {
+test "many are outside their uncertainty where each point kept only its faintest beacons" {
   set_time_limit(120s)
   (count, outside_in_1000) = each((1, 102), (2, 66), (3, 53))
   total = tally_sparse(Sparse { count, are_faintest: true }, stations: 10)

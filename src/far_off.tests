@@ -18,7 +18,7 @@ test "a far-off point that heard one of the beacons doesn't cost a shopper their
   expect ask(survey, each(at_15_m, fainter, at_15_m + [(201, -45)])) == answer_at_15_m
 }
 
-test "nor does one that heard two of them" {
+test "a far-off point that heard two of the beacons doesn't cost a shopper their position" {
   survey = with_last_point([(102, -81), (103, -94)])
   expect ask(survey, at_15_m + [(108, -85)]) == "floor -1, corridor 1, 1473±723, exit 1 in 1473"
 }
@@ -49,7 +49,7 @@ test "a point that heard one beacon is still a rival if it's near by the stairs"
   expect answer(survey, at_35_m) == :cant_tell(:floor_unclear)
 }
 
-test "it's still near by the stairs if nobody can walk down them" {
+test "a point that heard one beacon is still a rival if it's near by stairs that only go up" {
   expect answer(with_poor_point_below_up_stairs(), at_35_m) == :cant_tell(:floor_unclear)
 }
 

@@ -194,6 +194,6 @@ test "the warning has just the corridors where nobody can be placed" (extras: Li
   expect_warning_of(extras)
 }
 
-test "it counts them all, and names the lowest 20" {
+test "the warning counts every unsurveyed corridor, and names the lowest 20" {
   expect_warning_of(List.filled_by(each(20, 21), i => Extra { id: u16(65_535 - i), points: [] }))
 }

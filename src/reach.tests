@@ -34,7 +34,7 @@ test "points that heard only a faint beacon or three don't make a wrong position
   expect ask(survey, scan_at(3, 2500)) == "floor -1, corridor 3, 1483±1517, exit 2 in 1517"
 }
 
-test "nor do just two such points" {
+test "just two points that heard only a faint beacon don't make a wrong position look sure" {
   expect ask(with_poor_end(2500, [101]), scan_at(3, 3000))
     == "floor -1, corridor 3, 1618±1382, exit 2 in 1382"
 }

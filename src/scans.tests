@@ -37,7 +37,8 @@ test "if every mean is halfway, the loudest goes up and the others are counted f
 type Few = Int where 0 <= it < 5
 type Close = Int where -64 <= it <= -59
 
-// The ticket's rule, in which a half goes to the even dBm.
+// A simpler rule than the program's: a half always goes to the even dBm. The two agree whenever the
+// phone's origin is even, which it is for one of any two phones that are 1 dB apart.
 fn to_even(heard: [(BeaconId, Dbm)]) -> List<(BeaconId, Int)> {
   Set.of(heard.map(it => it.0)).keys().sorted().map(beacon => {
     own = heard.filter(it => it.0 == beacon)

@@ -29,7 +29,7 @@ test "a shopper beside a short flight gets no step-free route from beyond it" {
     == way_refusal(8)
 }
 
-test "that shopper is still located, and gets directions that needn't be step-free" {
+test "a shopper beside a short flight is located, and gets directions that needn't be step-free" {
   (survey, heard) = (with_short_flight(), scan_at(3, 0))
   located = "floor -1, corridor 1, 3983±367, exit 2 in 3117"
   expect phone.describe(location(survey, heard)) == located
