@@ -14,6 +14,7 @@ import time
 
 PROGRAM, PORT = os.environ["PROGRAM"], int(os.environ["PORT"])
 COMMAND = [PROGRAM, "--listen", f"127.0.0.1:{PORT}", "--survey", "survey.json"]
+LISTENING = f"listening on 127.0.0.1:{PORT}\n"
 PROJECT = pathlib.Path(__file__).resolve().parent.parent
 
 # Two floors of 20 by 20 junctions, 40 m apart: 61 km of corridors, with a point every 5 m.
@@ -85,72 +86,71 @@ def ask(datagram):
     raise AssertionError("no reply")
 
 
-def save(survey):
-    with open("survey.json", "w") as file:
-        json.dump(survey, file)
+def example(name="survey.json"):
+    return json.loads((PROJECT / "example" / name).read_text())
 
 
 @contextlib.contextmanager
-def serving(survey):
-    save(survey)
-    server = subprocess.Popen(COMMAND, stdout=subprocess.PIPE, text=True)
-    try:
-        assert server.stdout.readline() == f"listening on 127.0.0.1:{PORT}\n"
+def launched(survey, logs_to_stdout=False, **environment):
+    """Starts the server, and never leaves it running. With no survey, it finds whatever file is there."""
+    if survey is not None:
+        pathlib.Path("survey.json").write_text(json.dumps(survey))
+    with open("log.txt", "w") as log, subprocess.Popen(
+            COMMAND, stdout=subprocess.PIPE, stderr=subprocess.STDOUT if logs_to_stdout else log,
+            text=True, env={**os.environ, **environment}) as server:
+        try:
+            yield server
+        finally:
+            server.kill()
+
+
+def logged():
+    return pathlib.Path("log.txt").read_text()
+
+
+@contextlib.contextmanager
+def serving(survey, **environment):
+    """Waits until the server listens, and afterwards expects it to stop cleanly."""
+    with launched(survey, **environment) as server:
+        assert server.stdout.readline() == LISTENING, logged()
         yield
         server.terminate()
         assert server.wait(10) == 0
-    finally:
-        server.kill()
 
 
-def expect_refusal(words):
-    ended = subprocess.run(COMMAND, capture_output=True, text=True, timeout=60)
-    assert ended.returncode == 2 and words in ended.stderr, ended
+def expect_refusal(survey, words):
+    with launched(survey) as server:
+        assert server.wait(60) == 2 and words in logged(), logged()
 
 
 def check_bad_surveys():
-    expect_refusal("survey.json")
+    expect_refusal(None, "survey.json")
     walkways = {"junctions": [{"name": "a", "floor": -1}], "corridors": [], "exits": []}
-    save({"walkways": walkways, "points": [], "beacons": []})
-    expect_refusal("the name at column 103 isn't allowed here")
-    save({"walkways": walkways, "points": []})
-    expect_refusal("no exit can be reached from junction")
+    expect_refusal({"walkways": walkways, "points": [], "beacons": []}, "the name at column 103 isn't allowed here")
+    expect_refusal({"walkways": walkways, "points": []}, "no exit can be reached from junction")
     for change, words in (({"one_way": True}, "landing"), ({"kind": "slide"}, "escalator, lift or ramp")):
-        example = json.loads((PROJECT / "example/survey.json").read_text())
-        example["walkways"]["stairs"][0].update(change)
-        save(example)
-        expect_refusal(words)
+        survey = example()
+        survey["walkways"]["stairs"][0].update(change)
+        expect_refusal(survey, words)
 
 
 def check_unknown_fields_can_be_allowed():
-    save({"points": [{"corridor": 1, "along_cm": 0, "heard": [[1, -50]]}], "walkways": {
+    survey = {"points": [{"corridor": 1, "along_cm": 0, "heard": [[1, -50]]}], "walkways": {
         "junctions": [{"name": "a", "floor": -1}, {"name": "b", "floor": -1}],
         "corridors": [{"id": 1, "from": "a", "to": "b", "length_cm": 100}],
-        "exits": [{"id": 1, "at": "a"}], "stares": []}})
+        "exits": [{"id": 1, "at": "a"}], "stares": []}}
     complaint = "the name at column 252 isn't allowed here"
-    expect_refusal(complaint)
-    lenient = subprocess.Popen(COMMAND, stdout=subprocess.PIPE, stderr=subprocess.PIPE, text=True,
-                               env={**os.environ, "STET_UNKNOWN_KEYS": "warn"})
-    try:
-        assert lenient.stdout.readline() == f"listening on 127.0.0.1:{PORT}\n"
-        lenient.terminate()
-        _, log = lenient.communicate(timeout=10)
-        assert complaint in log, log
-    finally:
-        lenient.kill()
+    expect_refusal(survey, complaint)
+    with serving(survey, STET_UNKNOWN_KEYS="warn"):
+        assert complaint in logged(), logged()
 
 
 def check_warning_comes_before_listening():
-    save(longest_survey())
-    server = subprocess.Popen(COMMAND, stdout=subprocess.PIPE, stderr=subprocess.STDOUT, text=True)
-    try:
-        ids = ", ".join(map(str, range(1, 21)))
-        warning = f"underground: warning: no point heard four beacons on 65535 corridors: {ids}, ...\n"
+    ids = ", ".join(map(str, range(1, 21)))
+    warning = f"underground: warning: no point heard four beacons on 65535 corridors: {ids}, ...\n"
+    with launched(longest_survey(), logs_to_stdout=True) as server:
         lines = [server.stdout.readline(), server.stdout.readline()]
-        assert lines == [warning, f"listening on 127.0.0.1:{PORT}\n"], lines
-    finally:
-        server.kill()
-        server.wait()
+        assert lines == [warning, LISTENING], lines
 
 
 def run_example_phone(words):
@@ -163,7 +163,7 @@ def check_readme_examples():
     shown = re.findall(r"^    \$ example/ask.py \S+ \S+ (.*)\n((?:    [^$].*\n)+)", readme, re.M)
     assert len(shown) == 10
     for name, examples in (("survey.json", shown[:6]), ("with-lift.json", shown[6:])):
-        with serving(json.loads((PROJECT / "example" / name).read_text())):
+        with serving(example(name)):
             for words, output in examples:
                 printed = run_example_phone(words.split())
                 assert printed == output.replace("    ", ""), (words, printed)
@@ -171,7 +171,7 @@ def check_readme_examples():
 
 def check_too_near_steps():
     """Corridor 3 starts at the top of 1 m of stairs, and the shopper is there."""
-    survey = json.loads((PROJECT / "example/with-lift.json").read_text())
+    survey = example("with-lift.json")
     walkways = survey["walkways"]
     walkways["junctions"].append({"name": "top", "floor": -1})
     walkways["corridors"][2]["from"] = "top"
@@ -273,7 +273,7 @@ check_warning_comes_before_listening()
 check_readme_examples()
 check_too_near_steps()
 with serving(large_survey()):
-    expect_refusal("in use")
+    expect_refusal(None, "in use")
     check_many_phones(random.Random(1))
     check_many_routes(random.Random(2))
     check_largest_requests_with_repeats()
