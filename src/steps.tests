@@ -65,6 +65,24 @@ test "being too near steps comes after an unknown exit and a doubt, and before h
   expect reply_to(survey, way_request(at_15_m, step_free | chosen, 2)) == way_refusal(7)
 }
 
+test "steps are too near only if a corridor lies beyond them, even one that wasn't surveyed" {
+  var file = lift_file()
+  file.walkways.junctions.push(JunctionEntry { name: "porch", floor: -1 })
+  file.walkways.stairs.push(StairsEntry { from: "west", to: "porch", length_cm: 100 })
+  file.walkways.exits.push(ExitEntry { id: 3, at: "porch", step_free: true })
+  (request, place) = (way_request(scan_at(1, 0), step_free), "floor -1, corridor 1, 37±713")
+  expect way(Survey.of(file), request)
+    == "{place}, exit 2 in 6963, by 2: (0, 1, 0, -1, 3963) (0, 3, 0, -1, 3000)"
+
+  file.walkways.junctions.push(JunctionEntry { name: "yard", floor: -1 })
+  file.walkways.corridors.push(CorridorEntry { id: 5, from: "porch", to: "yard", length_cm: 1000 })
+  expect reply_to(Survey.of(file), request) == way_refusal(8)
+
+  file.walkways.stairs[3].kind = :ramp
+  expect way(Survey.of(file), request)
+    == "{place}, exit 3 in 137, by 2: (0, 1, 1, -1, 37) (4, 4, 0, -1, 100)"
+}
+
 // Corridor 1's ends are junctions 0 and 1, corridor 2's are 2 and 3, and so on.
 const junction_count = 8
 type Junction = Int where 0 <= it < junction_count

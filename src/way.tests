@@ -23,6 +23,9 @@ const from_15_m_to_exit_1 = "{place_at_15_m}, exit 1 in 1464, by 1: (0, 1, 1, -1
 const from_15_m_to_exit_2 =
   "{place_at_15_m}, exit 2 in 5536, by 2: (0, 1, 0, -1, 2536) (0, 3, 0, -1, 3000)"
 
+const by_lift_to_exit_2 = "{place_downstairs}, exit 2 in 8000, by 4: "
+  + "(0, 4, 0, -2, 1000) (3, 3, 0, -1, 2000) (0, 2, 1, -1, 2000) (0, 3, 0, -1, 3000)"
+
 test "with no option the route is to the nearest exit, and the exit field is ignored" {
   survey = each(example_survey(), lift_survey())
   expect way(survey, way_request(at_15_m, exit: each(0, 2, 9))) == from_15_m_to_exit_1
@@ -68,12 +71,21 @@ test "an up escalator is taken" {
 
 test "a step-free route takes the lift, and ends at a step-free exit" {
   survey = each(lift_survey(), with_up_escalator())
-  expect way(survey, way_request(downstairs, step_free))
-    == "{place_downstairs}, exit 2 in 8000, by 4: "
-      + "(0, 4, 0, -2, 1000) (3, 3, 0, -1, 2000) (0, 2, 1, -1, 2000) (0, 3, 0, -1, 3000)"
+  expect way(survey, way_request(downstairs, step_free)) == by_lift_to_exit_2
   expect way(survey, way_request(at_15_m, step_free)) == from_15_m_to_exit_2
   expect way(survey, way_request(at_15_m, step_free | chosen, 2)) == from_15_m_to_exit_2
   expect reply_to(survey, way_request(at_15_m, step_free | chosen, 1)) == way_refusal(7)
+}
+
+test "a step-free route takes a one-way lift only in its own direction" {
+  var file = lift_file()
+  file.walkways.stairs[2].one_way = true
+  request = way_request(downstairs, step_free)
+  expect way(Survey.of(file), request) == by_lift_to_exit_2
+
+  file.walkways.stairs[2].from = "east"
+  file.walkways.stairs[2].to = "gates"
+  expect reply_to(Survey.of(file), request) == way_refusal(7)
 }
 
 test "a step-free route may take a ramp, even the last of 65,535 stairs" {

@@ -16,6 +16,7 @@ PROGRAM, PORT = os.environ["PROGRAM"], int(os.environ["PORT"])
 COMMAND = [PROGRAM, "--listen", f"127.0.0.1:{PORT}", "--survey", "survey.json"]
 LISTENING = f"listening on 127.0.0.1:{PORT}\n"
 PROJECT = pathlib.Path(__file__).resolve().parent.parent
+AT_15_M = "101=-78 102=-61 103=-74 104=-83 107=-84"  # on corridor 1 of the example
 
 # Two floors of 20 by 20 junctions, 40 m apart: 61 km of corridors, with a point every 5 m.
 SIDE, BLOCK, BEACON_GRID = 20, 40, 10
@@ -154,8 +155,13 @@ def check_warning_comes_before_listening():
 
 
 def run_example_phone(words):
-    return subprocess.run([PROJECT / "example/ask.py", "127.0.0.1", str(PORT), *words], timeout=60,
-                          stdout=subprocess.PIPE, stderr=subprocess.STDOUT, encoding="utf-8").stdout
+    return subprocess.run([PROJECT / "example/ask.py", "127.0.0.1", str(PORT), *words.split()], timeout=60,
+                          capture_output=True, encoding="utf-8")
+
+
+def expect_phone_refused(words, message):
+    ended = run_example_phone(words)
+    assert (ended.returncode, ended.stdout, ended.stderr) == (1, "", message + "\n"), ended
 
 
 def check_readme_examples():
@@ -165,8 +171,8 @@ def check_readme_examples():
     for name, examples in (("survey.json", shown[:6]), ("with-lift.json", shown[6:])):
         with serving(example(name)):
             for words, output in examples:
-                printed = run_example_phone(words.split())
-                assert printed == output.replace("    ", ""), (words, printed)
+                ended = run_example_phone(words)
+                assert ended.stdout + ended.stderr == output.replace("    ", ""), ended
 
 
 def check_too_near_steps():
@@ -178,8 +184,31 @@ def check_too_near_steps():
     walkways["stairs"].append({"from": "crossing", "to": "top", "length_cm": 100})
     heard = "101=-88 102=-84 103=-77 104=-59 105=-75 106=-81 107=-73 108=-81 109=-85 201=-76"
     with serving(survey):
-        printed = run_example_phone(["--step-free", *heard.split()])
-        assert printed == "too near steps: move away from them and ask again\n", printed
+        expect_phone_refused(f"--step-free {heard}", "too near steps: move away from them and ask again")
+
+
+def check_phone_refusals():
+    with serving(example()):
+        expect_phone_refused(f"--exit 9 {AT_15_M}", "there's no such exit")
+        expect_phone_refused(f"{AT_15_M} 999=0", "bad request")
+        expect_phone_refused(f"{AT_15_M} 201=-105 202=-105", "can't tell: nowhere in the survey sounds like that")
+
+
+def check_phone_with_more_legs_than_fit():
+    """A chain of 140 corridors of 1 m leads from the west end to exit 9."""
+    survey = example()
+    walkways, end = survey["walkways"], "west"
+    for corridor in range(11, 151):
+        walkways["junctions"].append({"name": str(corridor), "floor": -1})
+        walkways["corridors"].append({"id": corridor, "from": end, "to": str(corridor), "length_cm": 100})
+        end = str(corridor)
+    walkways["exits"].append({"id": 9, "at": end})
+    with serving(survey):
+        lines = run_example_phone(f"--exit 9 {AT_15_M}").stdout.splitlines()
+    assert lines == ["floor -1, corridor 1, 14.6 m along, ±7.1 m; exit 9 is 154.6 m away",
+                     "1. follow corridor 1 to its start, 14.6 m",
+                     *(f"{step}. follow corridor {step + 9} to its end, 1.0 m" for step in range(2, 140)),
+                     "then ask again, for the other 2 of 141 legs"], lines
 
 
 def check_many_phones(rng):
@@ -272,6 +301,8 @@ check_unknown_fields_can_be_allowed()
 check_warning_comes_before_listening()
 check_readme_examples()
 check_too_near_steps()
+check_phone_refusals()
+check_phone_with_more_legs_than_fit()
 with serving(large_survey()):
     expect_refusal(None, "in use")
     check_many_phones(random.Random(1))
