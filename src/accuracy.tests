@@ -3,8 +3,8 @@ import random { Rng }
 import ./locate { locate }
 import ./pattern { Dbm, Pattern, Reading }
 import ./scans
-import ./station { Caught, Receiver, Sparse, Spot, Station, averaging, spot_of, unheard }
-import ./walkways { Place }
+import ./station { Kept, Poor, Receiver, Spot, Station, averaging, spot_of, unheard }
+import ./walkways { CorridorId, Place }
 
 const shoppers = 1000
 
@@ -26,11 +26,17 @@ fn Tally.add(edit self, station: Station, truth: Place, readings: [Reading]) {
   if error > 2500 or position.place.corridor.floor != truth.corridor.floor { @misled += 1 }
 }
 
+fn ordinary_scan(station: Station, at: Spot, edit rng: Rng) -> List<Reading> {
+  Receiver {}.scan(station.beacons, at, edit rng)
+}
+
+// The shoppers are anywhere in each station, unless they're kept to one `corridor`.
 fn tally(
   scan: fn(Station, Spot, edit Rng) -> List<Reading>,
   stray: Dbm? = none,
   surveyor: Receiver = averaging,
-  poor: Caught? = none,
+  poor: Poor? = none,
+  corridor: CorridorId? = none,
   stations: Int = 1,
 ) -> Tally {
   var total = Tally {}
@@ -38,7 +44,7 @@ fn tally(
     var rng = random.new(u64(seed))
     station = Station(edit rng, stray, surveyor: surveyor, poor: poor)
     for _ in 0..shoppers {
-      truth = station.random_place(edit rng)
+      truth = station.random_place(edit rng, corridor)
       total.add(station, truth, scan(station, spot_of(truth), edit rng))
     }
   }
@@ -159,8 +165,7 @@ test "a beacon that has been moved to the shopper is discounted in a thin survey
     (10.0, Move.audible_brought_here, 80, 4),
   )
   surveyor = Receiver { ..averaging, loss }
-  unmoved =
-    tally(surveyor: surveyor, (station, at, rng) => Receiver {}.scan(station.beacons, at, edit rng))
+  unmoved = tally(ordinary_scan, surveyor: surveyor)
   total = tally(surveyor: surveyor, (station, at, rng) => scan_after(move, station, at, edit rng))
   expect unmoved.located >= 750
   expect 100 * total.located >= least_percent * unmoved.located and total.misled <= most_misled
@@ -187,26 +192,22 @@ test "a beacon is discounted however loud or faint it is, and whether or not it 
 
 test "stray readings in the survey are discounted, however loud or faint they are" {
   stray: Dbm = each(-127, -110, -100, -30)
-  total = tally((station, at, rng) => Receiver {}.scan(station.beacons, at, edit rng), stray)
+  total = tally(ordinary_scan, stray)
   expect total.located >= 980 and total.misled == 0
   expect_trustworthy(total)
 }
 
 // A point that caught only its loudest beacon fits the shoppers beside it, and stays their rival.
 test "most shoppers are located though one survey point in twenty heard a single beacon" {
-  (poor, least_located) = each((Caught.any_one, 900), (Caught.loudest, 800))
-  total = tally(poor: poor, (station, at, rng) => Receiver {}.scan(station.beacons, at, edit rng))
+  (kept, least_located) = each((Kept.at_random, 900), (Kept.loudest, 800))
+  total = tally(ordinary_scan, poor: Poor { points: :one_in_twenty, kept })
   expect total.located >= least_located and total.misled == 0
   expect_trustworthy(total)
 }
 
 // On the first survey alone, 3.5% are outside their uncertainty, and on ten it's 2%.
 test "most shoppers are located though one point in twenty heard only its faintest beacon" {
-  total = tally(
-    poor: :faintest,
-    stations: 10,
-    (station, at, rng) => Receiver {}.scan(station.beacons, at, edit rng),
-  )
+  total = tally(ordinary_scan, poor: Poor { points: :one_in_twenty, kept: :faintest }, stations: 10)
   expect total.located >= 9500 and total.misled == 0
   expect 1000 * total.outside_uncertainty < 25 * total.located
   expect_trustworthy(total)
@@ -222,25 +223,19 @@ test "strengths that are random are seldom given a position" {
   expect total.located <= 20
 }
 
-// Shoppers on a corridor where the surveyor heard only `sparse` beacons at each point. Their phones
-// hear enough beacons to match a point on another corridor, but none on their own.
-fn tally_sparse(sparse: Sparse, stations: Int) -> Tally {
-  var total = Tally {}
-  for seed in 1..=stations {
-    var rng = random.new(u64(seed))
-    station = Station(edit rng, sparse: sparse)
-    corridor = station.survey.walkways.corridors.get(0) else panic("there are corridors")
-    for _ in 0..shoppers {
-      truth = Place(corridor, rng.between(0, corridor.length))
-      total.add(station, truth, Receiver {}.scan(station.beacons, spot_of(truth), edit rng))
-    }
-  }
-
-  total
+// Shoppers on a corridor where each point kept only `count` beacons. Their phones hear enough
+// beacons to match a point on another corridor, but none on their own.
+fn tally_on_a_poor_corridor(kept: Kept, count: Size, stations: Int) -> Tally {
+  tally(
+    ordinary_scan,
+    poor: Poor { points: :all_on(0), kept, count },
+    corridor: 0,
+    stations: stations,
+  )
 }
 
 test "shoppers where the surveyor heard few beacons aren't placed somewhere else" {
-  total = tally_sparse(Sparse { count: each(1, 2, 3) }, stations: 1)
+  total = tally_on_a_poor_corridor(:loudest, each(1, 2, 3), stations: 1)
   expect 100 * total.outside_uncertainty <= 5 * total.located
 }
 
@@ -248,7 +243,7 @@ test "shoppers where the surveyor heard few beacons aren't placed somewhere else
 // measured on ten surveys, and README.md has the figures.
 test "few are outside their uncertainty where each point kept only its loudest beacons" {
   (count, most_outside, most_misled) = each((1, 50, 2), (2, 35, 1), (3, 20, 0))
-  total = tally_sparse(Sparse { count }, stations: 10)
+  total = tally_on_a_poor_corridor(:loudest, count, stations: 10)
   expect total.outside_uncertainty <= most_outside and total.misled <= most_misled
 }
 
@@ -256,6 +251,6 @@ test "few are outside their uncertainty where each point kept only its loudest b
 test "many are outside their uncertainty where each point kept only its faintest beacons" {
   set_time_limit(120s)
   (count, outside_in_1000) = each((1, 102), (2, 66), (3, 53))
-  total = tally_sparse(Sparse { count, are_faintest: true }, stations: 10)
+  total = tally_on_a_poor_corridor(:faintest, count, stations: 10)
   expect total.outside_uncertainty.mul_div(1, 10, :half_even) == outside_in_1000
 }

@@ -3,7 +3,7 @@
 import random { Rng }
 import ./pattern { BeaconId, Dbm, Reading }
 import ./survey { PointEntry, Survey, SurveyFile }
-import ./walkways { CorridorEntry, ExitEntry, JunctionEntry, Place, Plan, StairsEntry }
+import ./walkways { CorridorEntry, CorridorId, ExitEntry, JunctionEntry, Place, Plan, StairsEntry }
 
 const side = 3  // junctions along each side of a floor
 const corridor_length = 4800
@@ -69,34 +69,45 @@ pub fn unheard(beacons: [Spot], heard: [Reading], edit rng: Rng) -> BeaconId {
   }
 }
 
-// Which of a point's beacons a poor scan catches.
-pub type Caught = any_one | loudest | faintest
+// Which of a survey's points are poor, and which of its beacons each of those kept.
+pub data Poor { points: PoorPoints, kept: Kept, count: Size = 1 }
+pub type PoorPoints = one_in_twenty | all_on(CorridorId)
+pub type Kept = at_random | loudest | faintest
 
-fn catch_one(caught: Caught, heard: [Reading], edit rng: Rng) -> Reading {
-  found = match caught {
-    :any_one => rng.choice(heard)
-    :loudest => heard.max_by(it => it.dbm)
-    :faintest => heard.min_by(it => it.dbm)
+// What's left of a scan at a point on that corridor.
+fn Poor.spoil(
+  self,
+  corridor: CorridorId,
+  take heard: List<Reading>,
+  edit rng: Rng,
+) -> List<Reading> {
+  is_poor = match @points {
+    :one_in_twenty => rng.chance(0.05)
+    :all_on(spoiled) => spoiled == corridor
   }
 
-  found else panic("every point is in earshot of a beacon")
+  if not is_poor { return heard }
+  var left = heard
+  List.filled_by(@count, _ => {
+    pick = match @kept {
+      :at_random => some(rng.below(left.size))
+      :loudest => left.find_max_by(it => it.dbm)
+      :faintest => left.find_min_by(it => it.dbm)
+    }
+
+    left.remove(pick else panic("every point is in earshot of enough beacons"))
+  })
 }
 
 // A good surveyor averages many scans.
 pub const averaging = Receiver { noise: 1.5, misses: 0.0 }
 
-// How many of a point's beacons the surveyor heard. They're its loudest, unless `are_faintest`.
-pub data Sparse { count: Size, are_faintest: Bool = false }
-
-// With a `stray`, three survey points in ten have a false reading of that strength. With `sparse`,
-// the surveyor heard only those beacons at each point of corridor 0. With `poor`, one point in
-// twenty heard a single beacon.
+// With a `stray`, three survey points in ten have a false reading of that strength.
 pub fn Station.new(
   edit rng: Rng,
   stray: Dbm? = none,
-  sparse: Sparse? = none,
   surveyor: Receiver = averaging,
-  poor: Caught? = none,
+  poor: Poor? = none,
 ) -> Station {
   per_floor = side * side
   var ends = List<(Int, Int)>()
@@ -123,12 +134,7 @@ pub fn Station.new(
 
     for along_cm in 0..=corridor_length by survey_spacing {
       var heard = surveyor.scan(beacons, between(from, to, along_cm), edit rng)
-      if id == 0 and sparse is some(Sparse { count, are_faintest }) {
-        heard =
-          copy heard.sorted_by(it => if are_faintest { Int(it.dbm) } else { -it.dbm })[..count]
-      }
-
-      if poor is some(caught) and rng.chance(0.05) { heard = [catch_one(caught, heard, edit rng)] }
+      if poor is some(how) { heard = how.spoil(u16(id), heard, edit rng) }
       if stray is some(dbm) and rng.chance(0.3) {
         heard.push(Reading { beacon: unheard(beacons, heard, edit rng), dbm })
       }
@@ -156,7 +162,10 @@ pub fn Station.new(
   Station { survey: Survey.of(SurveyFile { walkways, points }), beacons }
 }
 
-pub fn Station.random_place(self, edit rng: Rng) -> Place {
-  corridor = rng.choice(@survey.walkways.corridors.values()) else panic("there are corridors")
+// It's on any corridor, unless `only` names one.
+pub fn Station.random_place(self, edit rng: Rng, only: CorridorId? = none) -> Place {
+  corridors = @survey.walkways.corridors
+  chosen = if only is some(id) { corridors.get(id) } else { rng.choice(corridors.values()) }
+  corridor = chosen else panic("no such corridor")
   Place(corridor, rng.between(0, corridor.length))
 }
