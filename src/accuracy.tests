@@ -2,9 +2,9 @@
 import random { Rng }
 import ./locate { locate }
 import ./pattern { Dbm, Pattern, Reading }
+import ./place { CorridorId, Place }
 import ./scans
 import ./station { Kept, Poor, Receiver, Spot, Station, averaging, spot_of, unheard }
-import ./walkways { CorridorId, Place }
 
 const shoppers = 1000
 

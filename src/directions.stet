@@ -1,7 +1,8 @@
 // The shortest route that a shopper allows, from their place to an exit.
 import ./passages { Length }
+import ./place { Place }
 import ./signposts { Direction, Exit, ExitId, Leg, Move, Signposts, leads }
-import ./walkways { Place, Walkways, WayOut, has_no_way_out, is_nearest }
+import ./walkways { Walkways, WayOut, best_way, has_no_way_out, is_nearest }
 
 // `exit` is none if any will do.
 pub data Wishes { exit: ExitId? = none, is_step_free: Bool = false }
@@ -81,14 +82,14 @@ fn Wishes.accepts(self, exit: Exit) -> Bool {
 
 fn route_by(posts: Signposts, place: Place) -> Route? {
   claim is_best_by(posts.moves, posts.exits, place, result)
-  claim result?.way_out == place.best_way(posts)?.1
+  claim result?.way_out == best_way(place, posts)?.1
   claim if result is some(found) {
     every leg in found.legs {
       leg.kind == :corridor or any move in posts.moves { move.leg == leg }
     }
   }
 
-  (direction, way_out) = try place.best_way(posts)
+  (direction, way_out) = try best_way(place, posts)
   (junction, walk_there) = place.end(direction)
   rest = posts.follow(junction)
   length = Length.of(walk_there) else return Route { way_out, legs: rest }

@@ -1,7 +1,7 @@
 import ./helpers { place_in }
 import ./passages { max_length }
+import ./plan { CorridorEntry, ExitEntry, JunctionEntry, Plan, StairsEntry, StairsKind }
 import ./signposts { LegKind }
-import ./walkways { CorridorEntry, ExitEntry, JunctionEntry, Plan, StairsEntry, StairsKind }
 
 // Generated plans are small, so that they often have loops, parallel passages and ties.
 const junction_count = 6

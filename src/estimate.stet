@@ -1,7 +1,8 @@
 // Turns the survey points that a phone might be at into one place and its uncertainty.
 part proofs/estimate
 
-import ./walkways { Along, Place, Walkways, is_at_most }
+import ./place { Along, Place }
+import ./walkways { Walkways, is_at_most }
 
 // The percentage of the candidates' weight that has to be on the reported floor, and that has to be
 // within the reported uncertainty.

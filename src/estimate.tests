@@ -1,5 +1,6 @@
 import ./helpers { place_in }
-import ./walkways { CorridorEntry, CorridorId, ExitEntry, JunctionEntry, Plan, StairsEntry }
+import ./place { CorridorId }
+import ./plan { CorridorEntry, ExitEntry, JunctionEntry, Plan, StairsEntry }
 
 // Corridors 1 and 2 meet at a corner on floor -1, and stairs of 10 m lead from there to corridor 3
 // on floor -2. Corridor 4 is on floor -1, and isn't joined to them. Each is 100 m long.

@@ -2,8 +2,9 @@
 import json
 import ./locate { Answer }
 import ./pattern { BeaconId, Dbm }
+import ./place { Along, CorridorId }
+import ./plan { StairsEntry }
 import ./survey { Survey, SurveyFile }
-import ./walkways { Along, CorridorId, StairsEntry }
 
 pub const example_json: [u8] = embed "../example/survey.json"
 const lift_json: [u8] = embed "../example/with-lift.json"

@@ -4,9 +4,10 @@ import ./example {
 }
 import ./helpers { Heard, answer, ask }
 import ./pattern { BeaconId, Dbm }
+import ./place { Along, CorridorId }
+import ./plan { ExitEntry }
 import ./survey { Survey }
 import ./two_floors { at_10_m, fading, steady, survey_with, with_moved }
-import ./walkways { Along, CorridorId, ExitEntry }
 
 fn with_last_point(heard: [(BeaconId, Dbm)]) -> Survey {
   Survey.of(with_poor_point(4, 3000, heard))

@@ -2,9 +2,10 @@
 import ./locate { Answer, locate }
 import ./pattern { BeaconId, Dbm, Pattern, Reading }
 import ./phone
+import ./place { Along, CorridorId, Place }
 import ./service { respond }
 import ./survey { Survey }
-import ./walkways { Along, CorridorId, Place, Walkways }
+import ./walkways { Walkways }
 import ./wire
 
 pub fn readings_of(heard: [(BeaconId, Dbm)]) -> List<Reading> {

@@ -2,8 +2,9 @@
 import ./estimate { Candidate, Uncertainty, Weight, full_weight }
 import ./matching { Fit }
 import ./pattern { BeaconId, Pattern }
+import ./place { Place }
 import ./survey { Point, Survey, min_beacons }
-import ./walkways { Place, Walkways, WayOut }
+import ./walkways { Walkways, WayOut }
 
 // A point where fewer than this many beacons agree has none to confirm it.
 const min_confirmed = 3

@@ -1,7 +1,7 @@
 import ./helpers { ask }
 import ./pattern { BeaconId, Dbm }
+import ./place { Along }
 import ./two_floors { at_10_m, east, elsewhere, fading, survey_with, two_floors, west, with_moved }
-import ./walkways { Along }
 
 test "a phone is placed where the survey heard the same" {
   expect ask(two_floors(), west) == "floor -1, corridor 1, 1000±500, exit 7 in 1000"

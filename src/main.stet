@@ -9,9 +9,9 @@ import serving
 import settings
 import system
 import tasks
+import ./place { CorridorId }
 import ./service
 import ./survey { Survey, SurveyFile }
-import ./walkways { CorridorId }
 import ./wire
 
 data Options is cli.Cli {

@@ -4,8 +4,8 @@ import server/scenarios { checkpoint, send_sigterm, udp_connect_to, write_bytes 
 import ./example { downstairs, example_file, example_json, scan_at }
 import ./pattern { BeaconId, Dbm }
 import ./phone { chosen, request, way_request }
+import ./plan { CorridorEntry, ExitEntry, JunctionEntry, StairsEntry }
 import ./survey { PointEntry }
-import ./walkways { CorridorEntry, ExitEntry, JunctionEntry, StairsEntry }
 
 with scenarios
 

@@ -2,9 +2,9 @@
 import ./example { at_15_m, at_35_m, example_file, example_survey, expect_near }
 import ./helpers { Heard, answer, ask }
 import ./pattern { BeaconId, Dbm }
+import ./place { Along, CorridorId }
 import ./survey { Survey }
 import ./two_floors { at_10_m, steady, survey_with, two_floors, west }
-import ./walkways { Along, CorridorId }
 
 test "a beacon that's far fainter than the survey heard it doesn't move the shopper" {
   expect_near(3500, answer(example_survey(), at_35_m + [(109, -105)]))

@@ -4,10 +4,10 @@ part proofs/service
 import ./directions { Route, Wishes, route }
 import ./locate { Position, locate }
 import ./pattern { BeaconId, Pattern, Reading, Signal, has_no_repeats, is_fainter_by }
+import ./place { Place }
 import ./scans { is_near_the_mean, lists }
 import ./steps { is_near_only_by_steps, is_too_near_steps }
 import ./survey { Survey }
-import ./walkways { Place }
 import ./wire { asks_the_way, is_readable, is_reply_to, is_request, listed, wished }
 
 // Returns none for a datagram that should get no reply.

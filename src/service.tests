@@ -3,8 +3,8 @@ import ./helpers { reply_to }
 import ./passages { Length }
 import ./pattern { Dbm }
 import ./phone
+import ./plan { CorridorEntry, ExitEntry, JunctionEntry, Plan }
 import ./survey { PointEntry, SurveyFile }
-import ./walkways { CorridorEntry, ExitEntry, JunctionEntry, Plan }
 
 // There are few beacons, so that requests and points have some in common. None means unheard.
 type Strengths = [Dbm?; 6]

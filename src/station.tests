@@ -2,8 +2,9 @@
 // floors with the same grid of corridors, one right above the other.
 import random { Rng }
 import ./pattern { BeaconId, Dbm, Reading }
+import ./place { CorridorId, Place }
+import ./plan { CorridorEntry, ExitEntry, JunctionEntry, Plan, StairsEntry }
 import ./survey { PointEntry, Survey, SurveyFile }
-import ./walkways { CorridorEntry, CorridorId, ExitEntry, JunctionEntry, Place, Plan, StairsEntry }
 
 const side = 3  // junctions along each side of a floor
 const corridor_length = 4800

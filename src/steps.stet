@@ -1,7 +1,8 @@
 // Whether a shopper may really be on the other side of some steps from where they were placed. A
 // route that's step-free from that place may not be step-free for them.
 import ./passages { Passage, Passages, can_walk }
-import ./walkways { Along, Corridor, Place, Walkways }
+import ./place { Along, Corridor, Place }
+import ./walkways { Walkways }
 
 // Whether a corridor on the place's floor is within `radius`, but only by stairs or an escalator.
 // A passage goes both ways, so these walks ignore one-ways.

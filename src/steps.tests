@@ -4,8 +4,8 @@ import ./example { answer_at_15_m, at_15_m, example_file, lift_file, lift_survey
 import ./helpers { location, reply_to, way }
 import ./passages { Length }
 import ./phone { chosen, step_free, way_refusal, way_request }
+import ./plan { CorridorEntry, ExitEntry, JunctionEntry, Plan, StairsEntry, StairsKind }
 import ./survey { Survey, SurveyFile }
-import ./walkways { CorridorEntry, ExitEntry, JunctionEntry, Plan, StairsEntry, StairsKind }
 
 // The example with a lift, but exit 1 is step-free too, and corridor 3 starts at the top of 1 m of
 // stairs from the crossing. There may be a ramp beside them.

@@ -2,7 +2,9 @@
 import json { Json }
 import ./passages { Floor }
 import ./pattern { BeaconId, Dbm, Pattern, Reading }
-import ./walkways { Along, CorridorId, Place, Plan, Walkways }
+import ./place { Along, CorridorId, Place }
+import ./plan { Plan }
+import ./walkways { Walkways }
 
 pub data PointEntry { corridor: CorridorId, along_cm: Along, heard: List<(BeaconId, Dbm)> }
 pub data SurveyFile is Json { walkways: Plan, points: List<PointEntry> }

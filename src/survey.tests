@@ -1,5 +1,5 @@
 import ./example { example_file }
-import ./walkways { CorridorEntry, ExitEntry, JunctionEntry }
+import ./plan { CorridorEntry, ExitEntry, JunctionEntry }
 
 // Corridors 1 and 3 are side by side, and each is 30 m long.
 fn survey_of(points: [PointEntry]) -> Survey {

@@ -1,7 +1,8 @@
 // A survey of two corridors, one on each floor, in which a test says what each point heard.
 import ./pattern { BeaconId, Dbm }
+import ./place { Along, CorridorId }
+import ./plan { CorridorEntry, ExitEntry, JunctionEntry, Plan, StairsEntry }
 import ./survey { PointEntry, Survey, SurveyFile }
-import ./walkways { Along, CorridorEntry, CorridorId, ExitEntry, JunctionEntry, Plan, StairsEntry }
 
 pub const west: List<(BeaconId, Dbm)> = [(1, -45), (2, -60), (3, -70), (4, -80), (5, -90)]
 pub const east: List<(BeaconId, Dbm)> = [(1, -90), (2, -80), (3, -70), (4, -60), (5, -45)]

@@ -1,98 +1,12 @@
 // Where a shopper can walk: corridors that run between junctions, stairs between floors, and exits.
-// Distances are in centimetres, and are always measured along the walkways.
 import graph { ShortestPaths }
-import json { Json }
-import ./passages { Floor, Length, Passage, Passages, can_walk, max_length }
+import ./passages { Length, Passage, Passages, can_walk, max_length }
+import ./place { Along, Corridor, CorridorId, Place }
+import ./plan { Plan, PlanError, max_stairs }
 import ./signposts { Direction, Exit, ExitId, Leg, LegKind, Move, Moves, Signposts, can_follow }
-
-pub type CorridorId = u16
-pub type Along = Int where 0 <= it <= max_length
 
 // A reply has 32 bits for the walk to an exit, which may begin with a whole corridor.
 const max_walk_from_junction = 0xffff_ffff - max_length
-
-// A reply has 16 bits for the stairs' place in the plan's list, which counts from 1.
-const max_stairs = 0xffff
-
-pub table StairsKind | leg_kind: LegKind {
-  stairs             | :stairs
-  escalator          | :escalator
-  lift               | :lift
-  ramp               | :ramp
-}
-
-pub data JunctionEntry { name: Text, floor: Floor }
-pub data CorridorEntry { id: CorridorId, from: Text, to: Text, length_cm: Length }
-
-pub data StairsEntry {
-  from: Text,
-  to: Text,
-  length_cm: Length,
-  kind: StairsKind = :stairs,
-  one_way: Bool = false,
-}
-
-pub data ExitEntry { id: ExitId, at: Text, step_free: Bool = false }
-
-// The walkways as a survey file gives them, before they've been checked.
-pub data Plan is Json {
-  junctions: List<JunctionEntry>,
-  corridors: List<CorridorEntry>,
-  stairs: List<StairsEntry> = [],
-  exits: List<ExitEntry>,
-}
-
-pub type PlanError =
-  | repeated_junction(Text)
-  | repeated_corridor(CorridorId)
-  | repeated_exit(ExitId)
-  | unknown_junction(Text)
-  | corridor_changes_floor(CorridorId)
-  | too_many_stairs
-  | no_way_out(Text)
-  | too_far_from_exit(Text)
-
-PlanError is Shown {
-  fn text(self) -> LogLine {
-    match self {
-      :repeated_junction(name) => "two junctions are named {name}"
-      :repeated_corridor(id) => "two corridors have the id {id}"
-      :repeated_exit(id) => "two exits have the id {id}"
-      :unknown_junction(name) => "there's no junction named {name}"
-      :corridor_changes_floor(id) => "the ends of corridor {id} are on different floors"
-      :too_many_stairs => "there are over {max_stairs} stairs"
-      :no_way_out(name) => "no exit can be reached from junction {name}"
-      :too_far_from_exit(name) => "junction {name} is too far from an exit for a reply to say"
-    }
-  }
-}
-
-// `from` and `to` are positions in the plan's list of junctions.
-pub data Corridor { id: CorridorId, floor: Floor, from: Size, to: Size, length: Length }
-
-// `along` is measured from the corridor's `from` end.
-pub type Place { pub readonly corridor: Corridor, pub readonly along: Along }
-  claim @along <= @corridor.length
-
-pub fn Place.new(corridor: Corridor, along: Along) -> Place {
-  proved require along <= corridor.length
-
-  Place { corridor, along }
-}
-
-// The corridor's two junctions, each with the walk to it.
-fn Place.ends(self) -> [(Size, Along); 2] {
-  [(@corridor.from, @along), (@corridor.to, @corridor.length - @along)]
-}
-
-// The junction at the end of the corridor that's in a direction, and the walk to it.
-pub fn Place.end(self, direction: Direction) -> (Size, Along) {
-  [back, ahead] = @ends()
-  match direction {
-    :towards_to => ahead
-    :towards_from => back
-  }
-}
 
 pub data WayOut { exit: ExitId, walk: u32 }
 
@@ -122,76 +36,6 @@ pub spec fn Walkways.is_loaded_from(self, plan: Plan) -> Bool {
     and every i, entry in plan.stairs { plan.is_stairs(entry, @passages.all[@corridors.size + i]) }
     and plan.has_exits(@exits)
     and every move: Move { @moves.all.has(move) == plan.allows(move) }
-}
-
-spec fn Plan.is_named(self, junction: Size, name: Text) -> Bool {
-  junction < @junctions.size and @junctions[junction].name == name
-}
-
-spec fn Plan.has_corridors(self, corridors: [Corridor]) -> Bool {
-  corridors.size == @corridors.size and every i, it in corridors { @is_corridor(@corridors[i], it) }
-}
-
-spec fn Plan.is_corridor(self, entry: CorridorEntry, it: Corridor) -> Bool {
-  it.id == entry.id
-    and it.length == entry.length_cm
-    and @is_named(it.from, entry.from)
-    and @is_named(it.to, entry.to)
-    and it.floor == @junctions[it.from].floor
-    and it.floor == @junctions[it.to].floor
-}
-
-spec fn Plan.is_stairs(self, entry: StairsEntry, it: Passage) -> Bool {
-  it.length == entry.length_cm and @is_named(it.from, entry.from) and @is_named(it.to, entry.to)
-}
-
-// Whether a move takes one of the plan's corridors or stairs, and not against a one-way, and its
-// leg describes that truly.
-spec fn Plan.allows(self, move: Move) -> Bool {
-  any entry in @corridors { @takes_corridor(move, entry) }
-    or any i, entry in @stairs { @takes_stairs(move, i + 1, entry) }
-}
-
-spec fn Plan.takes_corridor(self, move: Move, entry: CorridorEntry) -> Bool {
-  move.leg.kind == :corridor
-    and move.leg.number == entry.id
-    and @runs_between(move, entry.from, entry.to, entry.length_cm)
-}
-
-spec fn Plan.takes_stairs(self, move: Move, number: Int, entry: StairsEntry) -> Bool {
-  kind: LegKind = match entry.kind {
-    :stairs => :stairs
-    :escalator => :escalator
-    :lift => :lift
-    :ramp => :ramp
-  }
-
-  move.leg.kind == kind
-    and move.leg.number == number
-    and @runs_between(move, entry.from, entry.to, entry.length_cm)
-    and not (entry.one_way and move.leg.direction == :towards_from)
-}
-
-spec fn Plan.runs_between(self, move: Move, from: Text, to: Text, length: Length) -> Bool {
-  (from_end, to_end) = match move.leg.direction {
-    :towards_to => (move.from, move.to)
-    :towards_from => (move.to, move.from)
-  }
-
-  @is_named(from_end, from)
-    and @is_named(to_end, to)
-    and move.leg.floor == @junctions[move.to].floor
-    and move.leg.length == length
-}
-
-spec fn Plan.has_exits(self, exits: [Exit]) -> Bool {
-  exits.size == @exits.size
-    and exits.all_distinct(it => it.id)
-    and every i, it in exits { @is_exit(@exits[i], it) }
-}
-
-spec fn Plan.is_exit(self, entry: ExitEntry, it: Exit) -> Bool {
-  it.id == entry.id and @is_named(it.junction, entry.at) and it.is_step_free == entry.step_free
 }
 
 spec fn can_get_out(moves: [Move], exits: [Exit], junction: Int) -> Bool {
@@ -322,12 +166,12 @@ fn list_moves(plan: Plan, junctions: JunctionNumbers) -> List<Move> fails PlanEr
   var moves = List<Move>()
   for entry in plan.corridors {
     (from, to) = (junctions.find(entry.from), junctions.find(entry.to))
-    moves.extend(plan.both_ways(from, to, entry.length_cm, :corridor, entry.id))
+    moves.extend(both_ways(plan, from, to, entry.length_cm, :corridor, entry.id))
   }
 
   for index, entry in plan.stairs {
     (from, to) = (junctions.find(entry.from), junctions.find(entry.to))
-    [ahead, back] = plan.both_ways(from, to, entry.length_cm, entry.kind.leg_kind, u16(index + 1))
+    [ahead, back] = both_ways(plan, from, to, entry.length_cm, entry.kind.leg_kind, u16(index + 1))
     moves.push(ahead)
     if not entry.one_way { moves.push(back) }
   }
@@ -335,16 +179,16 @@ fn list_moves(plan: Plan, junctions: JunctionNumbers) -> List<Move> fails PlanEr
   moves
 }
 
-fn Plan.both_ways(
-  self,
+fn both_ways(
+  plan: Plan,
   from: Size,
   to: Size,
   length: Length,
   kind: LegKind,
   number: u16,
 ) -> [Move; 2] {
-  ahead = Leg { kind, number, direction: :towards_to, floor: @junctions[to].floor, length }
-  back = Leg { ..ahead, direction: :towards_from, floor: @junctions[from].floor }
+  ahead = Leg { kind, number, direction: :towards_to, floor: plan.junctions[to].floor, length }
+  back = Leg { ..ahead, direction: :towards_from, floor: plan.junctions[from].floor }
   [Move { from, to, leg: ahead }, Move { from: to, to: from, leg: back }]
 }
 
@@ -384,22 +228,22 @@ pub spec fn Walkways.is_nearest_exit(self, place: Place, id: ExitId, walk: Int) 
 pub fn Walkways.nearest_exit(self, place: Place) -> WayOut {
   claim @is_nearest_exit(place, result.exit, result.walk)
 
-  (_, way_out) = place.best_way(@signposts) else panic("every place has a way out that fits")
+  (_, way_out) = best_way(place, @signposts) else panic("every place has a way out that fits")
   way_out
 }
 
 // The direction in which the signposts give the shorter walk, and where that leads. Returns none if
 // they give none that fits in a reply.
-pub fn Place.best_way(self, posts: Signposts) -> (Direction, WayOut)? {
+pub fn best_way(place: Place, posts: Signposts) -> (Direction, WayOut)? {
   claim if result is some((direction, WayOut { exit, walk })) {
-    is_nearest(posts.moves, posts.exits, self, exit, walk)
-      and @way_out(direction, posts) == WayOut { exit, walk }
+    is_nearest(posts.moves, posts.exits, place, exit, walk)
+      and way_out_towards(place, direction, posts) == WayOut { exit, walk }
   }
 
-  claim if result is none { has_no_way_out(posts.moves, posts.exits, self) }
+  claim if result is none { has_no_way_out(posts.moves, posts.exits, place) }
 
-  ahead = @way_out(:towards_to, posts)
-  back = @way_out(:towards_from, posts) else return (:towards_to, try ahead)
+  ahead = way_out_towards(place, :towards_to, posts)
+  back = way_out_towards(place, :towards_from, posts) else return (:towards_to, try ahead)
   if ahead is some(way) and way.walk < back.walk {
     (:towards_to, way)
   } else {
@@ -407,8 +251,8 @@ pub fn Place.best_way(self, posts: Signposts) -> (Direction, WayOut)? {
   }
 }
 
-fn Place.way_out(self, direction: Direction, posts: Signposts) -> WayOut? {
-  (junction, walk_there) = @end(direction)
+fn way_out_towards(place: Place, direction: Direction, posts: Signposts) -> WayOut? {
+  (junction, walk_there) = place.end(direction)
   post = try posts.at(junction)
   WayOut { exit: post.exit, walk: try u32.of(walk_there + post.walk) }
 }

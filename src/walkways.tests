@@ -1,4 +1,6 @@
+import json
 import ./helpers { place_in }
+import ./plan { CorridorEntry, ExitEntry, JunctionEntry, StairsEntry }
 
 // On floor -1, exit 1 -- 100 m -- middle -- 30 m -- exit 2. Stairs of 15 m go down from the middle
 // to a dead end of 50 m on floor -2.

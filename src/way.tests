@@ -5,8 +5,8 @@ import ./example {
 }
 import ./helpers { location, reply_to, way }
 import ./phone { chosen, step_free, way_refusal, way_request }
+import ./plan { PlanError, StairsEntry, StairsKind }
 import ./survey { Survey }
-import ./walkways { PlanError, StairsEntry, StairsKind }
 
 // The example with a lift, but its escalator goes up.
 fn with_up_escalator() -> Survey {

@@ -2,8 +2,8 @@
 import ./directions { Route, Wishes }
 import ./locate { Answer, Doubt, Position }
 import ./pattern { Dbm, Reading }
+import ./place { Place }
 import ./signposts { Direction, Leg, LegKind }
-import ./walkways { Place }
 
 // The marks differ so that a server never answers a reply, and two can't keep each other busy.
 pub table Question | request_mark: Str | reply_mark: Str {
