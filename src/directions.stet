@@ -2,7 +2,8 @@
 import ./passages { Length }
 import ./place { Place }
 import ./signposts { Direction, Exit, ExitId, Leg, Move, Signposts, leads }
-import ./walkways { Walkways, WayOut, best_way, has_no_way_out, is_nearest }
+import ./walkways { Walkways }
+import ./way_out { WayOut, best_way, has_no_way_out, is_nearest }
 
 // `exit` is none if any will do.
 pub data Wishes { exit: ExitId? = none, is_step_free: Bool = false }

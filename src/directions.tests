@@ -1,6 +1,6 @@
 import ./helpers { place_in }
-import ./passages { max_length }
 import ./plan { CorridorEntry, ExitEntry, JunctionEntry, Plan, StairsEntry, StairsKind }
+import ./plans { longest_corridors }
 import ./signposts { LegKind }
 
 // Generated plans are small, so that they often have loops, parallel passages and ties.
@@ -167,14 +167,8 @@ test "a step-free route ends at the step-free one of two exits that share a junc
 }
 
 test "the longest walk that fits a reply is given, and one that's 1 cm longer isn't" {
-  walkways = Walkways.of(Plan {
-    junctions: List.filled_by(4296, i => JunctionEntry { name: "{i}", floor: 0 }),
-    corridors: List.filled_by(4295, i => {
-      CorridorEntry { id: u16(i), from: "{i}", to: "{i + 1}", length_cm: max_length }
-    }),
-    exits: [ExitEntry { id: 1, at: "0" }, ExitEntry { id: 2, at: "4295" }],
-  })
-
+  walkways =
+    Walkways.of(longest_corridors([ExitEntry { id: 1, at: "0" }, ExitEntry { id: 2, at: "4295" }]))
   expect route(walkways, place_in(walkways, 4294, 967_295), Wishes { exit: 1 }) is some(longest)
     and longest.way_out.walk == 0xffff_ffff
     and longest.legs.size == 4295

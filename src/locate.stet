@@ -4,7 +4,8 @@ import ./matching { Fit }
 import ./pattern { BeaconId, Pattern }
 import ./place { Place }
 import ./survey { Point, Survey, min_beacons }
-import ./walkways { Walkways, WayOut }
+import ./walkways { Walkways }
+import ./way_out { WayOut }
 
 // A point where fewer than this many beacons agree has none to confirm it.
 const min_confirmed = 3

@@ -1,36 +1,9 @@
 import json
 import ./helpers { place_in }
-import ./plan { CorridorEntry, ExitEntry, JunctionEntry, StairsEntry }
-
-// On floor -1, exit 1 -- 100 m -- middle -- 30 m -- exit 2. Stairs of 15 m go down from the middle
-// to a dead end of 50 m on floor -2.
-const small_plan = """
-  \{
-    "junctions": [
-      \{"name": "west", "floor": -1}, \{"name": "middle", "floor": -1},
-      \{"name": "east", "floor": -1}, \{"name": "below", "floor": -2},
-      \{"name": "end", "floor": -2}
-    ],
-    "corridors": [
-      \{"id": 1, "from": "west", "to": "middle", "length_cm": 10000},
-      \{"id": 2, "from": "middle", "to": "east", "length_cm": 3000},
-      \{"id": 3, "from": "below", "to": "end", "length_cm": 5000}
-    ],
-    "stairs": [\{"from": "middle", "to": "below", "length_cm": 1500}],
-    "exits": [\{"id": 1, "at": "west"}, \{"id": 2, "at": "east"}]
-  }
-  """
-
-fn changed(from: Str, to: Str) -> Walkways {
-  Walkways.of(json.decode_strict<Plan>(small_plan.replace(from, to)))
-}
-
-test "the nearest exit may be behind, ahead or up the stairs" {
-  walkways = Walkways.of(json.decode_strict<Plan>(small_plan))
-  expect walkways.nearest_exit(place_in(walkways, 1, 0)) == WayOut { exit: 1, walk: 0 }
-  expect walkways.nearest_exit(place_in(walkways, 1, 6400)) == WayOut { exit: 1, walk: 6400 }
-  expect walkways.nearest_exit(place_in(walkways, 1, 6600)) == WayOut { exit: 2, walk: 6400 }
-  expect walkways.nearest_exit(place_in(walkways, 3, 5000)) == WayOut { exit: 2, walk: 9500 }
+import ./plan { ExitEntry }
+import ./plans {
+  Junction, Link, Short, chain, changed, longest_corridors, plain_walks, plan_of, small_plan,
+  unreachable,
 }
 
 test "a plan that makes no sense is refused" {
@@ -42,15 +15,6 @@ test "a plan that makes no sense is refused" {
   expect changed(`"at": "east"`, `"at": "x"`) fails PlanError.unknown_junction("x")
   expect changed(`"to": "end"`, `"to": "east"`) fails PlanError.corridor_changes_floor(3)
   expect changed(`"to": "below"`, `"to": "east"`) fails PlanError.no_way_out("below")
-}
-
-test "the nearest exit is never against a one-way" {
-  shortcut = `"stairs": [{"from": "west", "to": "end", "length_cm": 100, "one_way": true}, `
-  down = changed(`"stairs": [`, shortcut)
-  expect down.nearest_exit(place_in(down, 3, 5000)) == WayOut { exit: 2, walk: 9500 }
-
-  up = changed(`"stairs": [`, shortcut.replace(`"west", "to": "end"`, `"end", "to": "west"`))
-  expect up.nearest_exit(place_in(up, 3, 5000)) == WayOut { exit: 1, walk: 100 }
 }
 
 test "a plan is refused if a junction's only way out is against a one-way" {
@@ -84,84 +48,9 @@ test "a plan may have 65,535 stairs, and no more" {
 }
 
 test "a walk that wouldn't fit in a reply is refused" {
-  plan = Plan {
-    junctions: List.filled_by(4296, i => JunctionEntry { name: "{i}", floor: 0 }),
-    corridors: List.filled_by(4295, i => {
-      CorridorEntry { id: u16(i), from: "{i}", to: "{i + 1}", length_cm: max_length }
-    }),
-    exits: [ExitEntry { id: 1, at: "0" }],
-  }
-
-  expect Walkways.of(plan) fails PlanError.too_far_from_exit("4294")
-}
-
-// Generated plans are small, so that they often have loops, parallel corridors and ties.
-const junction_count = 5
-type Junction = Int where 0 <= it < junction_count
-type Short = Int where 1 <= it <= 20
-data Link { from: Junction, to: Junction, length: Short, one_way: Bool = false }
-
-// Even junctions are on one floor and odd ones on another, so a passage between them is stairs, as
-// is one that's one-way. An exit's id is its junction's number.
-fn plan_of(passages: [Link], exits: Set<Junction>) -> Plan {
-  var plan = Plan {
-    junctions: List.filled_by(junction_count, i => JunctionEntry { name: "{i}", floor: i8(i % 2) }),
-    corridors: [],
-    exits: exits.keys().map(at => ExitEntry { id: u16(at), at: "{at}" }),
-  }
-
-  for id, passage in passages {
-    (from, to, length_cm) = ("{passage.from}", "{passage.to}", passage.length)
-    if passage.from % 2 == passage.to % 2 and not passage.one_way {
-      plan.corridors.push(CorridorEntry { id: u16(id), from, to, length_cm })
-    } else {
-      plan.stairs.push(StairsEntry { from, to, length_cm, one_way: passage.one_way })
-    }
-  }
-
-  plan
-}
-
-const unreachable = 1_000_000
-
-// The plain version: shortens the walk to each junction by every passage, again and again.
-fn plain_walks(passages: [Link], start: Link, along: Int, obeys_one_ways: Bool) -> List<Int> {
-  var walks = List.filled(junction_count, unreachable)
-  walks[start.from] = along
-  walks[start.to] = min(walks[start.to], start.length - along)
-  for _ in 0..junction_count {
-    for passage in passages {
-      walks[passage.to] = min(walks[passage.to], walks[passage.from] + passage.length)
-      if passage.one_way and obeys_one_ways { continue }
-      walks[passage.from] = min(walks[passage.from], walks[passage.to] + passage.length)
-    }
-  }
-
-  walks
-}
-
-// A chain through all the junctions, so that any exit can be reached.
-fn chain(lengths: [Short; 4]) -> List<Link> {
-  List.filled_by(4, i => Link { from: i, to: i + 1, length: lengths[i] })
-}
-
-test "no exit is a shorter walk than the one given" (
-  lengths: [Short; 4],
-  more: List<Link>,
-  exit: Junction,
-  more_exits: List<Junction>,
-) {
-  passages = chain(lengths) + more
-  exits = Set.of(more_exits + [exit])
-  walkways = Walkways.of(plan_of(passages, exits))
-  for id, corridor in walkways.corridors {
-    for along in 0..=corridor.length {
-      walks = plain_walks(passages, passages[id], along, obeys_one_ways: true)
-      given = walkways.nearest_exit(place_in(walkways, id, along))
-      expect exits.has(Int(given.exit)) and walks[given.exit] == given.walk
-      expect exits.all(other => walks[other] >= given.walk)
-    }
-  }
+  expect Walkways.of(longest_corridors([
+    ExitEntry { id: 1, at: "0" },
+  ])) fails PlanError.too_far_from_exit("4294")
 }
 
 test "a walk between two places is the shortest there is, even against a one-way" (
