@@ -5,6 +5,7 @@ import ./pattern { Dbm, Pattern, Reading }
 import ./place { CorridorId, Place }
 import ./scans
 import ./station { Kept, Poor, Receiver, Spot, Station, averaging, spot_of, unheard }
+import ./walks { shortest_walks }
 
 const shoppers = 1000
 
@@ -19,7 +20,8 @@ data Tally {
 fn Tally.add(edit self, station: Station, truth: Place, readings: [Reading]) {
   heard = Pattern.of(readings) else panic("a repeated beacon")
   :located(position) = locate(station.survey, heard) else return
-  error = station.survey.walkways.walks(truth, [position.place])[0] else panic("it's all joined")
+  error = shortest_walks(station.survey.walkways.passages, truth, [position.place])[0]
+    else panic("it's all joined")
   @located += 1
   if error <= 500 { @within_5_m += 1 }
   if error > position.uncertainty { @outside_uncertainty += 1 }

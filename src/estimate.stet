@@ -2,7 +2,8 @@
 part proofs/estimate
 
 import ./place { Along, Place }
-import ./walkways { Walkways, is_at_most }
+import ./walks { can_go, is_at_most, shortest_walks }
+import ./walkways { Walkways }
 
 // The percentage of the candidates' weight that has to be on the reported floor, and that has to be
 // within the reported uncertainty.
@@ -115,7 +116,9 @@ proof fn near_is_on_floor(best: Candidate, candidates: [Candidate]) {
 // Whether a walk of `radius` from the place reaches a candidate, and the stretch that it stands
 // for.
 spec fn is_within(walkways: Walkways, place: Place, radius: Int, candidate: Candidate) -> Bool {
-  any distance in 0..=radius - candidate.reach { walkways.can_go(place, candidate.place, distance) }
+  any distance in 0..=radius - candidate.reach {
+    can_go(walkways.passages.all, place, candidate.place, distance)
+  }
 }
 
 // Whether that walk reaches 95% of the weight, and each candidate that has a quarter of the most.
@@ -165,7 +168,7 @@ fn radii(walkways: Walkways, place: Place, candidates: [Candidate]) -> List<(Int
         .map(each => each.weight)
   }
 
-  walks = walkways.walks(place, candidates.map(each => each.place))
+  walks = shortest_walks(walkways.passages, place, candidates.map(each => each.place))
   var reachable = List<(Int, Weight)>()
   for index, candidate in candidates {
     invariant every each in reachable { each.0 >= 0 }

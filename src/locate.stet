@@ -4,6 +4,8 @@ import ./matching { Fit }
 import ./pattern { BeaconId, Pattern }
 import ./place { Place }
 import ./survey { Point, Survey, min_beacons }
+import ./vicinity { Vicinity }
+import ./walks { can_go }
 import ./walkways { Walkways }
 import ./way_out { WayOut }
 
@@ -180,7 +182,9 @@ spec fn is_ruled_out(survey: Survey, evidence: Pattern, leader: Match, point: Po
     and leader.fit.agreeing >= 3 * leader.fit.disagreeing.size
     and leader.fit.cost <= matching.max_plausible_cost(evidence)
     and agreeing.count(beacon => not point.pattern.has(beacon)) >= 4
-    and not any distance in 0..=2500 { survey.walkways.can_go(lead.place, point.place, distance) }
+    and not any distance in 0..=2500 {
+      can_go(survey.walkways.passages.all, lead.place, point.place, distance)
+    }
 }
 
 fn score_points(survey: Survey, evidence: Pattern) -> List<Match> {
@@ -241,7 +245,7 @@ fn rivals_of(
   lead = survey.points[leader.point]
   agreeing =
     evidence.in_common(lead.pattern).filter(beacon => not leader.fit.disagreeing.has(beacon))
-  nearby = survey.walkways.vicinity(lead.place, rival_radius)
+  nearby = Vicinity(survey.walkways.passages, lead.place, rival_radius)
   prove every point in survey.points {
     is_ruled_out(survey, evidence, leader, point)
       == (heard_too_little(point.pattern, evidence, agreeing) and not nearby.has(point.place))

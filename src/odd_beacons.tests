@@ -5,6 +5,7 @@ import ./pattern { BeaconId, Dbm }
 import ./place { Along, CorridorId }
 import ./survey { Survey }
 import ./two_floors { at_10_m, steady, survey_with, two_floors, west }
+import ./walks { shortest_walks }
 
 test "a beacon that's far fainter than the survey heard it doesn't move the shopper" {
   expect_near(3500, answer(example_survey(), at_35_m + [(109, -105)]))
@@ -57,7 +58,7 @@ test "no beacon at any strength outweighs a point's five loudest" {
       found = answer(survey, loudest + [(beacon, dbm)])
       if found is :located(position) {
         expect position.place.corridor.floor == truth.corridor.floor
-        expect survey.walkways.walks(truth, [position.place])[0] is some(error)
+        expect shortest_walks(survey.walkways.passages, truth, [position.place])[0] is some(error)
           and error <= position.uncertainty
       } else {
         // It's only near the others' strengths that a beacon can make a case for another place.

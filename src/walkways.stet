@@ -1,7 +1,6 @@
 // Where a shopper can walk: corridors that run between junctions, stairs between floors, and exits.
-import graph { ShortestPaths }
-import ./passages { Length, Passage, Passages, can_walk, max_length }
-import ./place { Along, Corridor, CorridorId, Place }
+import ./passages { Length, Passage, Passages, max_length }
+import ./place { Corridor, CorridorId, Place }
 import ./plan { Plan, PlanError, max_stairs }
 import ./signposts { Exit, ExitId, Leg, LegKind, Move, Moves, Signposts, can_follow }
 import ./way_out { WayOut, best_way, is_nearest }
@@ -200,148 +199,6 @@ pub fn Walkways.nearest_exit(self, place: Place) -> WayOut {
 
   (_, found) = best_way(place, @signposts) else panic("every place has a way out that fits")
   found
-}
-
-// Whether some route between a junction and a place is exactly that long, ignoring one-ways. It has
-// to come in by one end of the place's corridor.
-pub spec fn Walkways.can_reach(self, junction: Int, place: Place, distance: Int) -> Bool {
-  can_walk(@passages.all, junction, place.corridor.from, distance - place.along)
-    or can_walk(
-      @passages.all,
-      junction,
-      place.corridor.to,
-      distance - (place.corridor.length - place.along),
-    )
-}
-
-// Whether some route between two places is exactly that long.
-pub spec fn Walkways.can_go(self, start: Place, end: Place, distance: Int) -> Bool {
-  (start.corridor == end.corridor and distance == (end.along - start.along).abs())
-    or @can_reach(start.corridor.from, end, distance - start.along)
-    or @can_reach(start.corridor.to, end, distance - (start.corridor.length - start.along))
-}
-
-pub spec fn Walkways.is_shortest(self, start: Place, end: Place, walk: Int?) -> Bool {
-  (if walk is some(length) { @can_go(start, end, length) }) and every distance: u32 {
-    if @can_go(start, end, distance) { is_at_most(walk, distance) }
-  }
-}
-
-pub spec fn is_at_most(walk: Int?, limit: Int) -> Bool { walk is some(length) and length <= limit }
-
-// The shortest walk from `start` to each of `places`, or none where there's no way.
-pub fn Walkways.walks(self, start: Place, places: [Place]) -> List<Int?> {
-  claim result.size == places.size
-  claim every i, place in places { @is_shortest(start, place, result[i]) }
-
-  var walks = places.map(place => {
-    if place.corridor == start.corridor { some((place.along - start.along).abs()) } else { none }
-  })
-
-  [back, ahead] = start.ends()
-  @shorten_through(back.0, back.1, places, edit walks)
-  @shorten_through(ahead.0, ahead.1, places, edit walks)
-  walks
-}
-
-// Shortens each of `walks` that's quicker by way of a junction, which is `walk_there` away.
-fn Walkways.shorten_through(
-  self,
-  junction: Size,
-  walk_there: Along,
-  places: [Place],
-  edit walks: List<Int?>,
-) {
-  require walks.size == places.size
-  claim walks.size == places.size
-  claim every i, place in places {
-    @is_shortened(junction, walk_there, place, (old walks)[i], walks[i])
-  }
-
-  // The search is costly, and can't help if every place is nearer than the junction is.
-  if walks.all(walk => walk is some(known) and known <= walk_there) { return }
-
-  paths = @passages.search([junction])
-  for index, place in places {
-    walk = walk_there + (@walk_on(junction, paths, place) else continue)
-    walks[index] = min(walks[index] else walk, walk)
-  }
-}
-
-spec fn Walkways.is_shortened(
-  self,
-  junction: Size,
-  walk_there: Along,
-  place: Place,
-  before: Int?,
-  after: Int?,
-) -> Bool {
-  (after == before or (after is some(walk) and @can_reach(junction, place, walk - walk_there)))
-    and (if before is some(walk) { is_at_most(after, walk) })
-    and every distance: u32 {
-      if @can_reach(junction, place, distance - walk_there) { is_at_most(after, distance) }
-    }
-}
-
-// The shortest walk to a place from the junction that `paths` start at.
-fn Walkways.walk_on(self, junction: Size, paths: ShortestPaths, place: Place) -> Int? {
-  proved require @passages.is_search_from([junction], paths)
-  claim if result is some(walk) { @can_reach(junction, place, walk) }
-  claim every distance in 0..=0xffff_ffff {
-    if @can_reach(junction, place, distance) { is_at_most(result, distance) }
-  }
-
-  proof @passages.costs_are_shortest(junction, paths, place.corridor.from)
-  proof @passages.costs_are_shortest(junction, paths, place.corridor.to)
-  [back, ahead] = place.ends()
-  by_back = paths.cost(back.0).map(cost => cost + back.1)
-  by_ahead = paths.cost(ahead.0).map(cost => cost + ahead.1)
-  if by_back is some(a) and by_ahead is some(b) { min(a, b) } else { by_back else by_ahead }
-}
-
-// The places that are within a walk of `radius` from `centre`. The maps have the walks on from the
-// two ends of its corridor, to the junctions that are near enough.
-pub type Vicinity {
-  centre: Place,
-  radius: Along,
-  by_back: Map<Size, Int>,
-  by_ahead: Map<Size, Int>,
-}
-
-pub fn Walkways.vicinity(self, centre: Place, radius: Along) -> Vicinity {
-  claim every place: Place {
-    result.has(place) == any distance in 0..=radius { @can_go(centre, place, distance) }
-  }
-
-  [back, ahead] = centre.ends()
-  by_back = @passages.search_within(back.0, radius - back.1)
-  by_ahead = @passages.search_within(ahead.0, radius - ahead.1)
-  found = Vicinity { centre, radius, by_back, by_ahead }
-  prove every place: Place {
-    if found.has(place) {
-      any distance in 0..=radius { @can_go(centre, place, distance) }
-    }
-  } by {
-    prove if place.corridor == centre.corridor {
-      @can_go(centre, place, (place.along - centre.along).abs())
-    }
-  }
-
-  found
-}
-
-pub fn Vicinity.has(self, place: Place) -> Bool {
-  [back, ahead] = @centre.ends()
-  (place.corridor == @centre.corridor and (place.along - @centre.along).abs() <= @radius)
-    or reaches(@by_back, place, @radius - back.1)
-    or reaches(@by_ahead, place, @radius - ahead.1)
-}
-
-// Whether one of these walks to junctions can go on to the place within `limit`.
-fn reaches(walks: Map<Size, Int>, place: Place, limit: Int) -> Bool {
-  [back, ahead] = place.ends()
-  (walks.get(back.0) is some(walk) and walk <= limit - back.1)
-    or (walks.get(ahead.0) is some(walk) and walk <= limit - ahead.1)
 }
 
 // Whether the place is on one of these corridors, between its ends.

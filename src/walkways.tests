@@ -1,10 +1,6 @@
 import json
-import ./helpers { place_in }
 import ./plan { ExitEntry }
-import ./plans {
-  Junction, Link, Short, chain, changed, longest_corridors, plain_walks, plan_of, small_plan,
-  unreachable,
-}
+import ./plans { changed, longest_corridors, small_plan }
 
 test "a plan that makes no sense is refused" {
   expect changed(`"name": "end"`, `"name": "west"`) fails PlanError.repeated_junction("west")
@@ -51,64 +47,4 @@ test "a walk that wouldn't fit in a reply is refused" {
   expect Walkways.of(longest_corridors([
     ExitEntry { id: 1, at: "0" },
   ])) fails PlanError.too_far_from_exit("4294")
-}
-
-test "a walk between two places is the shortest there is, even against a one-way" (
-  lengths: [Short; 4],
-  more: List<Link>,
-  start_along: Short,
-  end_along: Short,
-) {
-  passages = chain(lengths) + more
-  walkways = Walkways.of(plan_of(passages, Set.of([Junction(0)])))
-  for start_id, start_corridor in walkways.corridors {
-    start = place_in(walkways, start_id, start_along % (start_corridor.length + 1))
-    to_junctions = plain_walks(passages, passages[start_id], start.along, obeys_one_ways: false)
-    ends = walkways.corridors.map((id, it) => place_in(walkways, id, end_along % (it.length + 1)))
-    for index, walk in walkways.walks(start, ends) {
-      end = ends[index]
-      passage = passages[end.corridor.id]
-      direct = if end.corridor.id == start_id {
-        (end.along - start.along).abs()
-      } else {
-        unreachable
-      }
-
-      by_from = to_junctions[passage.from] + end.along
-      by_to = to_junctions[passage.to] + passage.length - end.along
-      expect walk == min(direct, min(by_from, by_to))
-      expect walkways.walks(start, [end]) == [walk]  // Alone, it may need no search.
-    }
-  }
-}
-
-type Radius = Int where 0 <= it <= 60
-
-test "a vicinity has just the places that are within its radius" (
-  lengths: [Short; 4],
-  more: List<Link>,
-  centre_along: Short,
-  radius: Radius,
-) {
-  walkways = Walkways.of(plan_of(chain(lengths) + more, Set.of([Junction(0)])))
-  places = walkways.corridors.values().flat_map(it => {
-    List.filled_by(it.length + 1, along => place_in(walkways, it.id, along))
-  })
-
-  for id, corridor in walkways.corridors {
-    centre = place_in(walkways, id, centre_along % (corridor.length + 1))
-    nearby = walkways.vicinity(centre, radius)
-    expect places.map(place => nearby.has(place))
-      == walkways.walks(centre, places).map(walk => walk is some(length) and length <= radius)
-  }
-}
-
-test "there's no walk between passages that aren't joined" {
-  passages = [Link { from: 0, to: 2, length: 9 }, Link { from: 1, to: 3, length: 9 }]
-  walkways = Walkways.of(plan_of(passages, Set.of([Junction(0), 1, 4])))
-  expect walkways.walks(place_in(walkways, 0, 1), [
-    place_in(walkways, 1, 1),
-    place_in(walkways, 0, 9),
-  ]) == [none, 8]
-  expect not walkways.vicinity(place_in(walkways, 0, 1), max_length).has(place_in(walkways, 1, 1))
 }
