@@ -78,8 +78,17 @@ pub spec fn Plan.is_corridor(self, entry: CorridorEntry, it: Corridor) -> Bool {
     and it.floor == @junctions[it.to].floor
 }
 
-pub spec fn Plan.is_stairs(self, entry: StairsEntry, it: Passage) -> Bool {
-  it.length == entry.length_cm and @is_named(it.from, entry.from) and @is_named(it.to, entry.to)
+pub spec fn Plan.is_passage(self, it: Passage, from: Text, to: Text, length: Length) -> Bool {
+  it.length == length and @is_named(it.from, from) and @is_named(it.to, to)
+}
+
+pub spec fn StairsEntry.is_of_kind(self, kind: LegKind) -> Bool {
+  match @kind {
+    :stairs => kind == :stairs
+    :escalator => kind == :escalator
+    :lift => kind == :lift
+    :ramp => kind == :ramp
+  }
 }
 
 // Whether a move takes one of the plan's corridors or stairs, and not against a one-way, and its
@@ -96,14 +105,7 @@ spec fn Plan.takes_corridor(self, move: Move, entry: CorridorEntry) -> Bool {
 }
 
 spec fn Plan.takes_stairs(self, move: Move, number: Int, entry: StairsEntry) -> Bool {
-  kind: LegKind = match entry.kind {
-    :stairs => :stairs
-    :escalator => :escalator
-    :lift => :lift
-    :ramp => :ramp
-  }
-
-  move.leg.kind == kind
+  entry.is_of_kind(move.leg.kind)
     and move.leg.number == number
     and @runs_between(move, entry.from, entry.to, entry.length_cm)
     and not (entry.one_way and move.leg.direction == :towards_from)

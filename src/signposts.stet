@@ -1,7 +1,7 @@
 // Which way to go from each junction, to reach the nearest of some exits by some moves. Unlike a
 // passage, a move has a direction, so this is where one-ways are obeyed.
 import graph { ShortestPaths }
-import ./passages { Floor, Length, Passage }
+import ./passages { Floor, Length }
 
 pub type ExitId = u16
 pub data Exit { id: ExitId, junction: Size, is_step_free: Bool }
@@ -22,8 +22,6 @@ pub data Leg { kind: LegKind, number: u16, direction: Direction, floor: Floor, l
 
 // A leg that takes a whole corridor or stairs, starting at junction `from`.
 pub data Move { from: Size, to: Size, leg: Leg }
-
-pub fn Move.passage(self) -> Passage { Passage { from: @from, to: @to, length: @leg.length } }
 
 // Whether some route by these moves, which needn't be a good one, is exactly that long.
 pub spec fn can_follow(moves: [Move], from: Int, to: Int, distance: Int) -> Bool {

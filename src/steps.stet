@@ -7,10 +7,8 @@ import ./walkways { Walkways }
 // Whether a corridor on the place's floor is within `radius`, but only by stairs or an escalator.
 // A passage goes both ways, so these walks ignore one-ways.
 pub spec fn is_near_only_by_steps(walkways: Walkways, place: Place, radius: Int) -> Bool {
-  step_free = walkways.moves.all
-    .filter(it => it.leg.kind is :corridor | :lift | :ramp)
-    .map(it => Passage { from: it.from, to: it.to, length: it.leg.length })
-
+  step_free =
+    walkways.links.filter(it => it.kind is :corridor | :lift | :ramp).map(it => it.passage)
   any corridor in walkways.corridors.values() {
     corridor.floor == place.corridor.floor
       and is_corridor_within(walkways.passages.all, place, radius, corridor)
