@@ -44,12 +44,12 @@ pub fn Passages.new(junction_count: Size, take all: List<Passage>) -> Passages {
   Passages { junction_count, network, lengths: all.map(it => u32(it.length)), all }
 }
 
-// The shortest walk to each junction from the nearest of `starts`.
-pub fn Passages.search(self, starts: [Int]) -> ShortestPaths {
-  claim @is_search_from(starts, result)
+// The shortest walk to each junction from `start`.
+pub fn Passages.search(self, start: Size) -> ShortestPaths {
+  claim @is_search_from(start, result)
 
   // allow(slow-guard): It checks one junction.
-  paths = @network.shortest_paths(starts, @lengths)
+  paths = @network.shortest_paths([start], @lengths)
   prove every it in @all {
     is_no_shortcut(paths, it.from, it.to, it.length)
       and is_no_shortcut(paths, it.to, it.from, it.length)
@@ -124,15 +124,16 @@ pub fn Passages.search_within(self, start: Size, limit: Int) -> Map<Size, Int> {
 }
 
 // What the graph library proves of a search, in terms of passages.
-pub spec fn Passages.is_search_from(self, starts: [Int], paths: ShortestPaths) -> Bool {
+pub spec fn Passages.is_search_from(self, start: Int, paths: ShortestPaths) -> Bool {
   paths.node_count == @junction_count
-    and every start in starts { 0 <= start < @junction_count and paths.cost_spec(start) == 0 }
+    and 0 <= start < @junction_count
+    and paths.cost_spec(start) == 0
     and every it in @all {
       is_no_shortcut(paths, it.from, it.to, it.length)
         and is_no_shortcut(paths, it.to, it.from, it.length)
     }
     and every junction in 0..@junction_count {
-      not paths.has_path(junction) or starts.has(junction) or @has_last_step(paths, junction)
+      not paths.has_path(junction) or junction == start or @has_last_step(paths, junction)
     }
 }
 
@@ -152,13 +153,12 @@ spec fn Passages.has_last_step(self, paths: ShortestPaths, junction: Size) -> Bo
 
 proof fn Passages.no_walk_is_shorter(
   self,
-  starts: [Int],
-  paths: ShortestPaths,
   start: Int,
+  paths: ShortestPaths,
   to: Size,
   distance: u32,
 ) {
-  require @is_search_from(starts, paths), starts.has(start), can_walk(@all, start, to, distance)
+  require @is_search_from(start, paths), can_walk(@all, start, to, distance)
   decreases distance
   claim paths.has_path(to) and paths.cost_spec(to) <= distance
 
@@ -169,7 +169,7 @@ proof fn Passages.no_walk_is_shorter(
       paths.cost_spec(to) <= distance
     }
   } by {
-    @no_walk_is_shorter(starts, paths, start, last.from, u32(distance - last.length))
+    @no_walk_is_shorter(start, paths, last.from, u32(distance - last.length))
   }
 
   prove every last in @all {
@@ -179,41 +179,41 @@ proof fn Passages.no_walk_is_shorter(
       paths.cost_spec(to) <= distance
     }
   } by {
-    @no_walk_is_shorter(starts, paths, start, last.to, u32(distance - last.length))
+    @no_walk_is_shorter(start, paths, last.to, u32(distance - last.length))
   }
 }
 
-// From one start, a junction's cost is the length of a route to it, and no route is shorter.
+// A junction's cost is the length of a route to it, and no route is shorter.
 pub proof fn Passages.costs_are_shortest(self, start: Int, paths: ShortestPaths, to: Size) {
-  require @is_search_from([start], paths)
+  require @is_search_from(start, paths)
   claim if paths.has_path(to) { can_walk(@all, start, to, paths.cost_spec(to)) }
   claim every distance in 0..=0xffff_ffff {
     if can_walk(@all, start, to, distance) {
       paths.has_path(to) and paths.cost_spec(to) <= distance
     }
   } by {
-    @no_walk_is_shorter([start], paths, start, to, u32(distance))
+    @no_walk_is_shorter(start, paths, to, u32(distance))
   }
 
   if paths.has_path(to) { @cost_is_a_walk(start, paths, to) }
 }
 
 proof fn Passages.cost_is_a_walk(self, start: Int, paths: ShortestPaths, to: Size) {
-  require @is_search_from([start], paths), to < @junction_count, paths.has_path(to)
+  require @is_search_from(start, paths), to < @junction_count, paths.has_path(to)
   decreases max(paths.cost_spec(to), 0)
   claim can_walk(@all, start, to, paths.cost_spec(to))
 
-  @no_cost_is_negative([start], paths)
+  @no_cost_is_negative(start, paths)
   if to != start and paths.last_step(to) is some((previous, _)) {
     @cost_is_a_walk(start, paths, Int(previous))
   }
 }
 
-proof fn Passages.no_cost_is_negative(self, starts: [Int], paths: ShortestPaths) {
-  require @is_search_from(starts, paths)
+proof fn Passages.no_cost_is_negative(self, start: Int, paths: ShortestPaths) {
+  require @is_search_from(start, paths)
   claim every junction in 0..@junction_count { paths.cost_spec(junction) >= 0 }
 
-  // The junction that costs least has no step before it, so it's a start.
+  // The junction that costs least has no step before it, so it's the start.
   costs = range_list(0, @junction_count).map(junction => paths.cost_spec(junction))
   if costs.min() is some(least) and costs.find(least) is some(junction) {
     prove every other in 0..@junction_count {

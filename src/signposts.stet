@@ -156,6 +156,7 @@ fn Moves.search(self, ends: [Int]) -> ShortestPaths {
     not result.has_path(junction) or ends.has(junction) or @has_first_move(result, junction)
   }
 
+  // allow(slow-guard): It looks at each end once, and the search then starts from each anyway.
   @network.shortest_paths(ends, @lengths)
 }
 

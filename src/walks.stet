@@ -63,7 +63,7 @@ fn shorten_through(
   // The search is costly, and can't help if every place is nearer than the junction is.
   if walks.all(walk => walk is some(known) and known <= walk_there) { return }
 
-  paths = passages.search([junction])
+  paths = passages.search(junction)
   for index, place in places {
     walk = walk_there + (walk_on(passages, junction, paths, place) else continue)
     walks[index] = min(walks[index] else walk, walk)
@@ -88,7 +88,7 @@ spec fn is_shortened(
 
 // The shortest walk to a place from the junction that `paths` start at.
 fn walk_on(passages: Passages, junction: Size, paths: ShortestPaths, place: Place) -> Int? {
-  proved require passages.is_search_from([junction], paths)
+  proved require passages.is_search_from(junction, paths)
   claim if result is some(walk) { can_reach(passages.all, junction, place, walk) }
   claim every distance in 0..=0xffff_ffff {
     if can_reach(passages.all, junction, place, distance) { is_at_most(result, distance) }
