@@ -58,31 +58,48 @@ pub fn Passages.search(self, start: Size) -> ShortestPaths {
   paths
 }
 
-// Whether `walks` has only real walks from `start`, including the shortest to each junction that's
-// within `limit`.
+// A junction where a search starts, and how far it was to get there.
+pub data Start { junction: Size, walk: Size }
+
+// Whether `walks` has only real walks of up to `limit` from either start, including the shortest to
+// each junction that's so near.
 pub spec fn Passages.are_walks_within(
   self,
-  start: Size,
+  starts: [Start; 2],
   limit: Int,
   walks: Map<Size, Int>,
 ) -> Bool {
-  every to, walk in walks { can_walk(@all, start, to, walk) } and every to: Size {
+  every to, walk in walks { walk <= limit and @is_walk(starts, to, walk) } and every to: Size {
     every distance in 0..=limit {
-      if can_walk(@all, start, to, distance) { walks.get(to) is some(walk) and walk <= distance }
+      if @is_walk(starts, to, distance) { walks.get(to) is some(walk) and walk <= distance }
     }
   }
 }
 
-// Like `search`, but it stops at `limit`, so its work doesn't grow with the size of the station.
-pub fn Passages.search_within(self, start: Size, limit: Int) -> Map<Size, Int> {
-  claim @are_walks_within(start, limit, result)
+pub spec fn Passages.is_walk(self, starts: [Start; 2], to: Int, distance: Int) -> Bool {
+  can_walk(@all, starts[0].junction, to, distance - starts[0].walk)
+    or can_walk(@all, starts[1].junction, to, distance - starts[1].walk)
+}
+
+// The shortest walk to each junction from either start, which are the ends of a corridor. It stops
+// at `limit`, so its work doesn't grow with the size of the station.
+pub fn Passages.search_within(self, starts: [Start; 2], limit: Int) -> Map<Size, Int> {
+  claim @are_walks_within(starts, limit, result)
 
   var walks = Map<Size, Int>(), queue = Heap<(Int, Size)>()
-  walks[start] = 0
-  queue.push((0, start), (a, b) => a < b)
+  for done, Start { junction, walk } in starts {
+    invariant every it in starts[..done] { is_covered(walks, it.junction, it.walk, limit) }
+    invariant every to, known in walks { known <= limit and @is_walk(starts, to, known) }
+    invariant every at, known in walks { queue.items().has((known, at)) }
+
+    if not is_worth_following(walks, junction, walk, limit) { continue }
+    walks[junction] = walk
+    queue.push((walk, junction), (a, b) => a < b)
+  }
+
   while queue.pop((a, b) => a < b) is some((walk, from)) {
-    invariant walks.get(start) == 0
-    invariant every to, known in walks { can_walk(@all, start, to, known) }
+    invariant every it in starts { is_covered(walks, it.junction, it.walk, limit) }
+    invariant every to, known in walks { known <= limit and @is_walk(starts, to, known) }
     invariant every at, known in walks {
       queue.items().has((known, at)) or @leads_no_nearer(walks, at, known, limit)
     }
@@ -106,7 +123,7 @@ pub fn Passages.search_within(self, start: Size, limit: Int) -> Map<Size, Int> {
       passage = @all[edge]
       to = if passage.from == from { passage.to } else { passage.from }
       further = walk + passage.length
-      if further > limit or (walks.get(to) is some(known) and known <= further) { continue }
+      if not is_worth_following(walks, to, further, limit) { continue }
       walks[to] = further
       queue.push((further, to), (a, b) => a < b)
     }
@@ -114,13 +131,18 @@ pub fn Passages.search_within(self, start: Size, limit: Int) -> Map<Size, Int> {
 
   prove every to: Size {
     every distance in 0..=limit {
-      if can_walk(@all, start, to, distance) { walks.get(to) is some(walk) and walk <= distance }
+      if @is_walk(starts, to, distance) { walks.get(to) is some(walk) and walk <= distance }
     }
   } by {
-    @no_walk_is_missed(start, limit, walks, to, distance)
+    @no_walk_is_missed(starts[0], limit, walks, to, distance - starts[0].walk)
+    @no_walk_is_missed(starts[1], limit, walks, to, distance - starts[1].walk)
   }
 
   walks
+}
+
+fn is_worth_following(walks: Map<Size, Int>, to: Size, walk: Int, limit: Int) -> Bool {
+  walk <= limit and not (walks.get(to) is some(known) and known <= walk)
 }
 
 // What the graph library proves of a search, in terms of passages.
@@ -245,23 +267,24 @@ spec fn is_followed(it: Passage, walks: Map<Size, Int>, from: Size, walk: Int, l
 
 proof fn Passages.no_walk_is_missed(
   self,
-  start: Size,
+  start: Start,
   limit: Int,
   walks: Map<Size, Int>,
   to: Size,
   distance: Int,
 ) {
-  require walks.get(start) == 0,
+  require is_covered(walks, start.junction, start.walk, limit),
     every at, known in walks { @leads_no_nearer(walks, at, known, limit) }
-  require can_walk(@all, start, to, distance)
   decreases max(distance, 0)
-  claim is_covered(walks, to, distance, limit)
+  claim if can_walk(@all, start.junction, to, distance) {
+    is_covered(walks, to, start.walk + distance, limit)
+  }
 
   prove every last in @all {
     if last.length <= distance
         and last.to == to
-        and can_walk(@all, start, last.from, distance - last.length) {
-      is_covered(walks, to, distance, limit)
+        and can_walk(@all, start.junction, last.from, distance - last.length) {
+      is_covered(walks, to, start.walk + distance, limit)
     }
   } by {
     @no_walk_is_missed(start, limit, walks, last.from, distance - last.length)
@@ -270,8 +293,8 @@ proof fn Passages.no_walk_is_missed(
   prove every last in @all {
     if last.length <= distance
         and last.from == to
-        and can_walk(@all, start, last.to, distance - last.length) {
-      is_covered(walks, to, distance, limit)
+        and can_walk(@all, start.junction, last.to, distance - last.length) {
+      is_covered(walks, to, start.walk + distance, limit)
     }
   } by {
     @no_walk_is_missed(start, limit, walks, last.to, distance - last.length)

@@ -1,16 +1,10 @@
 // What's within a short walk of a place, ignoring one-ways.
-import ./passages { Passages }
-import ./place { Along, Place }
+import ./passages { Passage, Passages, Start, can_walk }
+import ./place { Along, Corridor, Place }
 import ./walks { can_go }
 
-// The places that are within a walk of `radius` from `centre`. The maps have the walks on from the
-// two ends of its corridor, to the junctions that are near enough.
-pub type Vicinity {
-  centre: Place,
-  radius: Along,
-  by_back: Map<Size, Int>,
-  by_ahead: Map<Size, Int>,
-}
+// `walks` has the shortest walk from `centre` to each junction that's within `radius`.
+pub type Vicinity { centre: Place, radius: Along, walks: Map<Size, Int> }
 
 pub fn Vicinity.new(passages: Passages, centre: Place, radius: Along) -> Vicinity {
   claim every place: Place {
@@ -18,10 +12,13 @@ pub fn Vicinity.new(passages: Passages, centre: Place, radius: Along) -> Vicinit
       == any distance in 0..=radius { can_go(passages.all, centre, place, distance) }
   }
 
+  claim every corridor: Corridor {
+    result.has_part_of(corridor) == is_corridor_within(passages.all, centre, radius, corridor)
+  }
+
   [back, ahead] = centre.ends()
-  by_back = passages.search_within(back.0, radius - back.1)
-  by_ahead = passages.search_within(ahead.0, radius - ahead.1)
-  found = Vicinity { centre, radius, by_back, by_ahead }
+  starts = [Start { junction: back.0, walk: back.1 }, Start { junction: ahead.0, walk: ahead.1 }]
+  found = Vicinity { centre, radius, walks: passages.search_within(starts, radius) }
   prove every place: Place {
     if found.has(place) {
       any distance in 0..=radius { can_go(passages.all, centre, place, distance) }
@@ -36,15 +33,42 @@ pub fn Vicinity.new(passages: Passages, centre: Place, radius: Along) -> Vicinit
 }
 
 pub fn Vicinity.has(self, place: Place) -> Bool {
-  [back, ahead] = @centre.ends()
+  [back, ahead] = place.ends()
   (place.corridor == @centre.corridor and (place.along - @centre.along).abs() <= @radius)
-    or reaches(@by_back, place, @radius - back.1)
-    or reaches(@by_ahead, place, @radius - ahead.1)
+    or (@walks.get(back.0) is some(walk) and walk <= @radius - back.1)
+    or (@walks.get(ahead.0) is some(walk) and walk <= @radius - ahead.1)
 }
 
-// Whether one of these walks to junctions can go on to the place within `limit`.
-fn reaches(walks: Map<Size, Int>, place: Place, limit: Int) -> Bool {
-  [back, ahead] = place.ends()
-  (walks.get(back.0) is some(walk) and walk <= limit - back.1)
-    or (walks.get(ahead.0) is some(walk) and walk <= limit - ahead.1)
+pub fn Vicinity.has_part_of(self, corridor: Corridor) -> Bool {
+  corridor == @centre.corridor or @walks.has(corridor.from) or @walks.has(corridor.to)
+}
+
+// Whether it has the other's own corridor and all of its junctions.
+pub fn Vicinity.spans(self, other: Vicinity) -> Bool {
+  claim every corridor: Corridor {
+    if result and other.has_part_of(corridor) { @has_part_of(corridor) }
+  }
+
+  @centre.corridor == other.centre.corridor
+    and other.walks.all((junction, _) => @walks.has(junction))
+}
+
+// A walk to any other corridor than the place's own has to come in by one of its ends.
+pub spec fn is_corridor_within(
+  passages: [Passage],
+  place: Place,
+  radius: Int,
+  corridor: Corridor,
+) -> Bool {
+  corridor == place.corridor
+    or is_junction_within(passages, place, radius, corridor.from)
+    or is_junction_within(passages, place, radius, corridor.to)
+}
+
+spec fn is_junction_within(passages: [Passage], place: Place, radius: Int, junction: Size) -> Bool {
+  corridor = place.corridor
+  any walk in 0..=radius - place.along { can_walk(passages, corridor.from, junction, walk) }
+    or any walk in 0..=radius - (corridor.length - place.along) {
+      can_walk(passages, corridor.to, junction, walk)
+    }
 }

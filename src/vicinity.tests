@@ -22,5 +22,8 @@ test "a vicinity has just the places that are within its radius" (
     expect places.map(place => nearby.has(place))
       == shortest_walks(walkways.passages, centre, places)
         .map(walk => walk is some(length) and length <= radius)
+    for _, other in walkways.corridors {
+      expect nearby.has_part_of(other) == places.any(it => it.corridor == other and nearby.has(it))
+    }
   }
 }
