@@ -113,8 +113,7 @@ proof fn near_is_on_floor(best: Candidate, candidates: [Candidate]) {
   if candidates.size > 0 { near_is_on_floor(best, candidates[..candidates.size - 1]) }
 }
 
-// Whether a walk of `radius` from the place reaches a candidate, and the stretch that it stands
-// for.
+// Whether a walk of `radius` from the place takes in a candidate, and its reach beyond that.
 spec fn is_within(walkways: Walkways, place: Place, radius: Int, candidate: Candidate) -> Bool {
   any distance in 0..=radius - candidate.reach {
     can_go(walkways.passages.all, place, candidate.place, distance)
@@ -132,7 +131,7 @@ pub spec fn covers(walkways: Walkways, place: Place, radius: Int, candidates: [C
 }
 
 // The shortest walk from `place` that covers every contender and nearly all of the weight, along
-// with the stretches that those candidates stand for. Returns none if that's too far to be of use.
+// with those candidates' reaches. Returns none if that's too far to be of use.
 pub fn uncertainty(walkways: Walkways, place: Place, candidates: [Candidate]) -> Uncertainty? {
   claim every radius in 0..=2500 {
     covers(walkways, place, radius, candidates) == is_at_most(result, radius)

@@ -36,8 +36,8 @@ pub const min_beacons = 4
 // A good point heard enough beacons to be the answer. A poor one can only be a rival.
 fn PointEntry.is_good(self) -> Bool { @heard.size >= min_beacons }
 
-// A good point stands for the stretch of its corridor that has no nearer good point, and a poor one
-// for the stretch with no nearer point that heard anything. `reach` is the walk to its farther end.
+// A good point stands for the spots on its corridor that have no nearer good point, and a poor one
+// for those with no nearer point that heard anything. `reach` is the walk to the farthest of them.
 pub data Point { place: Place, pattern: Pattern, reach: Along }
 
 pub type Survey {
@@ -98,7 +98,7 @@ spec fn is_loudest(beacon: BeaconId, dbm: Dbm, entries: [PointEntry]) -> Bool {
 
 // Whether each spot on a point's corridor is within its reach, or else is nearer to a point that
 // heard four beacons.
-spec fn reaches_its_stretch(point: Point, entries: [PointEntry]) -> Bool {
+spec fn reaches_its_spots(point: Point, entries: [PointEntry]) -> Bool {
   every spot in 0..=point.place.corridor.length {
     walk = (spot - point.place.along).abs()
     walk <= point.reach or any other in entries {
@@ -120,18 +120,18 @@ pub fn Survey.of(file: SurveyFile) -> Survey {
     every floor: Floor { not lacks_beacons(floor, result.walkways, file.points) }
   }
 
-  // A poor point never shortens the stretch that a good one stands for.
+  // A poor point never shortens a good one's reach.
   claim if succeeds {
     every i, entry in file.points {
-      if entry.heard.size >= 4 { reaches_its_stretch(result.points[i], file.points) }
+      if entry.heard.size >= 4 { reaches_its_spots(result.points[i], file.points) }
     }
   }
 
   walkways = Walkways.of(file.walkways)
   if file.points.is_empty() { fail PointError.no_points }
 
-  // A shopper at a poor point can only be placed at a good one, whose stretch has to reach them. A
-  // point that heard nothing isn't even a rival, so it ends no stretch at all.
+  // A shopper at a poor point can only be placed at a good one, whose reach has to cover them. A
+  // point that heard nothing isn't even a rival, so it shortens no reach at all.
   good_stops = stops_that_heard(min_beacons, file.points)
   all_stops = stops_that_heard(1, file.points)
 
@@ -140,7 +140,7 @@ pub fn Survey.of(file: SurveyFile) -> Survey {
     invariant points.size == index
     invariant every i in 0..index { is_loaded_from(file.points[i], points[i]) }
     invariant every i in 0..index {
-      if file.points[i].heard.size >= 4 { reaches_its_stretch(points[i], file.points) }
+      if file.points[i].heard.size >= 4 { reaches_its_spots(points[i], file.points) }
     }
 
     corridor = walkways.corridors.get(entry.corridor) else fail PointError.unknown_corridor(index)
@@ -241,7 +241,7 @@ spec fn are_stops(alongs: [Along], id: CorridorId, least: Size, entries: [PointE
   }
 }
 
-// `stops` are the positions, in order, of the points on its corridor that can end its stretch.
+// `stops` are the positions, in order, of the points on its corridor that can shorten its reach.
 fn reach(place: Place, stops: [Along]) -> Along {
   claim every spot in 0..=place.corridor.length {
     walk = (spot - place.along).abs()

@@ -60,7 +60,7 @@ test "a point reaches the farthest spot with no nearer point, and a good one ign
   for index, stop in stops {
     others = stops.filter(it => it.beacons >= if stop.beacons >= 4 { 4 } else { 1 })
 
-    // In half centimetres, since that's where two points' stretches can meet.
+    // In half centimetres, since that's where two points' reaches can meet.
     var farthest = 0
     for spot in 0..=6000 {
       walk = (spot - 2 * stop.along).abs()
