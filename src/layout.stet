@@ -153,10 +153,18 @@ pub fn moves_along(links: [Link], plan: Plan) -> List<Move> {
   claim every move: Move { result.has(move) == plan.allows(move) }
 
   var moves = List<Move>()
-  for link in links {
+  for done, link in links {
+    invariant every move: Move {
+      moves.has(move) == any i in 0..done { links[i].gives(plan, move) }
+    }
+
     [ahead, back] = link.both_ways(plan)
     moves.push(ahead)
     if not link.is_one_way { moves.push(back) }
+  }
+
+  prove every move: Move { moves.has(move) == plan.allows(move) } by {
+    links_give_what_is_allowed(links, plan, move)
   }
 
   moves
@@ -168,4 +176,38 @@ fn Link.both_ways(self, plan: Plan) -> [Move; 2] {
   ahead = Leg { kind: @kind, number: @number, direction: :towards_to, floor, length }
   back = Leg { ..ahead, direction: :towards_from, floor: plan.junctions[from].floor }
   [Move { from, to, leg: ahead }, Move { from: to, to: from, leg: back }]
+}
+
+spec fn Link.gives(self, plan: Plan, move: Move) -> Bool {
+  (from, to) = match move.leg.direction {
+    :towards_to => (@passage.from, @passage.to)
+    :towards_from => (@passage.to, @passage.from)
+  }
+
+  move.from == from
+    and move.to == to
+    and to < plan.junctions.size
+    and move.leg.floor == plan.junctions[to].floor
+    and move.leg.kind == @kind
+    and move.leg.number == @number
+    and move.leg.length == @passage.length
+    and not (@is_one_way and move.leg.direction == :towards_from)
+}
+
+proof fn links_give_what_is_allowed(links: [Link], plan: Plan, move: Move) {
+  require are_links_of(plan, links), plan.junctions.all_distinct(it => it.name)
+  claim plan.allows(move) == any i in 0..links.size { links[i].gives(plan, move) }
+
+  spec first = plan.corridors.size
+  prove every i in 0..first {
+    links[i].gives(plan, move) == plan.takes_corridor(move, plan.corridors[i])
+  }
+
+  prove every i in 0..plan.stairs.size {
+    links[first + i].gives(plan, move) == plan.takes_stairs(move, i + 1, plan.stairs[i])
+  }
+
+  prove every i in first..links.size {
+    links[i].gives(plan, move) == plan.takes_stairs(move, i - first + 1, plan.stairs[i - first])
+  }
 }

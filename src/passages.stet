@@ -124,6 +124,12 @@ pub fn Passages.search_within(self, starts: [Start; 2], limit: Int) -> Map<Size,
       to = if passage.from == from { passage.to } else { passage.from }
       further = walk + passage.length
       if not is_worth_following(walks, to, further, limit) { continue }
+      prove @is_walk(starts, to, further) by {
+        prove @is_walk(starts, from, walk)
+        @walk_goes_on(starts[0].junction, from, walk - starts[0].walk, passage)
+        @walk_goes_on(starts[1].junction, from, walk - starts[1].walk, passage)
+      }
+
       walks[to] = further
       queue.push((further, to), (a, b) => a < b)
     }
@@ -241,6 +247,13 @@ proof fn Passages.no_cost_is_negative(self, start: Int, paths: ShortestPaths) {
     prove every other in 0..@junction_count {
       costs[other] >= least and costs[other] == paths.cost_spec(other)
     }
+  }
+}
+
+proof fn Passages.walk_goes_on(self, start: Size, from: Size, walk: Int, next: Passage) {
+  require @all.has(next), next.from == from or next.to == from
+  claim if can_walk(@all, start, from, walk) {
+    can_walk(@all, start, if next.from == from { next.to } else { next.from }, walk + next.length)
   }
 }
 

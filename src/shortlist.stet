@@ -169,6 +169,21 @@ fn with_moved_discounted(
   leader: Match,
   matches: [Match],
 ) -> List<Match> {
+  proved require every each in matches { each.point < survey.points.size }
+  spec given = discount_in(evidence, leader)
+  claim every each in result {
+    any before in matches {
+      before.point == each.point
+        and identical(given.apply(before.fit, survey.points[each.point].pattern), some(each.fit))
+    }
+  }
+
+  claim every before in matches {
+    if given.apply(before.fit, survey.points[before.point].pattern) is some(fit) {
+      any each in result { identical(each, Match { point: before.point, fit }) }
+    }
+  }
+
   discount = discount_in(evidence, leader)
   matches.filter_map(each => {
     Match { ..each, fit: try discount.apply(each.fit, survey.points[each.point].pattern) }
