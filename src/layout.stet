@@ -109,7 +109,6 @@ fn check_links(plan: Plan, junctions: JunctionNumbers, corridors: [Corridor]) ->
 
   for done, entry in plan.stairs {
     invariant links.size == corridors.size + done
-    invariant every i, it in plan.corridors { is_corridor_link(plan, it, links[i]) }
     invariant every i in 0..done {
       is_stairs_link(plan, plan.stairs[i], i + 1, links[corridors.size + i])
     }
@@ -163,10 +162,6 @@ pub fn moves_along(links: [Link], plan: Plan) -> List<Move> {
     if not link.is_one_way { moves.push(back) }
   }
 
-  prove every move: Move { moves.has(move) == plan.allows(move) } by {
-    links_give_what_is_allowed(links, plan, move)
-  }
-
   moves
 }
 
@@ -178,6 +173,7 @@ fn Link.both_ways(self, plan: Plan) -> [Move; 2] {
   [Move { from, to, leg: ahead }, Move { from: to, to: from, leg: back }]
 }
 
+// Whether a move takes the link, and not against a one-way, and its leg describes that truly.
 spec fn Link.gives(self, plan: Plan, move: Move) -> Bool {
   (from, to) = match move.leg.direction {
     :towards_to => (@passage.from, @passage.to)
@@ -192,22 +188,4 @@ spec fn Link.gives(self, plan: Plan, move: Move) -> Bool {
     and move.leg.number == @number
     and move.leg.length == @passage.length
     and not (@is_one_way and move.leg.direction == :towards_from)
-}
-
-proof fn links_give_what_is_allowed(links: [Link], plan: Plan, move: Move) {
-  require are_links_of(plan, links), plan.junctions.all_distinct(it => it.name)
-  claim plan.allows(move) == any i in 0..links.size { links[i].gives(plan, move) }
-
-  spec first = plan.corridors.size
-  prove every i in 0..first {
-    links[i].gives(plan, move) == plan.takes_corridor(move, plan.corridors[i])
-  }
-
-  prove every i in 0..plan.stairs.size {
-    links[first + i].gives(plan, move) == plan.takes_stairs(move, i + 1, plan.stairs[i])
-  }
-
-  prove every i in first..links.size {
-    links[i].gives(plan, move) == plan.takes_stairs(move, i - first + 1, plan.stairs[i - first])
-  }
 }

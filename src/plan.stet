@@ -98,13 +98,13 @@ pub spec fn Plan.allows(self, move: Move) -> Bool {
     or any i, entry in @stairs { @takes_stairs(move, i + 1, entry) }
 }
 
-pub spec fn Plan.takes_corridor(self, move: Move, entry: CorridorEntry) -> Bool {
+spec fn Plan.takes_corridor(self, move: Move, entry: CorridorEntry) -> Bool {
   move.leg.kind == :corridor
     and move.leg.number == entry.id
     and @runs_between(move, entry.from, entry.to, entry.length_cm)
 }
 
-pub spec fn Plan.takes_stairs(self, move: Move, number: Int, entry: StairsEntry) -> Bool {
+spec fn Plan.takes_stairs(self, move: Move, number: Int, entry: StairsEntry) -> Bool {
   entry.is_of_kind(move.leg.kind)
     and move.leg.number == number
     and @runs_between(move, entry.from, entry.to, entry.length_cm)

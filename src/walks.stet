@@ -94,6 +94,7 @@ fn walk_on(passages: Passages, junction: Size, paths: ShortestPaths, place: Plac
     if can_reach(passages.all, junction, place, distance) { is_at_most(result, distance) }
   }
 
+  // A walk may come in by either end of the corridor.
   proof passages.costs_are_shortest(junction, paths, place.corridor.from)
   proof passages.costs_are_shortest(junction, paths, place.corridor.to)
   [back, ahead] = place.ends()
