@@ -22,7 +22,7 @@ pub type Weight = Int where 1 <= it <= full_weight
 
 pub data Candidate { place: Place, reach: Along, weight: Weight }
 
-// The spec functions here restate NOTES.md with its numbers, so that the claims share no slip with
+// The spec functions here restate README.md with its numbers, so that the claims share no slip with
 // the code. This one is whether the best's floor has 95% of the weight, and no candidate on another
 // floor has a quarter of the best's.
 pub spec fn wins_its_floor(best: Candidate, candidates: [Candidate]) -> Bool {

@@ -51,7 +51,7 @@ pub fn locate(survey: Survey, heard: Pattern) -> Answer {
   :located(Position { place, uncertainty, way_out: survey.walkways.nearest_exit(place) })
 }
 
-// NOTES.md's rules for the answer, once the points have their costs. Only one answer meets them,
+// README.md's rules for the answer, once the points have their costs. Only one answer meets them,
 // apart from its exit, so a position can't be withheld any more than it can be guessed.
 spec fn follows_from(walkways: Walkways, ranking: Ranking?, max_cost: F64, answer: Answer) -> Bool {
   Ranking { fit, best, candidates } = ranking else return answer == :cant_tell(:no_match)
